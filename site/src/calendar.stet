@@ -1,0 +1,144 @@
+// What each half of each day is given to, and what that costs.
+import json { Json }
+import ./dates { Day, PlanDay, Span, weekday_of }
+
+// Every amount of leave is a whole number of half days, so no balance is ever rounded.
+pub type Halves = Int
+
+// Only vacation is taken from the balance. The other kinds are painted, counted and requested.
+pub table Kind | label: Str | noun: Str {
+  vacation     | "Vacation" | "vacation"
+  sick         | "Sick"     | "sick leave"
+  family       | "Family"   | "family leave"
+  unpaid       | "Unpaid"   | "unpaid leave"
+}
+
+pub table Part | label: Str  | has_morning: Bool | has_afternoon: Bool {
+  whole        | "Whole day" | true              | true
+  morning      | "Morning"   | true              | false
+  afternoon    | "Afternoon" | false             | true
+  neither      | "Off"       | false             | false
+}
+
+// The part of each weekday that she works, starting with Monday.
+pub type Week = [Part; 7]
+
+pub const five_day_week: Week = [:whole, :whole, :whole, :whole, :whole, :neither, :neither]
+
+pub data Holiday { name: Text, part: Part = :whole }
+
+// The leave that's painted on one day.
+pub data Booking { morning: Kind? = none, afternoon: Kind? = none }
+
+pub Kind is Json
+pub Part is Json
+pub Booking is Json
+
+// What a morning or an afternoon is given to. `rest` is time outside the working week.
+pub type Use = rest | holiday | work | leave(Kind)
+
+pub data Agenda { morning: Use, afternoon: Use }
+
+pub fn Agenda.count(self, use: Use) -> Halves {
+  (if @morning == use { 1 } else { 0 }) + (if @afternoon == use { 1 } else { 0 })
+}
+
+pub fn Agenda.is_off(self) -> Bool { @count(:work) == 0 }
+
+// How much of the day is leave of any kind.
+pub fn Agenda.leave(self) -> Halves { 2 - @count(:rest) - @count(:holiday) - @count(:work) }
+
+pub data Calendar {
+  week: Week = five_day_week,
+  holidays: Map<Day, Holiday> = Map(),
+  bookings: Map<PlanDay, Booking> = Map(),
+}
+
+// The week and the holidays come before a booking, which may have been painted before they changed.
+fn use_of(is_in_week: Bool, is_holiday: Bool, booked: Kind?) -> Use {
+  if not is_in_week { return :rest }
+  if is_holiday { return :holiday }
+  if booked is some(kind) { :leave(kind) } else { :work }
+}
+
+pub fn Calendar.agenda(self, day: Day) -> Agenda {
+  (hours, closed, booking) = (@week[weekday_of(day)], @holiday_part(day), @booking(day))
+  Agenda {
+    morning: use_of(hours.has_morning, closed.has_morning, booking.morning),
+    afternoon: use_of(hours.has_afternoon, closed.has_afternoon, booking.afternoon),
+  }
+}
+
+fn Calendar.holiday_part(self, day: Day) -> Part { @holidays.get(day)?.part else :neither }
+
+fn Calendar.booking(self, day: Day) -> Booking {
+  plan_day = PlanDay.of(day) else return Booking {}
+  @bookings.get(plan_day) else Booking {}
+}
+
+// What a day takes from the balance.
+pub fn Calendar.cost(self, day: Day) -> Halves {
+  claim 0 <= result <= 2
+
+  // Holidays and nonworking days never use up leave, whatever is painted on them.
+  claim if @week[weekday_of(day)] == :neither { result == 0 }
+  claim if @holidays.get(day)?.part == :whole { result == 0 }
+
+  // Nor does the free half of a short day.
+  claim if @week[weekday_of(day)] != :whole { result <= 1 }
+  claim if @holidays.get(day)?.part is some(:morning | :afternoon) { result <= 1 }
+
+  // An ordinary working day costs just the vacation that's painted on it.
+  claim if @week[weekday_of(day)] == :whole and not @holidays.has(day) {
+    result == [@booking(day).morning, @booking(day).afternoon].count(kind => kind == :vacation)
+  }
+
+  @agenda(day).count(:leave(:vacation))
+}
+
+// A brush with no kind is an eraser.
+pub data Brush { kind: Kind? = :vacation, part: Part = :whole }
+
+// Paint only sticks to working time. The eraser also clears what a newer holiday has covered.
+fn Brush.over(self, booking: Booking, agenda: Agenda) -> Booking {
+  var painted = booking
+  if @part.has_morning and @sticks_to(agenda.morning) { painted.morning = @kind }
+  if @part.has_afternoon and @sticks_to(agenda.afternoon) { painted.afternoon = @kind }
+  painted
+}
+
+fn Brush.sticks_to(self, use: Use) -> Bool { @kind is none or use is :work | :leave(_) }
+
+pub fn Calendar.paint(edit self, span: Span, brush: Brush) {
+  for day in span.first..=span.last {
+    plan_day = PlanDay.of(day) else continue
+    booking = brush.over(@booking(day), @agenda(day))
+    if booking == Booking {} {
+      _ = @bookings.swap_remove(plan_day)
+    } else {
+      @bookings[plan_day] = booking
+    }
+  }
+}
+
+pub fn Calendar.painted(self, span: Span, brush: Brush) -> Calendar {
+  var calendar = self
+  calendar.paint(span, brush)
+  calendar
+}
+
+// A sweep paints, unless all that it covers is painted that way already, and then it erases.
+pub fn Calendar.swept(self, span: Span, brush: Brush) -> Calendar {
+  painted = @painted(span, brush)
+  if painted.bookings == @bookings {
+    @painted(span, Brush { ..brush, kind: none })
+  } else {
+    painted
+  }
+}
+
+pub fn Calendar.total(self, span: Span, amount: fn(Agenda) -> Int) -> Int {
+  var total = 0
+  for day in span.first..=span.last { total += amount(@agenda(day)) }
+  total
+}

@@ -1,0 +1,50 @@
+// The rules count in day numbers, which are easier to step through and compare than dates.
+import time { Date }
+
+// The number of days since January 1, 1970.
+pub type Day = Int
+
+pub const first_year = 2000
+pub const last_year = 2099
+
+// A day that a plan may mention, which is one from `first_year` through `last_year`.
+pub type PlanDay = Int where 10_957 <= it <= 47_481, "must be in the years 2000 to 2099"
+
+// The days from `first` through `last`.
+pub data Span { first: Day, last: Day }
+
+pub fn Span.between(a: Day, b: Day) -> Span { Span { first: min(a, b), last: max(a, b) } }
+pub fn Span.length(self) -> Int { @last - @first + 1 }
+pub fn Span.has(self, day: Day) -> Bool { @first <= day <= @last }
+pub fn Span.overlaps(self, other: Span) -> Bool { @first <= other.last and other.first <= @last }
+
+pub fn day_of(year: Int, month: Int, day_of_month: Int) -> Day {
+  date = Date.of(year, month, day_of_month) else panic("there's no such date")
+  date.day_number()
+}
+
+pub fn date_of(day: Day) -> Date { Date.from_day_number(day) }
+pub fn year_of(day: Day) -> Int { date_of(day).year }
+
+pub fn year_span(year: Int) -> Span {
+  Span { first: day_of(year, 1, 1), last: day_of(year, 12, 31) }
+}
+
+pub fn month_span(year: Int, month: Int) -> Span {
+  first = day_of(year, month, 1)
+  Span { first, last: first + time.days_in_month(year, month) - 1 }
+}
+
+// From 0 for Monday to 6 for Sunday.
+pub type Weekday = Int where 0 <= it <= 6
+
+// Day 0 was a Thursday.
+pub fn weekday_of(day: Day) -> Weekday { (day.floor_mod(7) + 3) % 7 }
+
+expect PlanDay.of(day_of(first_year, 1, 1)) is not none and PlanDay.of(day_of(1999, 12, 31)) is none
+expect PlanDay.of(day_of(last_year, 12, 31)) is not none and PlanDay.of(day_of(2100, 1, 1)) is none
+expect month_span(2028, 2).length() == 29 and year_span(2027).length() == 365
+
+test "weekdays agree with the standard library's" (day: PlanDay) {
+  expect weekday_of(day) + 1 == date_of(day).weekday()
+}
