@@ -1,0 +1,91 @@
+// The running balance, with an entry for every day.
+import ./calendar { Calendar, Halves }
+import ./dates { Day, Span }
+import ./wallet { Wallet }
+
+// For each day on which leave arrives, the expiry date of each half day that does.
+pub type Grants = Map<Day, List<Day>>
+
+// A day's leave is earned first, then spent, and then expires. `balance` is what's left that night.
+pub data Entry { key day: Day, earned: Halves, spent: Halves, expired: Halves, balance: Halves }
+
+fn Entry.change(self) -> Halves { @earned - @spent - @expired }
+
+pub fn entries(calendar: Calendar, grants: Grants, span: Span) -> List<Entry> {
+  claim result.size == max(span.last - span.first + 1, 0)
+  claim every i, entry in result { entry.day == span.first + i }
+  claim every entry in result { entry.spent == calendar.cost(entry.day) }
+  claim every entry in result { entry.earned == (grants.get(entry.day)?.size else 0) }
+
+  // The balance is exact: each is the one before it, plus what's earned, less what's spent or lost.
+  claim every i, entry in result {
+    entry.balance
+      == (if i == 0 { 0 } else { result[i - 1].balance })
+        + entry.earned
+        - entry.spent
+        - entry.expired
+  }
+
+  // She never loses days to expiry while she's overdrawn.
+  claim every entry in result {
+    entry.expired == 0 or (entry.expired > 0 and entry.balance >= 0)
+  }
+
+  var wallet = Wallet(), written = List<Entry>()
+  for day in span.first..=span.last {
+    invariant wallet.balance() == (written.last()?.balance else 0)
+
+    arriving = grants.get(day) else []
+    spent = calendar.cost(day)
+    _ = wallet.settle(arriving, spent)
+    expired = wallet.expire(day)
+    written.push(Entry { day, earned: arriving.size, spent, expired, balance: wallet.balance() })
+  }
+
+  written
+}
+
+// The sum of the entries for a month or a year.
+pub data Statement {
+  opening: Halves,
+  earned: Halves,
+  spent: Halves,
+  expired: Halves,
+  closing: Halves,
+}
+
+pub fn within(ledger: [Entry], span: Span) -> List<Entry> {
+  ledger.filter(entry => span.has(entry.day))
+}
+
+// Returns none for a time before the ledger starts.
+pub fn statement(ledger: [Entry], span: Span) -> Statement? {
+  days = within(ledger, span)
+  first = try days.first()
+  last = try days.last()
+  Statement {
+    opening: first.balance - first.change(),
+    earned: days.sum(entry => entry.earned),
+    spent: days.sum(entry => entry.spent),
+    expired: days.sum(entry => entry.expired),
+    closing: last.balance,
+  }
+}
+
+// A run of days with a balance below zero. `depth` is the most that's owed during it.
+pub data Overdraft { span: Span, depth: Halves }
+
+pub fn overdrafts(ledger: [Entry]) -> List<Overdraft> {
+  var found = List<Overdraft>()
+  for entry in ledger {
+    if entry.balance >= 0 { continue }
+    if edit found.last() is some(open) and open.span.last == entry.day - 1 {
+      open.span.last = entry.day
+      open.depth = max(open.depth, -entry.balance)
+    } else {
+      found.push(Overdraft { span: Span.between(entry.day, entry.day), depth: -entry.balance })
+    }
+  }
+
+  found
+}
