@@ -137,6 +137,18 @@ pub fn Calendar.swept(self, span: Span, brush: Brush) -> Calendar {
   }
 }
 
+// Takes all the working time in `span` as vacation, and leaves any other leave as it is.
+pub fn Calendar.filled(self, span: Span) -> Calendar {
+  var calendar = self
+  for day in span.first..=span.last {
+    (agenda, one_day) = (@agenda(day), Span.between(day, day))
+    if agenda.morning == :work { calendar.paint(one_day, Brush { part: :morning }) }
+    if agenda.afternoon == :work { calendar.paint(one_day, Brush { part: :afternoon }) }
+  }
+
+  calendar
+}
+
 pub fn Calendar.total(self, span: Span, amount: fn(Agenda) -> Int) -> Int {
   var total = 0
   for day in span.first..=span.last { total += amount(@agenda(day)) }

@@ -15,6 +15,7 @@ pub data Span { first: Day, last: Day }
 
 pub fn Span.between(a: Day, b: Day) -> Span { Span { first: min(a, b), last: max(a, b) } }
 pub fn Span.length(self) -> Int { @last - @first + 1 }
+pub fn Span.days(self) -> List<Day> { List.filled_by(max(@length(), 0), i => @first + i) }
 pub fn Span.has(self, day: Day) -> Bool { @first <= day <= @last }
 pub fn Span.overlaps(self, other: Span) -> Bool { @first <= other.last and other.first <= @last }
 

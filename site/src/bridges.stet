@@ -1,0 +1,100 @@
+// Finds the few days off that join weekends and holidays into a long break.
+import ./calendar { Brush, Calendar, Halves }
+import ./dates { Day, Span, year_of }
+import ./outlook { Outlook }
+import ./plan { Plan }
+
+// Taking off the working time in `leave`, for `cost`, frees all of `whole`. `booked` is the leave
+// that's in that break already, and `holidays` are the days in it that a holiday frees.
+pub data Bridge { key leave: Span, whole: Span, cost: Halves, booked: Halves, holidays: List<Day> }
+
+pub table Order | label: Str {
+  value         | "Best value"
+  length        | "Longest"
+}
+
+// A bridge's leave has to begin `within` these days.
+pub data Search { within: Span, max_cost: Halves, order: Order = :value }
+
+// Every bridge that fits the search, whether or not she can afford it, best first.
+fn candidates(outlook: Outlook, search: Search) -> List<Bridge> {
+  calendar = outlook.calendar
+  var found = List<Bridge>()
+  for first in max(search.within.first, outlook.span.first)..=search.within.last {
+    if calendar.agenda(first).is_off() or not calendar.agenda(first - 1).is_off() { continue }
+    var cost = 0
+    for last in first..=outlook.span.last {
+      work = calendar.agenda(last).count(:work)
+      cost += work
+      if cost > search.max_cost { break }
+      if work > 0 and calendar.agenda(last + 1).is_off() {
+        found.push(bridge_over(outlook, Span { first, last }))
+      }
+    }
+  }
+
+  found.retain(bridge => not bridge.holidays.is_empty())
+  found.sort_with((a, b) => search.order.prefers(a, b))
+  found
+}
+
+fn bridge_over(outlook: Outlook, leave: Span) -> Bridge {
+  (calendar, whole) = (outlook.calendar, outlook.break_around(leave))
+  Bridge {
+    leave,
+    whole,
+    cost: calendar.total(leave, agenda => agenda.count(:work)),
+    booked: calendar.total(whole, agenda => agenda.leave()),
+    holidays: whole.days().filter(day => calendar.agenda(day).count(:holiday) > 0),
+  }
+}
+
+// Value is days off for each day of leave. It counts the leave that's booked already, or adding a
+// week to a long vacation would always look like the best bargain.
+fn Order.prefers(self, a: Bridge, b: Bridge) -> Bool {
+  value_lead = a.whole.length() * (b.cost + b.booked) - b.whole.length() * (a.cost + a.booked)
+  length_lead = a.whole.length() - b.whole.length()
+  match self {
+    :value => (value_lead, length_lead) > (0, 0)
+    :length => (length_lead, value_lead) > (0, 0)
+  }
+}
+
+// The best bridges that she can afford, leaving out any that overlaps a better one. Each is judged
+// by itself, so the list has to be made again after she takes one.
+pub fn suggest(outlook: Outlook, search: Search) -> List<Bridge> {
+  // A suggested bridge never overdraws the balance, on its own days or on any later one.
+  claim every bridge in result {
+    every entry in outlook.with_vacation(bridge.leave).entries {
+      entry.day < bridge.leave.first or entry.balance >= 0
+    }
+  }
+
+  var chosen = List<Bridge>()
+  for bridge in candidates(outlook, search) {
+    if chosen.any(better => better.whole.overlaps(bridge.whole)) { continue }
+    if outlook.with_vacation(bridge.leave).is_covered_from(bridge.leave.first) {
+      chosen.push(bridge)
+    }
+  }
+
+  chosen
+}
+
+// The plan may have changed since the bridge was suggested, so this returns false if she can no
+// longer afford it.
+pub fn book(edit plan: Plan, leave: Span) -> Bool {
+  claim if result {
+    every entry in plan.outlook(year_of(leave.last)).entries {
+      entry.day < leave.first or entry.balance >= 0
+    }
+  } else {
+    identical(plan, old plan)
+  }
+
+  var booked = plan
+  booked.fill(leave)
+  if not booked.outlook(year_of(leave.last)).is_covered_from(leave.first) { return false }
+  plan = booked
+  true
+}

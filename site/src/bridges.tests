@@ -1,0 +1,89 @@
+import ./allowance { Earning, Rate, Timing }
+import ./calendar { Part }
+import ./dates { date_of, year_span }
+import ./regions { Region }
+import ./samples { berlin, day, days }
+
+fn up_to(days_spent: Int) -> Search { Search { within: year_span(2027), max_cost: 2 * days_spent } }
+
+fn offers(plan: Plan, search: Search) -> List<Text> {
+  suggest(plan.outlook(2027), search)
+    .map(bridge => "{date_of(bridge.leave.first)}: {bridge.whole.length()} for {bridge.cost / 2}")
+}
+
+test "bridges come in order of value, and the earlier of two that overlap is kept" {
+  expect offers(berlin(), up_to(4))
+    == ["2027-05-07: 4 for 1", "2027-03-22: 10 for 4", "2027-05-18: 9 for 4"]
+}
+
+test "the longest can come first, and may take in several holidays" {
+  expect offers(berlin(), Search { ..up_to(10), order: :length })[..2]
+    == ["2027-05-07: 18 for 10", "2027-03-15: 17 for 9"]
+}
+
+test "a bridge waits for the days to be earned" {
+  var plan = berlin()
+  plan.allowance.from_last_year = 0
+  plan.allowance.earning = Earning { rate: 1 }
+
+  // The fourth day comes on April 1, so only the week after Easter will do.
+  expect offers(plan, up_to(4))[1] == "2027-03-30: 10 for 4"
+}
+
+test "a bridge isn't suggested if next year's vacation needs its days" {
+  var plan = berlin()
+  plan.allowance.earning = Earning { rate: 0 }
+  plan.allowance.carryover_month = none
+  expect offers(plan, up_to(4)) == ["2027-05-07: 4 for 1"]
+  plan.paint(each(days("2028-02-01", "2028-02-03"), days("2033-02-01", "2033-02-03")), Brush {})
+  expect offers(plan, up_to(4)) == []
+  expect not book(edit plan, days("2027-05-07", "2027-05-07"))
+}
+
+test "a bridge that's half painted costs only the rest" {
+  var plan = berlin()
+  plan.paint(days("2027-03-22", "2027-03-25"), Brush { kind: :unpaid, part: :morning })
+  expect offers(plan, up_to(2)) == ["2027-05-07: 4 for 1", "2027-03-22: 10 for 2"]
+  expect book(edit plan, days("2027-03-22", "2027-03-25"))
+  expect plan.outlook(2027).entries.sum(entry => entry.spent) == 4
+}
+
+test "there are no bridges in the past, before the start, or in a week with no work" {
+  expect offers(berlin(), Search { ..up_to(4), within: days("2027-05-08", "2027-12-31") })
+    == ["2027-05-18: 9 for 4"]
+  var plan = berlin()
+  plan.allowance.start = day("2027-06-01")
+  expect offers(plan, up_to(4)) == []
+  expect offers(Plan { ..berlin(), week: [:neither; 7] }, up_to(4)) == []
+}
+
+type Few = Int where 0 <= it <= 12
+type Offset = Int where 0 <= it <= 500
+
+test "each suggestion costs and frees what it says, and can be booked" (
+  terms: (Region, Timing, Few, Part),
+  strokes: [(Offset, Few, Brush); 6],
+) {
+  set_time_limit(120s)
+  (region, timing, quarters, friday) = terms
+  var plan = berlin()
+  plan.holidays.region = region
+  plan.week[4] = friday
+  plan.allowance.earning = Earning { rate: Rate.units(25 * quarters), timing }
+  for (offset, length, brush) in strokes {
+    first = plan.allowance.start + offset
+    plan.paint(Span { first, last: first + length }, brush)
+  }
+
+  before = plan.outlook(2027)
+  for bridge in suggest(before, up_to(4)) {
+    var booked = copy plan
+    expect book(edit booked, bridge.leave)
+    after = booked.outlook(2027)
+    expect after.entries.sum(entry => entry.spent)
+      == before.entries.sum(entry => entry.spent) + bridge.cost
+    expect bridge.whole.days().all(free => after.calendar.agenda(free).is_off())
+    expect not after.calendar.agenda(bridge.whole.first - 1).is_off()
+    expect not after.calendar.agenda(bridge.whole.last + 1).is_off()
+  }
+}

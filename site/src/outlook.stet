@@ -1,0 +1,41 @@
+// A calendar together with the balances that follow from it, for asking "what if?"
+import ./calendar { Brush, Calendar, Halves }
+import ./dates { Day, Span }
+import ./ledger { Entry, Grants }
+
+pub type Outlook {
+  pub readonly calendar: Calendar,
+  pub readonly grants: Grants,
+  pub readonly span: Span,
+  pub readonly entries: List<Entry>,
+}
+
+pub fn Outlook.new(take calendar: Calendar, take grants: Grants, span: Span) -> Outlook {
+  entries = ledger.entries(calendar, grants, span)
+  Outlook { calendar, grants, span, entries }
+}
+
+pub fn Outlook.with_vacation(self, days: Span) -> Outlook {
+  Outlook(@calendar.filled(days), @grants, @span)
+}
+
+// This is none before the balance is counted.
+pub fn Outlook.entry(self, day: Day) -> Entry? { @entries.get(day - @span.first) }
+
+pub fn Outlook.balance(self, day: Day) -> Halves? { @entry(day)?.balance }
+
+pub fn Outlook.is_covered_from(self, day: Day) -> Bool {
+  @entries.all(entry => entry.day < day or entry.balance >= 0)
+}
+
+// A week with no work in it would make a break endless, so one is followed only this far each way.
+const longest_reach = 3660
+
+// The whole break that she'd have if `days` were off, with the free days on both sides.
+pub fn Outlook.break_around(self, days: Span) -> Span {
+  var first = days.first, last = days.last
+  while days.first - first < longest_reach and @calendar.agenda(first - 1).is_off() { first -= 1 }
+  while last - days.last < longest_reach and @calendar.agenda(last + 1).is_off() { last += 1 }
+
+  Span { first, last }
+}
