@@ -1,0 +1,25 @@
+// Steps and questions that the page tests share. Their today is Monday, March 1, 2027.
+import json
+import test_tabs { BrowserTab, css, open_tab }
+import ./plan { Plan }
+import ./samples { day }
+
+pub fn open_with(plan: Plan) -> BrowserTab {
+  tab = open_tab("/")
+  tab.store(:local, "year-of-days-off", json.encode(plan))
+  tab.reload()
+  tab
+}
+
+pub fn cell(date: Str) -> Text { css("#day-{day(date)}") }
+
+// The days of a month that are drawn with these classes.
+pub fn marked(tab: BrowserTab, month: Int, classes: Str) -> Text {
+  tab.texts(css("#month-{month} .day{classes}")).join(" ")
+}
+
+pub fn vacation(tab: BrowserTab, month: Int) -> Text {
+  marked(tab, month, ".am-vacation.pm-vacation")
+}
+
+pub fn month_ends(tab: BrowserTab) -> Text { tab.texts(css("[role=group] .left")).join(" ") }

@@ -1,0 +1,69 @@
+.year { display: grid; gap: 13px; user-select: none; -webkit-user-select: none }
+
+.month { display: grid; grid-template-columns: 2.4rem minmax(0, 1fr) 2.7rem; align-items: center }
+.month h3 { margin: 0; font-size: 0.95rem }
+.heading { margin-bottom: -2px; color: var(--muted-foreground); font-size: 0.7rem; text-align: center }
+
+.days { position: relative; grid-column: 2; display: grid; grid-template-columns: repeat(37, minmax(0, 1fr)) }
+.weekday { display: none }
+
+.left { text-align: end; font-weight: 600; font-variant-numeric: tabular-nums }
+.left.overdrawn { color: var(--overdrawn) }
+
+.day {
+  position: relative;
+  display: grid;
+  place-items: center;
+  width: 100%;
+  height: 29px;
+  min-height: 0;
+  padding: 0;
+  border: 1px solid var(--sheet);
+  border-radius: 6px;
+  background: linear-gradient(135deg, var(--am) 50%, var(--pm) 50%) padding-box;
+  color: var(--foreground);
+  font-size: 0.75rem;
+  font-variant-numeric: tabular-nums;
+}
+
+.day:disabled { opacity: 0.35 }
+.day.am-rest.pm-rest { color: var(--muted-foreground) }
+.day.named { font-weight: 700; box-shadow: inset 0 -3px var(--holiday) }
+.day[aria-current="date"] { border: 2px solid var(--foreground); font-weight: 700 }
+.day.overdrawn { --vacation: var(--overdrawn-fill); font-weight: 700; text-decoration: underline wavy }
+
+/* A folded corner marks a day on which leave expires. */
+.day.expiry::after {
+  content: "";
+  position: absolute;
+  inset: -1px -1px auto auto;
+  border: 5px solid var(--expiring);
+  border-bottom-color: transparent;
+  border-left-color: transparent;
+}
+
+.am-work { --am: var(--work) }
+.pm-work { --pm: var(--work) }
+.am-rest { --am: var(--rest) }
+.pm-rest { --pm: var(--rest) }
+.am-holiday { --am: var(--holiday) }
+.pm-holiday { --pm: var(--holiday) }
+.am-vacation { --am: var(--vacation) }
+.pm-vacation { --pm: var(--vacation) }
+.am-sick { --am: var(--sick) }
+.pm-sick { --pm: var(--sick) }
+.am-family { --am: var(--family) }
+.pm-family { --pm: var(--family) }
+.am-unpaid { --am: var(--unpaid) }
+.pm-unpaid { --pm: var(--unpaid) }
+
+/* Where a month won't fit on one line, it wraps into weeks. */
+@container (width < 760px) {
+  .year { grid-template-columns: repeat(auto-fill, minmax(210px, 1fr)); gap: 20px }
+  .heading { display: none }
+  .month:not(.heading) { grid-template-columns: 1fr auto; align-content: start }
+  .days { grid-area: 2 / 1 / auto / -1; grid-template-columns: repeat(7, minmax(0, 1fr)) }
+  .weekday { display: block; color: var(--muted-foreground); font-size: 0.7rem; text-align: center }
+  .left::after { content: " left"; color: var(--muted-foreground); font-weight: 400 }
+  .day { height: 38px; font-size: 0.85rem }
+}

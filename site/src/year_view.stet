@@ -1,0 +1,67 @@
+// The wall calendar, with a row for each month and the weekdays lined up in columns.
+import ./calendar { Use }
+import ./dates { Day, date_of, month_span, weekday_of }
+import ./planner
+import ./words
+
+// A month of 31 days that starts on a Sunday needs this many.
+const columns = 37
+
+pub view YearView() {
+  <div class="year">
+    <div class="month heading" aria-hidden="true">
+      <div class="days">
+        for column in 0..columns {
+          <span>{words.weekday_names[column % 7].first_bytes(1)}</span>
+        }
+      </div>
+      <span class="left">"Left"</span>
+    </div>
+    for month in 1..=12 { <Month month={month}/> }
+  </div>
+}
+
+view Month(month: Int) {
+  live span = month_span(planner.year, month)
+
+  <div class="month" role="group" aria-label={words.month_name(month)}>
+    <h3>{words.short_month(month)}</h3>
+    <div class="days" id="month-{month}">
+      for name in words.weekday_names {
+        <span class="weekday" aria-hidden="true">{name.first_bytes(1)}</span>
+      }
+      for _blank in 0..weekday_of(@span.first) { <span></span> }
+      for day in @span.first..=@span.last { <DayCell day={day}/> }
+    </div>
+    if planner.outlook.balance(@span.last) is some(balance) {
+      <span class="left" class.overdrawn={balance < 0}>{words.number(balance)}</span>
+    }
+  </div>
+}
+
+fn color_name(use: Use) -> Literal {
+  match use {
+    :rest => "rest"
+    :holiday => "holiday"
+    :work => "work"
+    :leave(kind) => kind.name
+  }
+}
+
+view DayCell(day: Day) {
+  live agenda = planner.outlook.calendar.agenda(day)
+  live entry = planner.outlook.entry(day)
+
+  <button
+    id="day-{day}"
+    class="plain day am-{color_name(@agenda.morning)} pm-{color_name(@agenda.afternoon)}"
+    class.named={planner.outlook.calendar.holidays.has(day)}
+    class.overdrawn={@entry is some(entry) and entry.spent > 0 and entry.balance < 0}
+    class.expiry={(@entry?.expired else 0) > 0}
+    aria-label={words.describe_day(planner.outlook.calendar, day)}
+    aria-current={if day == planner.today { "date" } else { "false" }}
+    disabled={@entry is none}
+  >
+    "{date_of(day).day}"
+  </button>
+}
