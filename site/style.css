@@ -21,7 +21,7 @@
   --expiring: light-dark(#b4530a, #ffab5c);
 }
 
-body { background: var(--paper) }
+html, body { background: var(--paper) }
 
 .app { max-width: 1640px; margin-inline: auto; padding: 0 20px 24px }
 
@@ -42,3 +42,9 @@ main { display: grid; grid-template-columns: minmax(0, 1fr) 360px; align-items: 
   border-radius: 14px;
   background: var(--sheet);
 }
+
+.swatch { display: inline-block; flex: none; width: 12px; height: 12px; border-radius: 4px }
+.swatch.vacation { background: var(--vacation) }
+.swatch.sick { background: var(--sick) }
+.swatch.family { background: var(--family) }
+.swatch.unpaid { background: var(--unpaid) }

@@ -1,19 +1,25 @@
 import icons { Icon }
+import widgets/tooltips
+import ./commands
 import ./dates
 import ./planner
+import ./toolbar { Readout, Toolbar }
 import ./year_view { YearView }
 
 view Page() {
-  <div class="app">
+  <div class="app" on.keydown={commands.press(event)}>
     <header class="top">
       <h1><Icon name={icons.sun}/>"Year of Days Off"</h1>
       <YearPicker/>
     </header>
     <main>
       <section class="board" aria-label="Calendar">
+        <Toolbar/>
         <YearView/>
+        <Readout/>
       </section>
     </main>
+    <tooltips.Tooltips/>
   </div>
 }
 

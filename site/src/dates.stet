@@ -17,6 +17,7 @@ pub fn Span.between(a: Day, b: Day) -> Span { Span { first: min(a, b), last: max
 pub fn Span.length(self) -> Int { @last - @first + 1 }
 pub fn Span.days(self) -> List<Day> { List.filled_by(max(@length(), 0), i => @first + i) }
 pub fn Span.has(self, day: Day) -> Bool { @first <= day <= @last }
+pub fn Span.nearest(self, day: Day) -> Day { day.clamp(@first, @last) }
 pub fn Span.overlaps(self, other: Span) -> Bool { @first <= other.last and other.first <= @last }
 
 pub fn day_of(year: Int, month: Int, day_of_month: Int) -> Day {

@@ -19,6 +19,10 @@ pub fn Outlook.with_vacation(self, days: Span) -> Outlook {
   Outlook(@calendar.filled(days), @grants, @span)
 }
 
+pub fn Outlook.with_sweep(self, days: Span, brush: Brush) -> Outlook {
+  Outlook(@calendar.swept(days, brush), @grants, @span)
+}
+
 // This is none before the balance is counted.
 pub fn Outlook.entry(self, day: Day) -> Entry? { @entries.get(day - @span.first) }
 

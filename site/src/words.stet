@@ -23,6 +23,13 @@ pub fn short_month(month: Int) -> Text { month_name(month).first_bytes(3) }
 
 pub fn short_date(day: Day) -> Text { "{short_month(date_of(day).month)} {date_of(day).day}" }
 
+pub fn range(span: Span) -> Text {
+  (first, last) = (date_of(span.first), date_of(span.last))
+  if first == last { return short_date(span.first) }
+  if first.year_month() == last.year_month() { return "{short_date(span.first)} – {last.day}" }
+  "{short_date(span.first)} – {short_date(span.last)}"
+}
+
 pub fn long_date(day: Day) -> Text {
   date = date_of(day)
   "{weekday_names[weekday_of(day)]}, {month_name(date.month)} {date.day}"

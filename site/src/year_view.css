@@ -1,4 +1,4 @@
-.year { display: grid; gap: 13px; user-select: none; -webkit-user-select: none }
+.year { display: grid; gap: 13px; touch-action: pan-y pinch-zoom; user-select: none; -webkit-user-select: none }
 
 .month { display: grid; grid-template-columns: 2.4rem minmax(0, 1fr) 2.7rem; align-items: center }
 .month h3 { margin: 0; font-size: 0.95rem }
@@ -26,6 +26,7 @@
   font-variant-numeric: tabular-nums;
 }
 
+.day:hover:enabled { border-color: var(--muted-foreground) }
 .day:disabled { opacity: 0.35 }
 .day.am-rest.pm-rest { color: var(--muted-foreground) }
 .day.named { font-weight: 700; box-shadow: inset 0 -3px var(--holiday) }

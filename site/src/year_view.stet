@@ -1,15 +1,17 @@
 // The wall calendar, with a row for each month and the weekdays lined up in columns.
 import ./calendar { Use }
 import ./dates { Day, date_of, month_span, weekday_of }
+import ./painter
 import ./planner
+import ./sweep_area { SweepArea }
 import ./words
 
 // A month of 31 days that starts on a Sunday needs this many.
 const columns = 37
 
 pub view YearView() {
-  <div class="year">
-    <div class="month heading" aria-hidden="true">
+  <SweepArea class="year">
+    <div class="month heading" id="weekdays" aria-hidden="true">
       <div class="days">
         for column in 0..columns {
           <span>{words.weekday_names[column % 7].first_bytes(1)}</span>
@@ -18,7 +20,7 @@ pub view YearView() {
       <span class="left">"Left"</span>
     </div>
     for month in 1..=12 { <Month month={month}/> }
-  </div>
+  </SweepArea>
 }
 
 view Month(month: Int) {
@@ -33,7 +35,7 @@ view Month(month: Int) {
       for _blank in 0..weekday_of(@span.first) { <span></span> }
       for day in @span.first..=@span.last { <DayCell day={day}/> }
     </div>
-    if planner.outlook.balance(@span.last) is some(balance) {
+    if painter.preview.balance(@span.last) is some(balance) {
       <span class="left" class.overdrawn={balance < 0}>{words.number(balance)}</span>
     }
   </div>
@@ -49,18 +51,22 @@ fn color_name(use: Use) -> Literal {
 }
 
 view DayCell(day: Day) {
-  live agenda = planner.outlook.calendar.agenda(day)
-  live entry = planner.outlook.entry(day)
+  live agenda = painter.preview.calendar.agenda(day)
+  live entry = painter.preview.entry(day)
 
   <button
     id="day-{day}"
     class="plain day am-{color_name(@agenda.morning)} pm-{color_name(@agenda.afternoon)}"
-    class.named={planner.outlook.calendar.holidays.has(day)}
+    class.named={painter.preview.calendar.holidays.has(day)}
     class.overdrawn={@entry is some(entry) and entry.spent > 0 and entry.balance < 0}
     class.expiry={(@entry?.expired else 0) > 0}
-    aria-label={words.describe_day(planner.outlook.calendar, day)}
+    aria-label={words.describe_day(painter.preview.calendar, day)}
     aria-current={if day == planner.today { "date" } else { "false" }}
     disabled={@entry is none}
+    tabindex={if day == sweep_area.cursor { 0 } else { -1 }}
+    on.click={if event.click_count == 0 { sweep_area.activate(day) }}
+    on.focus={sweep_area.focus(day)}
+    on.blur={sweep_area.blur(day)}
   >
     "{date_of(day).day}"
   </button>

@@ -1,0 +1,104 @@
+import test_tabs { BrowserTab, css, open_tab }
+import ./samples { berlin, day }
+import ./screens { cell, marked, month_ends, open_with, vacation }
+
+with test_tabs
+
+fn hold(tab: BrowserTab, from: Str, to: Str) {
+  tab.hover(cell(from))
+  tab.pointer_down()
+  tab.point_at(cell(to), 8.0, 15.0)
+}
+
+fn readout(tab: BrowserTab) -> Text { tab.texts(css("#readout"))[0] }
+
+test "a sweep shows its cost as it goes, runs backward across months, and is saved" {
+  tab = open_with(berlin())
+  hold(tab, "2027-04-02", "2027-03-25")
+  expect readout(tab) == "Mar 25 – Apr 2 costs 5 days, for 11 off in a row"
+  expect month_ends(tab).starts_with("5 7 6 6 8 ")
+  tab.pointer_up()
+  tab.reload()
+  expect vacation(tab, 3) == "25 30 31" and vacation(tab, 4) == "1 2"
+  hold(tab, "2027-04-01", "2027-04-02")
+  expect readout(tab) == "Apr 1 – 2 gives back 2 days"
+  tab.pointer_up()
+  expect vacation(tab, 4) == ""
+}
+
+test "pointing at a day tells its balance" {
+  tab = open_with(berlin())
+  tab.hover(cell("2027-03-31"))
+  expect readout(tab) == "Wednesday, March 31: work · 6 days left after losing 3 to expiry"
+}
+
+test "half days, other kinds and the eraser" {
+  tab = open_with(berlin())
+  tab.click("Morning")
+  tab.drag(cell("2027-01-04"), cell("2027-01-07"))
+  tab.click("Sick")
+  tab.click("Afternoon")
+  tab.click(cell("2027-01-05"))
+  tab.click("Erase")
+  tab.click("Whole day")
+  tab.click(cell("2027-01-06"))
+  expect marked(tab, 1, ".am-vacation") == "4 5 7" and marked(tab, 1, ".pm-sick") == "5"
+  expect month_ends(tab).starts_with("3½ 5½ 6 ")
+}
+
+test "Escape abandons a sweep" {
+  tab = open_with(berlin())
+  hold(tab, "2027-06-01", "2027-06-03")
+  expect vacation(tab, 6) == "1 2 3"
+  tab.press("escape")
+  tab.point_at(cell("2027-06-04"), 8.0, 15.0)
+  tab.pointer_up()
+  expect vacation(tab, 6) == "" and tab.is_disabled("Undo")
+}
+
+test "a finger sweeps, a second finger is ignored, and a scroll paints nothing" {
+  tab = open_with(berlin())
+  tab.finger_down(cell("2027-02-01"), 8.0, 15.0)
+  tab.finger_move(cell("2027-02-03"), 8.0, 15.0)
+  tab.finger_down(cell("2027-02-17"), 8.0, 15.0, finger: 2)
+  tab.finger_up(finger: 2)
+  tab.finger_up()
+  tab.finger_down(cell("2027-02-10"), 8.0, 15.0)
+  tab.cancel_touch()
+  expect vacation(tab, 2) == "1 2 3"
+}
+
+test "the keyboard sweeps with Shift, and abandons the sweep if the focus leaves" {
+  tab = open_with(berlin())
+  tab.resize(1440, 900)
+  tab.focus(cell("2027-03-01"))
+  for key in ["right", "shift+right", "shift+right", "enter"] { tab.press(key) }
+  expect vacation(tab, 3) == "2 3 4"
+  for key in ["down", "f", "m", "space"] { tab.press(key) }
+  expect marked(tab, 4, ".am-family.pm-work") == "1"
+  for key in ["shift+right", "shift+tab"] { tab.press(key) }
+  expect marked(tab, 4, ".am-family") == "1"
+}
+
+test "days before the balance is counted can't be painted" {
+  var plan = berlin()
+  plan.allowance.start = day("2027-02-03")
+  tab = open_with(plan)
+  hold(tab, "2027-02-04", "2027-02-18")
+  tab.point_at(cell("2027-02-18"), 8.0, -28.0)  // This is in January's row.
+  tab.pointer_up()
+  expect vacation(tab, 1) == "" and vacation(tab, 2) == "3 4"
+}
+
+test "Undo and Redo go a sweep at a time, and never take back another tab's work" {
+  tab = open_with(berlin())
+  tab.drag(cell("2027-06-01"), cell("2027-06-03"))
+  tab.click(cell("2027-06-08"))
+  tab.click("Undo")
+  expect vacation(tab, 6) == "1 2 3"
+  tab.press("ctrl+z")
+  tab.click("Redo")
+  expect vacation(tab, 6) == "1 2 3"
+  open_tab("/").click(cell("2027-06-10"))
+  expect vacation(tab, 6) == "1 2 3 10" and tab.is_disabled("Undo")
+}
