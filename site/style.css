@@ -33,9 +33,10 @@ html, body { background: var(--paper) }
 
 main { display: grid; grid-template-columns: minmax(0, 1fr) 360px; align-items: start; gap: 16px }
 
-.board {
+.board, .panel {
   container-type: inline-size;
   display: grid;
+  grid-template-columns: minmax(0, 1fr);
   gap: 10px;
   padding: 14px 18px;
   border: 1px solid var(--border);

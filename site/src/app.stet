@@ -1,8 +1,10 @@
 import icons { Icon }
 import widgets/tooltips
+import ./balance_chart { BalanceChart }
 import ./commands
 import ./dates
 import ./planner
+import ./summary { Summary }
 import ./toolbar { Readout, Toolbar }
 import ./year_view { YearView }
 
@@ -17,7 +19,11 @@ view Page() {
         <Toolbar/>
         <YearView/>
         <Readout/>
+        <BalanceChart/>
       </section>
+      <aside class="panel" aria-label="Your year">
+        <Summary/>
+      </aside>
     </main>
     <tooltips.Tooltips/>
   </div>

@@ -43,3 +43,16 @@ pub fn Outlook.break_around(self, days: Span) -> Span {
 
   Span { first, last }
 }
+
+// The longest break that has some vacation on one of `days`.
+pub fn Outlook.longest_break(self, days: Span) -> Span? {
+  var breaks = List<Span>()
+  for day in days.first..=days.last {
+    if breaks.last() is some(latest) and latest.has(day) { continue }
+    if @calendar.cost(day) > 0 and @calendar.agenda(day).is_off() {
+      breaks.push(@break_around(Span.between(day, day)))
+    }
+  }
+
+  breaks.max_by(span => span.length())
+}

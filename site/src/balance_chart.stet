@@ -1,0 +1,63 @@
+// The running balance through the year, with what expires and what's overdrawn.
+import ./chart_layout { Scale }
+import ./dates { month_span }
+import ./ledger { Entry }
+import ./painter
+import ./planner
+import ./words
+
+live entries = ledger.within(painter.preview.entries, planner.days)
+
+// The saved balance stays on show beside a preview, so that she can compare them.
+live saved_entries = ledger.within(planner.outlook.entries, planner.days)
+live scale = Scale(planner.days, @entries + @saved_entries)
+
+pub view BalanceChart() {
+  <div
+    class="chart"
+    role="img"
+    aria-label="The vacation balance through {planner.year}"
+    on.pointermove={painter.point_at(@scale.day_at(event.x / event.width))}
+    on.pointerleave={painter.point_at(none)}
+  >
+    for tick in @scale.ticks() {
+      <div class="tick" style.top="{@scale.y(tick)}%"><span>{words.number(tick)}</span></div>
+    }
+    for month in 1..=12 {
+      <span class="month-label" style.left="{@scale.x(month_span(planner.year, month).first)}%">
+        {words.short_month(month)}
+      </span>
+    }
+    <Areas/>
+    for entry in @entries.filter(entry => entry.expired > 0) { <Loss entry={entry}/> }
+    if painter.pointed is some(day) and planner.days.has(day) {
+      <div class="crosshair" style.left="{@scale.x(day)}%"></div>
+    }
+  </div>
+}
+
+view Areas() {
+  live outline = @scale.outline(@entries)
+
+  <svg viewBox="0 0 100 100" preserveAspectRatio="none">
+    <clipPath id="above-zero">
+      <rect x="-1" y="-5" width="102" height={@scale.y(0) + 5.0}/>
+    </clipPath>
+    <clipPath id="below-zero"><rect x="-1" y={@scale.y(0)} width="102" height="105"/></clipPath>
+    if @saved_entries != @entries { <path class="saved" d={@scale.outline(@saved_entries)}/> }
+    <path class="credit" d={@outline} clip-path="url(#above-zero)"/>
+    <path class="debt" d={@outline} clip-path="url(#below-zero)"/>
+  </svg>
+}
+
+view Loss(entry: Entry) {
+  <div
+    class="loss"
+    class.late={@scale.x(entry.day) > 85.0}
+    style.left="{@scale.x(entry.day + 1)}%"
+    style.top="{@scale.y(entry.balance + entry.expired)}%"
+    style.bottom="{100.0 - @scale.y(entry.balance)}%"
+  >
+    <span>"{words.number(entry.expired)} lost"</span>
+  </div>
+}

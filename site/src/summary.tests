@@ -1,0 +1,33 @@
+import test_tabs { css }
+import ./calendar { Brush }
+import ./samples { berlin, days }
+import ./screens { open_with }
+
+with test_tabs
+
+test "with nothing planned, all but the carryover would expire" {
+  tab = open_with(berlin())
+  expect tab.texts(css(".figures dd")) == ["27", "0", "22", "5"]
+  expect tab.texts(css(".notices li"))
+    == ["3 days would expire unused after Mar 31.", "19 days would expire unused after Dec 31."]
+}
+
+test "overdrafts are told with their dates, even next year's" {
+  var plan = berlin()
+  plan.paint(days("2027-01-04", "2027-01-15"), Brush {})
+  plan.paint(days("2027-06-01", "2027-06-01"), Brush { part: :morning })
+  plan.paint(days("2027-09-01", "2027-09-30"), Brush { kind: :sick })
+  plan.paint(days("2028-01-03", "2028-01-12"), Brush {})
+  tab = open_with(plan)
+  expect tab.texts(css(".figures dd")) == ["27", "10½", "11½", "5"]
+  expect tab.texts(css(".notices li")) == [
+    "Overdrawn from Jan 11 until Apr 1, by up to 5 days.",
+    "Overdrawn from Jan 12, 2028 until Feb 1, 2028, by up to 1 day.",
+    "11½ days would expire unused after Dec 31.",
+    "Longest break: 17 days, Jan 1 – 17.",
+  ]
+  tab.click("Next year")
+  expect tab.texts(css(".figures dd")) == ["29", "8", "16", "5"]
+  expect tab.texts(css(".notices .overdrawn"))
+    == ["Overdrawn from Jan 12 until Feb 1, by up to 1 day."]
+}
