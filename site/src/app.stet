@@ -1,6 +1,8 @@
 import icons { Icon }
+import widgets/toasts
 import widgets/tooltips
 import ./balance_chart { BalanceChart }
+import ./bridge_list { BridgeList }
 import ./commands
 import ./dates
 import ./planner
@@ -23,9 +25,11 @@ view Page() {
       </section>
       <aside class="panel" aria-label="Your year">
         <Summary/>
+        <BridgeList/>
       </aside>
     </main>
     <tooltips.Tooltips/>
+    <toasts.ToastList/>
   </div>
 }
 

@@ -6,7 +6,7 @@ import ./plan { Plan }
 
 // Taking off the working time in `leave`, for `cost`, frees all of `whole`. `booked` is the leave
 // that's in that break already, and `holidays` are the days in it that a holiday frees.
-pub data Bridge { key leave: Span, whole: Span, cost: Halves, booked: Halves, holidays: List<Day> }
+pub data Bridge { leave: Span, whole: Span, cost: Halves, booked: Halves, holidays: List<Day> }
 
 pub table Order | label: Str {
   value         | "Best value"

@@ -44,8 +44,8 @@ pub fn Outlook.break_around(self, days: Span) -> Span {
   Span { first, last }
 }
 
-// The longest break that has some vacation on one of `days`.
-pub fn Outlook.longest_break(self, days: Span) -> Span? {
+// The breaks that have some vacation on one of `days`.
+pub fn Outlook.breaks(self, days: Span) -> List<Span> {
   var breaks = List<Span>()
   for day in days.first..=days.last {
     if breaks.last() is some(latest) and latest.has(day) { continue }
@@ -54,5 +54,5 @@ pub fn Outlook.longest_break(self, days: Span) -> Span? {
     }
   }
 
-  breaks.max_by(span => span.length())
+  breaks
 }

@@ -2,6 +2,7 @@
 import ./calendar { Brush, Kind, Part }
 import ./dates { Day, Span }
 import ./planner
+import ./suggestions
 
 pub var brush = Brush {}
 
@@ -13,9 +14,11 @@ data Sweep { anchor: Day, tip: Day }
 var sweep: Sweep? = none
 pub live swept: Span? = @sweep.map(sweep => Span.between(sweep.anchor, sweep.tip))
 
-// The plan as it would be if she let go now.
+// The plan as it would be if she let go now, or took the bridge that she's pointing at.
 pub live preview = if @swept is some(span) {
   planner.outlook.with_sweep(span, @brush)
+} else if suggestions.considered is some(bridge) {
+  planner.outlook.with_vacation(bridge.leave)
 } else {
   planner.outlook
 }

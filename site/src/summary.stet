@@ -8,7 +8,7 @@ import ./words
 live entries = planner.outlook.entries
 
 pub view Summary() {
-  live longest = planner.outlook.longest_break(planner.counted)
+  live longest = planner.outlook.breaks(planner.counted).max_by(span => span.length())
 
   totals = ledger.statement(@entries, planner.days) else return
 

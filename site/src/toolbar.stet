@@ -4,6 +4,7 @@ import ./calendar { Kind, Part }
 import ./dates { Day, Span }
 import ./painter
 import ./planner
+import ./suggestions
 import ./words
 
 pub view Toolbar() {
@@ -54,6 +55,10 @@ pub view Readout() {
   <p id="readout">
     if painter.swept is some(span) {
       <strong>{describe_sweep(span)}</strong>
+    } else if suggestions.considered is some(bridge) {
+      <strong>
+        "Preview: take {words.range(bridge.leave)}, and be off {words.range(bridge.whole)}"
+      </strong>
     } else if painter.pointed is some(day) {
       {describe_balance(day)}
     } else {

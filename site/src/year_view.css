@@ -33,6 +33,40 @@
 .day[aria-current="date"] { border: 2px solid var(--foreground); font-weight: 700 }
 .day.overdrawn { --vacation: var(--overdrawn-fill); font-weight: 700; text-decoration: underline wavy }
 
+.day.in-break { --rest: color-mix(in srgb, var(--vacation) 35%, var(--sheet)) }
+.day.suggested.am-vacation.pm-vacation { background: color-mix(in srgb, var(--vacation) 60%, var(--sheet)) }
+.day.suggested:not(:focus-visible) { outline: 1px dashed var(--primary-text); outline-offset: -2px }
+
+.arch {
+  position: absolute;
+  inset: -9px 0 auto;
+  display: flex;
+  justify-content: center;
+  height: 9px;
+  border: 1.5px solid var(--primary-text);
+  border-bottom: 0;
+  border-radius: 40px 40px 0 0 / 9px 9px 0 0;
+}
+
+.arch.continued { border-left: 0; border-top-left-radius: 0 }
+.arch.continues { border-right: 0; border-top-right-radius: 0 }
+
+.keystone {
+  flex: none;
+  width: auto;
+  height: 14px;
+  min-height: 0;
+  margin-top: -6px;
+  padding: 0 7px;
+  border-radius: 7px;
+  background: var(--primary);
+  color: var(--primary-foreground);
+  font-size: 0.66rem;
+  font-weight: 700;
+  line-height: 14px;
+  white-space: nowrap;
+}
+
 /* A folded corner marks a day on which leave expires. */
 .day.expiry::after {
   content: "";
@@ -61,7 +95,7 @@
 /* Where a month won't fit on one line, it wraps into weeks. */
 @container (width < 760px) {
   .year { grid-template-columns: repeat(auto-fill, minmax(210px, 1fr)); gap: 20px }
-  .heading { display: none }
+  .heading, .arch { display: none }
   .month:not(.heading) { grid-template-columns: 1fr auto; align-content: start }
   .days { grid-area: 2 / 1 / auto / -1; grid-template-columns: repeat(7, minmax(0, 1fr)) }
   .weekday { display: block; color: var(--muted-foreground); font-size: 0.7rem; text-align: center }

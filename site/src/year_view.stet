@@ -1,13 +1,18 @@
 // The wall calendar, with a row for each month and the weekdays lined up in columns.
+import ./bridge_list { BridgeButton }
+import ./bridges { Bridge }
 import ./calendar { Use }
-import ./dates { Day, date_of, month_span, weekday_of }
+import ./dates { Day, Span, date_of, month_span, weekday_of }
 import ./painter
 import ./planner
+import ./suggestions
 import ./sweep_area { SweepArea }
 import ./words
 
 // A month of 31 days that starts on a Sunday needs this many.
 const columns = 37
+
+live breaks = painter.preview.breaks(planner.counted)
 
 pub view YearView() {
   <SweepArea class="year">
@@ -34,9 +39,37 @@ view Month(month: Int) {
       }
       for _blank in 0..weekday_of(@span.first) { <span></span> }
       for day in @span.first..=@span.last { <DayCell day={day}/> }
+      for bridge in suggestions.offered key bridge.leave.first {
+        if bridge.whole.overlaps(@span) { <Arch bridge={bridge} month={@span}/> }
+      }
     </div>
     if painter.preview.balance(@span.last) is some(balance) {
       <span class="left" class.overdrawn={balance < 0}>{words.number(balance)}</span>
+    }
+  </div>
+}
+
+// The part of a bridge's arch that's over one month.
+view Arch(bridge: Bridge, month: Span) {
+  live first_column = 1 + weekday_of(month.first)
+
+  <div
+    class="arch"
+    on.pointerdown={event.stop_propagation()}
+    class.continued={bridge.whole.first < month.first}
+    class.continues={bridge.whole.last > month.last}
+    style.grid-column-start="{@first_column + month.nearest(bridge.whole.first) - month.first}"
+    style.grid-column-end="{@first_column + month.nearest(bridge.whole.last) - month.first + 1}"
+  >
+    if month.has(bridge.leave.first) {
+      <BridgeButton
+        bridge={bridge}
+        class="plain keystone"
+        tabindex="-1"
+        aria-label="Take {words.range(bridge.whole)} off for {words.amount(bridge.cost)}"
+      >
+        "{bridge.whole.length()} for {words.number(bridge.cost)}"
+      </BridgeButton>
     }
   </div>
 }
@@ -59,6 +92,11 @@ view DayCell(day: Day) {
     class="plain day am-{color_name(@agenda.morning)} pm-{color_name(@agenda.afternoon)}"
     class.named={painter.preview.calendar.holidays.has(day)}
     class.overdrawn={@entry is some(entry) and entry.spent > 0 and entry.balance < 0}
+    class.in-break={@breaks.any(span => span.has(day))}
+    class.suggested={
+      not planner.outlook.calendar.agenda(day).is_off()
+        and suggestions.offered.any(bridge => bridge.leave.has(day))
+    }
     class.expiry={(@entry?.expired else 0) > 0}
     aria-label={words.describe_day(painter.preview.calendar, day)}
     aria-current={if day == planner.today { "date" } else { "false" }}

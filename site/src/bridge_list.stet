@@ -1,0 +1,92 @@
+// The suggested bridges, as cards beside the calendar.
+import ./bridges { Bridge, Order }
+import ./calendar { Agenda }
+import ./planner
+import ./suggestions
+import ./words
+
+pub view BridgeList() {
+  <div class="search">
+    <label>
+      "Spend up to {words.amount(2 * suggestions.max_days)}"
+      <input
+        type="range"
+        aria-label="Most days to spend on a bridge"
+        min="1"
+        max="10"
+        value={suggestions.max_days}
+        on.input={suggestions.set_max_days(value)}
+      />
+    </label>
+    <div class="segmented" role="group" aria-label="Order">
+      for order in Order.all {
+        <button
+          class="small"
+          aria-pressed={suggestions.order == order}
+          on.click={suggestions.set_order(order)}
+        >
+          {order.label}
+        </button>
+      }
+    </div>
+  </div>
+  <ul class="bridges" tabindex="-1">
+    for bridge in suggestions.offered key bridge.leave.first { <Card bridge={bridge}/> }
+  </ul>
+  if suggestions.offered.is_empty() { <p class="empty">{why_none()}</p> }
+}
+
+fn why_none() -> Text {
+  ahead = suggestions.search.within
+  if ahead.length() <= 0 {
+    return "This year is over. Look for bridges in the next one."
+  }
+
+  if planner.outlook.calendar.total(ahead, agenda => agenda.count(:holiday)) == 0 {
+    return "A bridge needs a holiday on a working day, and the rest of this year has none."
+  }
+
+  if not planner.outlook.is_covered_from(ahead.first) {
+    return "Your plan is overdrawn. Erase some vacation to make room for a bridge."
+  }
+
+  "No bridge of this size fits your balance."
+}
+
+// Previews a bridge while it's pointed at, and books it when it's pressed.
+pub view BridgeButton(bridge: Bridge, children: view(), ...button) {
+  <button
+    on.pointermove={suggestions.consider(bridge.leave)}
+    on.pointerleave={suggestions.consider(none)}
+    on.focus={suggestions.consider(bridge.leave)}
+    on.blur={suggestions.consider(none)}
+    // The second click of a double click would land on the bridge that moved into this one's place.
+    on.click={if event.click_count <= 1 { suggestions.accept(bridge) }}
+    ...
+  >
+    children()
+  </button>
+}
+
+view Card(bridge: Bridge) {
+  live calendar = planner.outlook.calendar
+  live occasions = bridge.holidays.filter_map(day => @calendar.holidays.get(day)?.name)
+  live more = if bridge.booked > 0 { " more" } else { "" }
+
+  <li>
+    <BridgeButton bridge={bridge} class="plain bridge">
+      <strong>"{bridge.whole.length()} days off for {words.number(bridge.cost)}{@more}"</strong>
+      <span class="accept">"Take it"</span>
+      <small>"{words.range(bridge.whole)} · {@occasions.join(", ")}"</small>
+      <span class="strip" aria-hidden="true">
+        for day in bridge.whole.days() { <span class={strip_color(@calendar.agenda(day))}></span> }
+      </span>
+    </BridgeButton>
+  </li>
+}
+
+fn strip_color(agenda: Agenda) -> Literal {
+  if not agenda.is_off() { return "to-take" }
+  if agenda.leave() > 0 { return "taken" }
+  if agenda.count(:holiday) > 0 { "holiday" } else { "rest" }
+}

@@ -1,0 +1,75 @@
+import test_tabs { BrowserTab, css, wait }
+import ./allowance { Earning }
+import ./calendar { Brush }
+import ./samples { berlin, days }
+import ./screens { cell, marked, month_ends, open_with, vacation }
+
+with test_tabs
+
+fn offers(tab: BrowserTab) -> List<Text> { tab.texts(css(".bridge strong")) }
+fn card(position: Int) -> Text { css(".bridges li:nth-child({position}) button") }
+
+test "bridges are listed, and outlined on the calendar" {
+  tab = open_with(berlin())
+  expect offers(tab) == ["4 days off for 1", "10 days off for 4", "9 days off for 4"]
+  expect tab.texts(css(".bridge small")) == [
+    "May 6 – 9 · Ascension Day",
+    "Mar 20 – 29 · Good Friday, Easter Monday",
+    "May 15 – 23 · Whit Monday",
+  ]
+  expect tab.count(css(".strip .to-take")) == 9 and tab.count(css(".strip .holiday")) == 4
+  expect marked(tab, 5, ".suggested") == "7 18 19 20 21"
+  tab.type("Most days to spend on a bridge", "6")
+  tab.click("Longest")
+  expect offers(tab)[0] == "12 days off for 6"
+}
+
+test "a bridge is previewed while it's pointed at, and painted when it's taken" {
+  tab = open_with(berlin())
+  tab.hover(card(2))
+  expect vacation(tab, 3) == "22 23 24 25" and month_ends(tab).starts_with("5 7 5 7 ")
+  tab.hover(css("h1"))
+  expect vacation(tab, 3) == ""
+  tab.click(card(2))
+  tab.reload()
+  expect vacation(tab, 3) == "22 23 24 25"
+  expect marked(tab, 3, ".in-break") == "20 21 22 23 24 25 26 27 28 29"
+  expect offers(tab) == ["4 days off for 1", "9 days off for 4", "16 days off for 4 more"]
+}
+
+test "an arch spans its break, and its label takes it" {
+  tab = open_with(berlin())
+  tab.resize(1440, 900)
+  arch = tab.bounding_box(css("#month-3 .arch"))
+  expect arch.x == tab.bounding_box(cell("2027-03-20")).x
+  expect arch.x + arch.width == tab.bounding_box(cell("2027-03-30")).x
+  tab.click("Take Mar 20 – 29 off for 4 days")
+  expect tab.texts(css(".figures dd"))[1] == "4" and vacation(tab, 3) == "22 23 24 25"
+}
+
+test "a double click takes one bridge" {
+  tab = open_with(berlin())
+  tab.point_at(card(1), 20.0, 20.0)
+  tab.double_click(card(1))
+  expect tab.texts(css(".figures dd"))[1] == "1"
+}
+
+test "taking one bridge withdraws those that she can no longer afford" {
+  var plan = berlin()
+  plan.allowance.earning = Earning { rate: 0 }
+  (plan.allowance.from_last_year, plan.allowance.from_this_year) = (0, 8)
+  tab = open_with(plan)
+  expect offers(tab).size == 3
+  tab.click(card(1))
+  expect offers(tab) == ["9 days off for 3 more"]
+  tab.click(card(1))
+  expect tab.is_visible("No bridge of this size fits your balance.")
+}
+
+test "an empty list says why" {
+  var plan = berlin()
+  plan.paint(days("2027-07-01", "2027-08-31"), Brush {})
+  expect open_with(plan).has_text(css(".empty"), "Your plan is overdrawn.")
+  plan.holidays.region = none
+  expect open_with(plan).has_text(css(".empty"), "A bridge needs a holiday")
+}
