@@ -1,4 +1,5 @@
 // The suggested bridges, as cards beside the calendar.
+import icons { Icon }
 import ./bridges { Bridge, Order }
 import ./calendar { Agenda }
 import ./planner
@@ -30,6 +31,11 @@ pub view BridgeList() {
       }
     </div>
   </div>
+  if suggestions.may_rescue {
+    <button class="primary" on.click={suggestions.rescue()}>
+      <Icon name={icons.wand_sparkles}/>"Spend my expiring days on bridges"
+    </button>
+  }
   <ul class="bridges" tabindex="-1">
     for bridge in suggestions.offered key bridge.leave.first { <Card bridge={bridge}/> }
   </ul>

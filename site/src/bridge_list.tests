@@ -73,3 +73,17 @@ test "an empty list says why" {
   plan.holidays.region = none
   expect open_with(plan).has_text(css(".empty"), "A bridge needs a holiday")
 }
+
+test "expiring days are spent in one step, which leaves the carryover whole" {
+  var plan = berlin()
+  plan.allowance.carryover_limit = 40
+  tab = open_with(plan)
+  tab.click("Spend my expiring days on bridges")
+  expect tab.is_visible("Rescued 5 days with 2 bridges.")
+  expect vacation(tab, 3) == "22 23 24 25" and vacation(tab, 5) == "7"
+  expect tab.texts(css(".figures dd")) == ["27", "5", "2", "20"]
+  tab.click("Spend my expiring days on bridges")
+  expect tab.is_visible("No bridge fits just the days that would expire. Paint those by hand.")
+  tab.click("Undo")
+  expect tab.texts(css(".figures dd")) == ["27", "0", "7", "20"]
+}

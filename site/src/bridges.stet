@@ -98,3 +98,28 @@ pub fn book(edit plan: Plan, leave: Span) -> Bool {
   plan = booked
   true
 }
+
+// Books the best bridge that only uses days which would expire by the end of the search, and goes
+// on until there's none. Returns those that it booked.
+pub fn rescue(edit plan: Plan, search: Search) -> List<Bridge> {
+  var booked = List<Bridge>()
+  while best_free_bridge(plan.outlook(year_of(search.within.last)), search) is some(bridge) {
+    if not book(edit plan, bridge.leave) { break }
+    booked.push(bridge)
+  }
+
+  booked
+}
+
+fn best_free_bridge(outlook: Outlook, search: Search) -> Bridge? {
+  end = search.within.last
+  for bridge in candidates(outlook, search) {
+    if bridge.leave.last > end { continue }
+    after = outlook.with_vacation(bridge.leave)
+    if after.balance(end) == outlook.balance(end) and after.is_covered_from(bridge.leave.first) {
+      return bridge
+    }
+  }
+
+  none
+}

@@ -87,3 +87,19 @@ test "each suggestion costs and frees what it says, and can be booked" (
     expect not after.calendar.agenda(bridge.whole.last + 1).is_off()
   }
 }
+
+test "a rescue spends only days that would expire, and overdraws nothing" (
+  region: Region,
+  timing: Timing,
+  quarters: Few,
+) {
+  set_time_limit(120s)
+  var plan = berlin()
+  plan.holidays.region = region
+  plan.allowance.earning = Earning { rate: Rate.units(25 * quarters), timing }
+  before = plan.outlook(2027).entries
+  cost = rescue(edit plan, up_to(4)).sum(bridge => bridge.cost)
+  after = plan.outlook(2027).entries
+  expect after.sum(entry => entry.expired) == before.sum(entry => entry.expired) - cost
+  expect after.all(entry => entry.balance >= 0)
+}

@@ -2,6 +2,7 @@
 import widgets/toasts
 import ./bridges { Bridge, Order, Search }
 import ./dates { Span }
+import ./ledger
 import ./planner
 import ./words
 
@@ -34,4 +35,22 @@ pub fn accept(bridge: Bridge) {
   } else {
     toasts.show("Your plan has changed, and that bridge would now overdraw it.", kind: :warning)
   }
+}
+
+live at_risk = ledger.within(planner.outlook.entries, @search.within).sum(entry => entry.expired)
+pub live may_rescue = @at_risk > 0 and not @offered.is_empty()
+
+pub fn rescue() {
+  wanted = @search
+  var booked = List<Bridge>()
+  planner.update(plan => booked = bridges.rescue(edit plan, wanted))
+  if booked.is_empty() {
+    return toasts.show("No bridge fits just the days that would expire. Paint those by hand.")
+  }
+
+  rescued = words.amount(booked.sum(bridge => bridge.cost))
+  toasts.show(
+    "Rescued {rescued} with {booked.size.with_noun("bridge", "bridges")}.",
+    kind: :success,
+  )
 }
