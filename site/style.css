@@ -49,3 +49,17 @@ main { display: grid; grid-template-columns: minmax(0, 1fr) 360px; align-items: 
 .swatch.sick { background: var(--sick) }
 .swatch.family { background: var(--family) }
 .swatch.unpaid { background: var(--unpaid) }
+
+.actions { display: flex; flex-wrap: wrap; align-items: center; gap: 4px; margin-inline-start: auto }
+.example { margin-inline-end: 6px; color: var(--muted-foreground); font-style: italic }
+
+.wide-dialog { width: min(640px, 100vw - 24px); max-width: none }
+
+.fields { display: flex; flex-flow: row wrap; align-items: end; gap: 6px 10px; margin: 0; padding: 0; border: 0 }
+.fields legend { margin-bottom: 4px; padding: 0; color: var(--primary-text); font-weight: 700 }
+.fields label { flex: 1 1 120px; min-width: 0; font-size: 0.85rem }
+.fields label.double { flex: 2 1 240px }
+.fields :is(input:not([type="checkbox"]), select) { width: 100%; min-width: 0 }
+.fields > small { flex-basis: 100%; color: var(--muted-foreground) }
+.fields.week { display: grid; grid-template-columns: repeat(auto-fill, minmax(120px, 1fr)) }
+.fields .off { background-color: var(--rest) }

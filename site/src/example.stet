@@ -25,7 +25,12 @@ pub fn example_plan(year: Int, time_zone: Str) -> Plan {
     carryover_month: 3,
   }
 
-  var plan = Plan { allowance, holidays: Holidays { region: likely_region(time_zone) } }
+  var plan = Plan {
+    allowance,
+    holidays: Holidays { region: likely_region(time_zone) },
+    is_example: true,
+  }
+
   plan.paint(week_days(day_of(year, 3, 10), 3, 3), Brush { part: :afternoon })
   plan.paint(week_days(day_of(year, 3, 10), 4, 4), Brush {})
   plan.paint(week_days(day_of(year, 4, 21), 0, 1), Brush { kind: :family })

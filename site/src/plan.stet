@@ -12,6 +12,7 @@ pub data Plan {
   allowance: Allowance,
   extras: List<Extra> = [],
   bookings: Map<PlanDay, Booking> = Map(),
+  is_example: Bool = false,
 }
 
 pub Plan is Json

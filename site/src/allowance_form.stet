@@ -1,0 +1,136 @@
+// The dialog for her working week and her allowance. Nothing changes until she saves it.
+import widgets/dialog
+import ./allowance { Period, Timing }
+import ./calendar { Part, Week }
+import ./planner
+import ./terms { Terms }
+import ./words
+
+pub view AllowanceForm(on.close, on.save) {
+  var week = planner.plan.week
+  var draft = Terms(planner.plan.allowance)
+  var erases_leave = planner.plan.is_example
+  var mistake = ""
+
+  fn save() {
+    if @week.all(part => part == :neither) {
+      @mistake = "Choose at least one working day."
+      return
+    }
+
+    entered = @draft.allowance() catch e {
+      @mistake = e.message
+      return
+    }
+
+    planner.update(plan => {
+      if plan.is_example and @erases_leave { plan.bookings = Map() }
+      plan.is_example = false
+      plan.week = @week
+      plan.allowance = entered
+    })
+
+    on.save()
+  }
+
+  <dialog.AlertDialog
+    class="wide-dialog"
+    aria-label="Your week and allowance"
+    on.close={on.close()}
+  >
+    <form on.submit={save()} on.input={@mistake = ""}>
+      <h2>"Your week and allowance"</h2>
+      <WeekFields week={edit @week}/>
+      <EarningFields draft={edit @draft}/>
+      <CarryoverFields draft={edit @draft}/>
+      <OpeningFields draft={edit @draft}/>
+      if planner.plan.is_example {
+        <label>
+          <input type="checkbox" checked={edit @erases_leave}/>
+          "Erase the leave that's painted on the example"
+        </label>
+      }
+      if not @mistake.is_empty() { <p class="alert danger" role="alert">{@mistake}</p> }
+      <footer>
+        <button type="button" on.click={on.close()}>"Cancel"</button>
+        <button class="primary">"Save"</button>
+      </footer>
+    </form>
+  </dialog.AlertDialog>
+}
+
+view WeekFields(edit week: Week) {
+  <fieldset class="fields week">
+    <legend>"When you work"</legend>
+    for weekday, name in words.weekday_names key weekday {
+      <label>
+        {name}
+        <select class.off={@week[weekday] == :neither} value={edit @week[weekday]}>
+          for part in Part.all { <option value={part.name}>{part.label}</option> }
+        </select>
+      </label>
+    }
+  </fieldset>
+}
+
+view EarningFields(edit draft: Terms) {
+  <fieldset class="fields">
+    <legend>"What you earn"</legend>
+    <label>"Days earned" <input inputmode="decimal" value={edit @draft.rate}/></label>
+    <label>
+      "In"
+      <select value={edit @draft.period}>
+        for period in Period.all { <option value={period.name}>{period.label}</option> }
+      </select>
+    </label>
+    <label class="double">
+      "Credited"
+      <select value={edit @draft.timing}>
+        for timing in Timing.all { <option value={timing.name}>{timing.label}</option> }
+      </select>
+    </label>
+    <small>
+      if @draft.earning() is some(earning) {
+        <output>"That's {words.amount(earning.after_months(12))} in a year."</output>
+      }
+      " Anything less than a half day is saved up until it makes one."
+    </small>
+  </fieldset>
+}
+
+view CarryoverFields(edit draft: Terms) {
+  <fieldset class="fields">
+    <legend>"What you can keep after December 31"</legend>
+    <label>
+      "Carryover limit, in days"
+      <input inputmode="decimal" placeholder="No limit" value={edit @draft.carryover_limit}/>
+    </label>
+    <label>
+      "Use them by"
+      <select value={edit @draft.carryover_month}>
+        <option value="">"No deadline"</option>
+        for month in 1..=12 {
+          <option value="{month}">"The end of {words.month_name(month)}"</option>
+        }
+      </select>
+    </label>
+  </fieldset>
+}
+
+view OpeningFields(edit draft: Terms) {
+  <fieldset class="fields">
+    <legend>"What you start with"</legend>
+    <label>"Count from" <input type="date" value={edit @draft.start}/></label>
+    <label>
+      "Days left from last year"
+      <input inputmode="decimal" placeholder="0" value={edit @draft.from_last_year}/>
+    </label>
+    <label>
+      "Days left from this year"
+      <input inputmode="decimal" placeholder="0" value={edit @draft.from_this_year}/>
+    </label>
+    <small>
+      "Leave out anything that's credited on that date, and any extra days that you list."
+    </small>
+  </fieldset>
+}

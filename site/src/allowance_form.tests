@@ -1,0 +1,76 @@
+import test_tabs { css, open_tab, role }
+import ./calendar { Brush }
+import ./samples { berlin, days }
+import ./screens { marked, month_ends, open_with, vacation }
+
+with test_tabs
+
+test "she replaces the example with her own terms" {
+  tab = open_tab("/")
+  tab.click("Make it mine")
+  tab.type("Days earned", "1.25")
+  expect tab.is_visible("That's 15 days in a year.")
+  tab.type("Credited", "On the last day of each month")
+  tab.type("Carryover limit, in days", "7.5")
+  tab.type("Use them by", "The end of June")
+  tab.type("Count from", "2027-03-10")
+  tab.type("Days left from last year", "2")
+  tab.type("Days left from this year", "0.5")
+  tab.click("Save")
+  tab.reload()
+  expect month_ends(tab) == "3½ 5 6 5½ 6½ 8 9 10½ 11½ 7½"
+  expect vacation(tab, 8) == "" and not tab.is_visible("Make it mine")
+}
+
+test "she can keep what she painted on the example" {
+  tab = open_tab("/")
+  tab.click("Make it mine")
+  tab.click("Erase the leave that's painted on the example")
+  tab.click("Save")
+  expect vacation(tab, 3) == "12"
+}
+
+test "a shorter week gives back leave, and a blank limit keeps every day" {
+  var plan = berlin()
+  plan.paint(days("2027-02-01", "2027-02-05"), Brush {})
+  tab = open_with(plan)
+  tab.click("Week and allowance")
+  tab.type("Monday", "Off")
+  tab.type("Friday", "Morning")
+  tab.type("Days earned", "12")
+  tab.type("In", "a year")
+  tab.type("Carryover limit, in days", "")
+  tab.type("Use them by", "No deadline")
+  tab.click("Save")
+  expect vacation(tab, 2) == "2 3 4" and marked(tab, 2, ".am-vacation.pm-rest") == "5"
+  expect tab.texts(css(".figures dd")) == ["15", "3½", "0", "11½"]
+}
+
+test "a mistake is explained, and Cancel leaves the plan as it was" {
+  (field, typed, message) = each(
+    ("Days earned", "", "Enter the days that you earn, up to 366 a year."),
+    ("Days earned", "31", "Enter the days that you earn, up to 366 a year."),
+    (
+      "Days left from this year",
+      "1.2",
+      "In place of 1.20, enter whole or half days, from 0 to 366.",
+    ),
+    ("Count from", "1999-12-31", "Enter a date from 2000 to 2099."),
+    ("Count from", "2027-04-01", "Last year's days expire in March, so none can be left on Apr 1."),
+  )
+  tab = open_with(berlin())
+  tab.click("Week and allowance")
+  tab.type(field, typed)
+  tab.click("Save")
+  expect tab.has_text(css("dialog"), message)
+  tab.click("Cancel")
+  expect tab.is_disabled("Undo")
+}
+
+test "a week needs a working day" {
+  tab = open_with(berlin())
+  tab.click("Week and allowance")
+  for name in words.weekday_names { tab.type(name, "Off") }
+  tab.click("Save")
+  expect tab.is_visible("Choose at least one working day.")
+}

@@ -1,0 +1,71 @@
+// Her allowance as its form holds it, in days and dates, and with blanks.
+import time { Date }
+import ./allowance { Allowance, Amount, Earning, Period, Rate, Timing, is_possible }
+import ./dates { PlanDay, date_of }
+import ./words
+
+pub type Days = Decimal(2)
+
+pub data Mistake { message: Text }
+
+fn in_days(halves: Amount) -> Days { Days.units(halves * 50) }
+
+pub fn in_halves(days: Days) -> Amount {
+  if days.units % 50 == 0 and Amount.of(days.units / 50) is some(halves) { return halves }
+  fail Mistake { message: "In place of {days}, enter whole or half days, from 0 to 366." }
+}
+
+pub fn plan_day(date: Date?) -> PlanDay {
+  given = date else fail Mistake { message: "Enter the date." }
+  PlanDay.of(given.day_number())
+    else fail Mistake { message: "Enter a date from {dates.first_year} to {dates.last_year}." }
+}
+
+pub data Terms {
+  start: Date?,
+  from_last_year: Days?,
+  from_this_year: Days?,
+  rate: Rate?,
+  period: Period,
+  timing: Timing,
+  carryover_limit: Days?,
+  carryover_month: time.Month?,
+}
+
+pub fn Terms.new(allowance: Allowance) -> Terms {
+  Terms {
+    start: date_of(allowance.start),
+    from_last_year: in_days(allowance.from_last_year),
+    from_this_year: in_days(allowance.from_this_year),
+    rate: allowance.earning.rate,
+    period: allowance.earning.period,
+    timing: allowance.earning.timing,
+    carryover_limit: allowance.carryover_limit.map(in_days),
+    carryover_month: allowance.carryover_month,
+  }
+}
+
+pub fn Terms.earning(self) -> Earning? {
+  rate = try @rate
+  if is_possible(rate, @period) { Earning { rate, period: @period, timing: @timing } } else { none }
+}
+
+pub fn Terms.allowance(self) -> Allowance fails Mistake {
+  start = plan_day(@start)
+  from_last_year = in_halves(@from_last_year else 0)
+  if from_last_year > 0 and @carryover_month is some(month) and month < date_of(start).month {
+    fail Mistake {
+      message: "Last year's days expire in {words.month_name(month)}, so none can be left on {words.short_date(start)}.",
+    }
+  }
+
+  Allowance {
+    start,
+    from_last_year,
+    from_this_year: in_halves(@from_this_year else 0),
+    earning: @earning()
+      else fail Mistake { message: "Enter the days that you earn, up to 366 a year." },
+    carryover_limit: @carryover_limit.map(in_halves),
+    carryover_month: @carryover_month,
+  }
+}

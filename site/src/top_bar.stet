@@ -1,0 +1,52 @@
+// The title, the year, and the buttons that open the dialogs.
+import icons { Icon }
+import ./allowance_form { AllowanceForm }
+import ./dates
+import ./planner
+
+type Opened = allowance
+
+pub view TopBar() {
+  var opened: Opened? = none
+
+  <header class="top">
+    <h1><Icon name={icons.sun}/>"Year of Days Off"</h1>
+    <YearPicker/>
+    <div class="actions">
+      if planner.plan.is_example {
+        <span class="example">"This year is an example."</span>
+        <button on.click={@opened = :allowance}><Icon name={icons.pencil}/>"Make it mine"</button>
+      } else {
+        <button class="ghost" on.click={@opened = :allowance}>
+          <Icon name={icons.briefcase}/>"Week and allowance"
+        </button>
+      }
+    </div>
+  </header>
+  match @opened {
+    some(:allowance) => <AllowanceForm on.close={@opened = none} on.save={@opened = none}/>
+    none => {}
+  }
+}
+
+view YearPicker() {
+  <div class="year-picker">
+    <button
+      class="ghost icon"
+      aria-label="Previous year"
+      disabled={planner.year <= planner.plan.first_year()}
+      on.click={planner.show_year(planner.year - 1)}
+    >
+      <Icon name={icons.chevron_left}/>
+    </button>
+    <h2>"{planner.year}"</h2>
+    <button
+      class="ghost icon"
+      aria-label="Next year"
+      disabled={planner.year >= dates.last_year}
+      on.click={planner.show_year(planner.year + 1)}
+    >
+      <Icon name={icons.chevron_right}/>
+    </button>
+  </div>
+}
