@@ -6,7 +6,7 @@ import ./planner
 import ./terms { Terms }
 import ./words
 
-pub view AllowanceForm(on.close, on.save) {
+pub view AllowanceForm(on.close) {
   var week = planner.plan.week
   var draft = Terms(planner.plan.allowance)
   var erases_leave = planner.plan.is_example
@@ -30,7 +30,7 @@ pub view AllowanceForm(on.close, on.save) {
       plan.allowance = entered
     })
 
-    on.save()
+    on.close()
   }
 
   <dialog.AlertDialog

@@ -21,6 +21,10 @@ pub fn plan_day(date: Date?) -> PlanDay {
     else fail Mistake { message: "Enter a date from {dates.first_year} to {dates.last_year}." }
 }
 
+pub fn name_or(typed: Str, fallback: Str) -> Text {
+  if typed.is_blank() { fallback } else { typed.trim() }
+}
+
 pub data Terms {
   start: Date?,
   from_last_year: Days?,

@@ -2,9 +2,10 @@
 import icons { Icon }
 import ./allowance_form { AllowanceForm }
 import ./dates
+import ./holiday_dialog { HolidayDialog }
 import ./planner
 
-type Opened = allowance
+type Opened = allowance | holidays
 
 pub view TopBar() {
   var opened: Opened? = none
@@ -21,10 +22,14 @@ pub view TopBar() {
           <Icon name={icons.briefcase}/>"Week and allowance"
         </button>
       }
+      <button class="ghost" on.click={@opened = :holidays}>
+        <Icon name={icons.party_popper}/>"Holidays"
+      </button>
     </div>
   </header>
   match @opened {
-    some(:allowance) => <AllowanceForm on.close={@opened = none} on.save={@opened = none}/>
+    some(:allowance) => <AllowanceForm on.close={@opened = none}/>
+    some(:holidays) => <HolidayDialog on.close={@opened = none}/>
     none => {}
   }
 }

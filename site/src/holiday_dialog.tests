@@ -1,0 +1,41 @@
+import test_tabs { css }
+import ./calendar { Brush }
+import ./samples { berlin, days }
+import ./screens { marked, open_with }
+
+with test_tabs
+
+test "she picks a country, and unticks a holiday that she works" {
+  tab = open_with(berlin())
+  tab.click("Holidays")
+  tab.type("Public holidays of", "France")
+  tab.click("Whit Monday May 17")
+  tab.click("Done")
+  expect marked(tab, 5, ".am-holiday") == "6" and marked(tab, 7, ".am-holiday") == "14"
+  tab.click("Holidays")
+  tab.click("Whit Monday May 17")
+  tab.press("escape")
+  expect marked(tab, 5, ".am-holiday") == "6 17"
+}
+
+test "a holiday of her own gives back the leave under it, until it's removed" {
+  var plan = berlin()
+  plan.paint(days("2027-12-24", "2027-12-24"), Brush {})
+  tab = open_with(plan)
+  tab.click("Holidays")
+  tab.type("Name", "Christmas Eve")
+  tab.click("Add holiday")
+  expect tab.is_visible("Enter the date.")
+  tab.type("Date", "2026-12-24")
+  tab.type("Time off", "Afternoon")
+  tab.click("Every year")
+  tab.click("Add holiday")
+  expect tab.texts(css(".own small")) == ["Dec 24, every year · Afternoon"]
+  tab.click("Done")
+  expect marked(tab, 12, ".am-vacation.pm-holiday") == "24"
+    and tab.texts(css(".figures dd"))[1] == "½"
+  tab.click("Holidays")
+  tab.click("Remove Christmas Eve")
+  tab.click("Done")
+  expect tab.texts(css(".figures dd"))[1] == "1"
+}
