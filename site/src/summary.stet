@@ -1,6 +1,6 @@
 // The year in a few figures, and warnings of overdrafts and of days that would expire.
 import icons { Icon }
-import ./dates { Day, year_of }
+import ./dates { Day }
 import ./ledger { Overdraft }
 import ./planner
 import ./words
@@ -53,9 +53,5 @@ fn describe_overdraft(overdraft: Overdraft) -> Text {
 }
 
 fn dated(day: Day) -> Text {
-  if planner.days.has(day) {
-    words.short_date(day)
-  } else {
-    "{words.short_date(day)}, {year_of(day)}"
-  }
+  if planner.days.has(day) { words.short_date(day) } else { words.date_and_year(day) }
 }

@@ -1,6 +1,6 @@
-// Her allowance as its form holds it, in days and dates, and with blanks.
+// Reads what she enters in the forms, which is in days and dates, and may be blank.
 import time { Date }
-import ./allowance { Allowance, Amount, Earning, Period, Rate, Timing, is_possible }
+import ./allowance { Allowance, Amount, Earning, Extra, Period, Rate, Timing, is_possible }
 import ./dates { PlanDay, date_of }
 import ./words
 
@@ -23,6 +23,17 @@ pub fn plan_day(date: Date?) -> PlanDay {
 
 pub fn name_or(typed: Str, fallback: Str) -> Text {
   if typed.is_blank() { fallback } else { typed.trim() }
+}
+
+pub fn extra(name: Str, days: Days?, from: Date?, use_by: Date?) -> Extra {
+  amount = in_halves(days else 0)
+  if amount == 0 { fail Mistake { message: "Enter how many days." } }
+  (first, last) = (plan_day(from), plan_day(use_by))
+  if last < first {
+    fail Mistake { message: "These days would expire before they're yours." }
+  }
+
+  Extra { name: name_or(name, "Extra"), amount, from: first, use_by: last }
 }
 
 pub data Terms {

@@ -2,10 +2,11 @@
 import icons { Icon }
 import ./allowance_form { AllowanceForm }
 import ./dates
+import ./extras_dialog { ExtrasDialog }
 import ./holiday_dialog { HolidayDialog }
 import ./planner
 
-type Opened = allowance | holidays
+type Opened = allowance | holidays | extras
 
 pub view TopBar() {
   var opened: Opened? = none
@@ -25,11 +26,15 @@ pub view TopBar() {
       <button class="ghost" on.click={@opened = :holidays}>
         <Icon name={icons.party_popper}/>"Holidays"
       </button>
+      <button class="ghost" on.click={@opened = :extras}>
+        <Icon name={icons.gift}/>"Extra days"
+      </button>
     </div>
   </header>
   match @opened {
     some(:allowance) => <AllowanceForm on.close={@opened = none}/>
     some(:holidays) => <HolidayDialog on.close={@opened = none}/>
+    some(:extras) => <ExtrasDialog on.close={@opened = none}/>
     none => {}
   }
 }

@@ -23,6 +23,8 @@ pub fn short_month(month: Int) -> Text { month_name(month).first_bytes(3) }
 
 pub fn short_date(day: Day) -> Text { "{short_month(date_of(day).month)} {date_of(day).day}" }
 
+pub fn date_and_year(day: Day) -> Text { "{short_date(day)}, {date_of(day).year}" }
+
 pub fn range(span: Span) -> Text {
   (first, last) = (date_of(span.first), date_of(span.last))
   if first == last { return short_date(span.first) }
