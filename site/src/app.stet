@@ -1,8 +1,10 @@
+import widgets/tabs
 import widgets/toasts
 import widgets/tooltips
 import ./balance_chart { BalanceChart }
 import ./bridge_list { BridgeList }
 import ./commands
+import ./request_list { RequestList }
 import ./summary { Summary }
 import ./toolbar { Readout, Toolbar }
 import ./top_bar { TopBar }
@@ -18,12 +20,37 @@ view Page() {
         <Readout/>
         <BalanceChart/>
       </section>
-      <aside class="panel" aria-label="Your year">
-        <Summary/>
-        <BridgeList/>
-      </aside>
+      <SidePanel/>
     </main>
     <tooltips.Tooltips/>
     <toasts.ToastList/>
   </div>
+}
+
+table Tab  | label: Str {
+  bridges  | "Bridges"
+  requests | "Requests"
+}
+
+view SidePanel() {
+  var tab = Tab.bridges
+
+  <aside class="panel" aria-label="Your year">
+    <Summary/>
+    <tabs.Tabs
+      id="side"
+      aria-label="Details"
+      items={Tab.all}
+      selected={@tab}
+      on.select={@tab = value}
+    >
+      view label(item) { {item.label} }
+    </tabs.Tabs>
+    <tabs.Panel id="side" class="details">
+      match @tab {
+        :bridges => <BridgeList/>
+        :requests => <RequestList/>
+      }
+    </tabs.Panel>
+  </aside>
 }
