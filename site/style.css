@@ -63,3 +63,7 @@ main { display: grid; grid-template-columns: minmax(0, 1fr) 360px; align-items: 
 .fields > small { flex-basis: 100%; color: var(--muted-foreground) }
 .fields.week { display: grid; grid-template-columns: repeat(auto-fill, minmax(120px, 1fr)) }
 .fields .off { background-color: var(--rest) }
+
+.statement td { height: auto; padding-block: 6px }
+.other-leave { display: flex; flex-wrap: wrap; gap: 4px 12px; margin: 0; padding: 0; font-size: 0.8rem }
+.other-leave li { display: flex; align-items: center; gap: 5px; margin: 0 }

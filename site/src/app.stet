@@ -5,6 +5,7 @@ import ./balance_chart { BalanceChart }
 import ./bridge_list { BridgeList }
 import ./commands
 import ./request_list { RequestList }
+import ./statement_table { StatementTable }
 import ./summary { Summary }
 import ./toolbar { Readout, Toolbar }
 import ./top_bar { TopBar }
@@ -27,9 +28,10 @@ view Page() {
   </div>
 }
 
-table Tab  | label: Str {
-  bridges  | "Bridges"
-  requests | "Requests"
+table Tab   | label: Str {
+  bridges   | "Bridges"
+  requests  | "Requests"
+  statement | "Statement"
 }
 
 view SidePanel() {
@@ -50,6 +52,7 @@ view SidePanel() {
       match @tab {
         :bridges => <BridgeList/>
         :requests => <RequestList/>
+        :statement => <StatementTable/>
       }
     </tabs.Panel>
   </aside>
