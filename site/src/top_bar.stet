@@ -4,6 +4,7 @@ import ./allowance_form { AllowanceForm }
 import ./dates
 import ./extras_dialog { ExtrasDialog }
 import ./holiday_dialog { HolidayDialog }
+import ./more_menu { MoreMenu }
 import ./planner
 
 type Opened = allowance | holidays | extras
@@ -29,6 +30,7 @@ pub view TopBar() {
       <button class="ghost" on.click={@opened = :extras}>
         <Icon name={icons.gift}/>"Extra days"
       </button>
+      <MoreMenu/>
     </div>
   </header>
   match @opened {
