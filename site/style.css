@@ -31,7 +31,7 @@ html, body { background: var(--paper) }
 .year-picker { display: flex; align-items: center; gap: 2px }
 .year-picker h2 { margin: 0; color: var(--primary-text); font-size: 1.55rem }
 
-main { display: grid; grid-template-columns: minmax(0, 1fr) 360px; align-items: start; gap: 16px }
+main { display: grid; grid-template-columns: minmax(0, 1fr) 360px; gap: 16px }
 
 .board, .panel {
   container-type: inline-size;
@@ -46,11 +46,16 @@ main { display: grid; grid-template-columns: minmax(0, 1fr) 360px; align-items: 
 
 .swatch { display: inline-block; flex: none; width: 12px; height: 12px; border-radius: 4px }
 .swatch.vacation { background: var(--vacation) }
+.swatch.holiday { background: var(--holiday) }
+.swatch.suggested { border: 1px dashed var(--primary-text) }
+.swatch.expiry { border-radius: 0; background: linear-gradient(45deg, var(--work) 50%, var(--expiring) 50%) }
+.swatch.overdrawn { background: var(--overdrawn-fill) }
 .swatch.sick { background: var(--sick) }
 .swatch.family { background: var(--family) }
 .swatch.unpaid { background: var(--unpaid) }
 
 .actions { display: flex; flex-wrap: wrap; align-items: center; gap: 4px; margin-inline-start: auto }
+.make-mine { background: var(--holiday); font-weight: 600 }
 .example { margin-inline-end: 6px; color: var(--muted-foreground); font-style: italic }
 
 .wide-dialog { width: min(640px, 100vw - 24px); max-width: none }
@@ -64,6 +69,47 @@ main { display: grid; grid-template-columns: minmax(0, 1fr) 360px; align-items: 
 .fields.week { display: grid; grid-template-columns: repeat(auto-fill, minmax(120px, 1fr)) }
 .fields .off { background-color: var(--rest) }
 
+.statement { --background: var(--sheet) }
 .statement td { height: auto; padding-block: 6px }
 .other-leave { display: flex; flex-wrap: wrap; gap: 4px 12px; margin: 0; padding: 0; font-size: 0.8rem }
 .other-leave li { display: flex; align-items: center; gap: 5px; margin: 0 }
+
+.legend { display: flex; flex-wrap: wrap; align-items: center; gap: 2px 14px }
+.legend h3 { margin: 0 auto 0 0; font-size: 0.95rem }
+.legend > span { display: flex; align-items: center; gap: 5px; color: var(--muted-foreground); font-size: 0.78rem }
+
+.details { display: grid; grid: auto-flow max-content / minmax(0, 1fr); gap: 10px; margin: 0 -10px; padding: 4px 10px }
+
+/* Beside the calendar, the panel is as tall as it is, and scrolls by itself. */
+@media screen and (width >= 1200px) {
+  .panel { container-type: size; grid-template-rows: auto auto auto minmax(40%, 1fr) }
+  .details, .notices { overflow-y: auto }
+}
+
+@media print, (width < 1200px) {
+  main { grid-template-columns: minmax(0, 1fr) }
+}
+
+/* Months that wrap into weeks are a long way to scroll, so the figures and the chart come first. */
+@media screen and (width < 840px) {
+  .panel, .legend, .chart { order: -1 }
+}
+
+@media screen and (width < 600px) {
+  .app { padding-inline: 8px }
+  .top { justify-content: space-between; gap: 4px }
+  .top h1, .year-picker h2 { font-size: 1.2rem }
+  .actions { justify-content: space-between; gap: 0; width: 100% }
+  .actions > button { gap: 4px; padding-inline: 5px; font-size: 0.78rem }
+  .example, .legend h3 { width: 100%; margin-bottom: 4px }
+  .legend { column-gap: 8px }
+  .legend > span { font-size: 0.7rem }
+  .board, .panel { padding-inline: 12px }
+}
+
+@page { size: landscape }
+
+@media print {
+  html, body { background: none; print-color-adjust: exact }
+  .actions, .year-picker button, .panel { display: none }
+}

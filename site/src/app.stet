@@ -19,12 +19,23 @@ view Page() {
         <Toolbar/>
         <YearView/>
         <Readout/>
+        <Legend/>
         <BalanceChart/>
       </section>
       <SidePanel/>
     </main>
     <tooltips.Tooltips/>
     <toasts.ToastList/>
+  </div>
+}
+
+view Legend() {
+  <div class="legend">
+    <h3>"Vacation balance"</h3>
+    <span><span class="swatch holiday"></span>"Holiday"</span>
+    <span><span class="swatch suggested"></span>"Suggested bridge"</span>
+    <span><span class="swatch expiry"></span>"Days expire"</span>
+    <span><span class="swatch overdrawn"></span>"Overdrawn"</span>
   </div>
 }
 

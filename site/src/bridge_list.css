@@ -26,3 +26,7 @@
 .taken { background: var(--vacation); opacity: 0.4 }
 .holiday { background: var(--holiday) }
 .rest { background: light-dark(var(--rest), #4a4641) }
+
+@media (width < 840px) {
+  .bridges { grid: none / auto-flow 250px; overflow-x: auto }
+}

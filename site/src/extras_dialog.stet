@@ -20,7 +20,7 @@ pub view ExtrasDialog(on.close) {
       <ul class="list extras" tabindex="-1">
         for index, extra in planner.plan.extras key index { <ExtraRow extra={extra}/> }
       </ul>
-      <div class="row"><button class="primary end" on.click={on.close()}>"Done"</button></div>
+      <div class="row"><button class="end" on.click={on.close()}>"Close"</button></div>
     </div>
   </dialog.Dialog>
 }
@@ -74,6 +74,6 @@ view ExtraForm() {
       <label>"Use by" <input type="date" value={edit @use_by}/></label>
     </div>
     if not @mistake.is_empty() { <p class="alert danger" role="alert">{@mistake}</p> }
-    <div class="row"><button>"Add days"</button></div>
+    <div class="row"><button class="primary">"Add days"</button></div>
   </form>
 }

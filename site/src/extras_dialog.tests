@@ -20,11 +20,11 @@ test "extra days that expire sooner are spent first, and are added only once" {
   tab.click("Add days")
   tab.click("Add days")
   expect tab.texts(css(".extras small")) == ["From Apr 20, 2027, use by Jun 15, 2027"]
-  tab.click("Done")
+  tab.click("Close")
   expect month_ends(tab).starts_with("5 7 6 10½ 11½ 12 ")
   expect tab.is_visible("1½ days would expire unused after Jun 15.")
   tab.click("Extra days")
   tab.click("Remove Trade fair")
-  tab.click("Done")
+  tab.click("Close")
   expect month_ends(tab).starts_with("5 7 6 8 9 11 ")
 }

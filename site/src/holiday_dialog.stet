@@ -37,7 +37,7 @@ pub view HolidayDialog(on.close) {
       <ul class="list own" tabindex="-1">
         for index, holiday in @chosen.own key index { <OwnRow holiday={holiday}/> }
       </ul>
-      <div class="row"><button class="primary end" on.click={on.close()}>"Done"</button></div>
+      <div class="row"><button class="end" on.click={on.close()}>"Close"</button></div>
     </div>
   </dialog.Dialog>
 }
@@ -132,7 +132,7 @@ view OwnHolidayForm() {
     </fieldset>
     if not @mistake.is_empty() { <p class="alert danger" role="alert">{@mistake}</p> }
     <div class="row">
-      <button>"Add holiday"</button>
+      <button class="primary">"Add holiday"</button>
       <label><input type="checkbox" checked={edit @is_yearly}/>"Every year"</label>
     </div>
   </form>

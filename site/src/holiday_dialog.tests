@@ -10,7 +10,7 @@ test "she picks a country, and unticks a holiday that she works" {
   tab.click("Holidays")
   tab.type("Public holidays of", "France")
   tab.click("Whit Monday May 17")
-  tab.click("Done")
+  tab.click("Close")
   expect marked(tab, 5, ".am-holiday") == "6" and marked(tab, 7, ".am-holiday") == "14"
   tab.click("Holidays")
   tab.click("Whit Monday May 17")
@@ -31,11 +31,11 @@ test "a holiday of her own gives back the leave under it, until it's removed" {
   tab.click("Every year")
   tab.click("Add holiday")
   expect tab.texts(css(".own small")) == ["Dec 24, every year · Afternoon"]
-  tab.click("Done")
+  tab.click("Close")
   expect marked(tab, 12, ".am-vacation.pm-holiday") == "24"
     and tab.texts(css(".figures dd"))[1] == "½"
   tab.click("Holidays")
   tab.click("Remove Christmas Eve")
-  tab.click("Done")
+  tab.click("Close")
   expect tab.texts(css(".figures dd"))[1] == "1"
 }

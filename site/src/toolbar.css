@@ -15,6 +15,10 @@
 
 #readout { margin: 0; font-size: 0.85rem }
 
+@container (width < 760px) {
+  #readout { position: sticky; bottom: 0; padding-block: 8px; background: var(--sheet) }
+}
+
 @container (width < 480px) {
   .toolbar { column-gap: 4px }
   .kinds { width: 100% }

@@ -18,7 +18,9 @@ pub view TopBar() {
     <div class="actions">
       if planner.plan.is_example {
         <span class="example">"This year is an example."</span>
-        <button on.click={@opened = :allowance}><Icon name={icons.pencil}/>"Make it mine"</button>
+        <button class="make-mine" on.click={@opened = :allowance}>
+          <Icon name={icons.pencil}/>"Make it mine"
+        </button>
       } else {
         <button class="ghost" on.click={@opened = :allowance}>
           <Icon name={icons.briefcase}/>"Week and allowance"

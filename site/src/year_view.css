@@ -15,14 +15,14 @@
   display: grid;
   place-items: center;
   width: 100%;
-  height: 29px;
+  height: clamp(23px, (100vh - 550px) / 12, 36px);
   min-height: 0;
   padding: 0;
   border: 1px solid var(--sheet);
   border-radius: 6px;
   background: linear-gradient(135deg, var(--am) 50%, var(--pm) 50%) padding-box;
   color: var(--foreground);
-  font-size: 0.75rem;
+  font-size: clamp(0.68rem, 1.2cqw, 0.85rem);
   font-variant-numeric: tabular-nums;
 }
 
