@@ -16,6 +16,7 @@
 #readout { margin: 0; font-size: 0.85rem }
 
 @container (width < 760px) {
+  .segmented button { padding-inline: 6px }
   #readout { position: sticky; bottom: 0; padding-block: 8px; background: var(--sheet) }
 }
 
