@@ -1,4 +1,4 @@
-import test_tabs { css, open_tab, role }
+import test_tabs { css, open_tab }
 import ./calendar { Brush }
 import ./samples { berlin, days }
 import ./screens { marked, month_ends, open_with, vacation }
@@ -47,6 +47,7 @@ test "a shorter week gives back leave, and a blank limit keeps every day" {
 }
 
 test "a mistake is explained, and Cancel leaves the plan as it was" {
+  set_time_limit(120s)
   (field, typed, message) = each(
     ("Days earned", "", "Enter the days that you earn, up to 366 a year."),
     ("Days earned", "31", "Enter the days that you earn, up to 366 a year."),

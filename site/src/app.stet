@@ -4,8 +4,10 @@ import widgets/tooltips
 import ./balance_chart { BalanceChart }
 import ./bridge_list { BridgeList }
 import ./commands
+import ./planner
 import ./request_list { RequestList }
 import ./statement_table { StatementTable }
+import ./suggestions
 import ./summary { Summary }
 import ./toolbar { Readout, Toolbar }
 import ./top_bar { TopBar }
@@ -14,6 +16,11 @@ import ./year_view { YearView }
 view Page() {
   <div class="app" on.keydown={commands.press(event)}>
     <TopBar/>
+    if planner.is_unreadable {
+      <p class="alert danger" role="alert">
+        "Your saved plan couldn't be read. If you have a backup, restore it from the More menu."
+      </p>
+    }
     <main>
       <section class="board" aria-label="Calendar">
         <Toolbar/>
@@ -48,7 +55,8 @@ table Tab   | label: Str {
 view SidePanel() {
   var tab = Tab.bridges
 
-  <aside class="panel" aria-label="Your year">
+  // A card that's removed from under the pointer never hears it leave.
+  <aside class="panel" aria-label="Your year" on.pointerleave={suggestions.consider(none)}>
     <Summary/>
     <tabs.Tabs
       id="side"

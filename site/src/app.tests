@@ -16,6 +16,13 @@ test "the page fits a phone, where Down goes to the next week" {
   expect tab.is_focused(cell("2027-03-08"))
 }
 
+test "she's told if her saved plan is damaged" {
+  tab = open_tab("/")
+  tab.store(:local, "year-of-days-off", "not a plan")
+  tab.reload()
+  expect tab.has_text(css(".alert"), "Your saved plan couldn't be read.")
+}
+
 test "random use never breaks the page" {
   set_time_limit(120s)
   open_tab("/").run_random_steps(60)

@@ -1,7 +1,9 @@
-import test_tabs { BrowserTab, css, wait }
+import json
+import test_tabs { BrowserTab, css }
 import ./allowance { Earning }
 import ./calendar { Brush }
-import ./samples { berlin, days }
+import ./holidays { Holidays, OwnHoliday }
+import ./samples { berlin, day, days }
 import ./screens { cell, marked, month_ends, open_with, vacation }
 
 with test_tabs
@@ -86,4 +88,20 @@ test "expiring days are spent in one step, which leaves the carryover whole" {
   expect tab.is_visible("No bridge fits just the days that would expire. Paint those by hand.")
   tab.click("Undo")
   expect tab.texts(css(".figures dd")) == ["27", "0", "7", "20"]
+}
+
+test "a bridge is refused if another tab has just spent its days" {
+  var plan = berlin()
+  tab = open_with(plan)
+  plan.paint(days("2027-07-01", "2027-08-31"), Brush {})
+  tab.store(:local, "year-of-days-off", json.encode(plan), is_heard: false)
+  tab.click(card(1))
+  expect tab.is_visible("Your plan has changed, and that bridge would now overdraw it.")
+  expect vacation(tab, 5) == ""
+}
+
+test "a bridge that would begin today isn't offered" {
+  var plan = berlin()
+  plan.holidays = Holidays { own: [OwnHoliday { name: "Fair", day: day("2027-03-02") }] }
+  expect offers(open_with(plan)) == ["6 days off for 3"]
 }

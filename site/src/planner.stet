@@ -23,6 +23,7 @@ task follow_the_date {
 var example = example_plan(year_of(local_today()), locale.zone_name() else "")
 live saved = storage.slot("year-of-days-off", @example, on.outside_change: @history.clear())
 pub live plan = @saved.value
+pub live is_unreadable = @saved.is_unreadable
 
 var history = undo.History<Plan>.new()
 pub live can_undo = @history.can_undo()

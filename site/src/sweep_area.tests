@@ -102,3 +102,19 @@ test "Undo and Redo go a sweep at a time, and never take back another tab's work
   open_tab("/").click(cell("2027-06-10"))
   expect vacation(tab, 6) == "1 2 3 10" and tab.is_disabled("Undo")
 }
+
+test "a tap paints once, and a right click doesn't paint" {
+  tab = open_with(berlin())
+  tab.tap(cell("2027-02-01"))
+  tab.right_click(cell("2027-02-03"))
+  expect vacation(tab, 2) == "1"
+}
+
+test "two tabs that paint at the same time keep both sweeps" {
+  (tab, other) = (open_with(berlin()), open_tab("/"))
+  tab.finger_down(cell("2027-02-01"), 8.0, 15.0)
+  other.finger_down(cell("2027-02-10"), 8.0, 15.0)
+  tab.finger_up()
+  other.finger_up()
+  expect vacation(tab, 2) == "1 10" and vacation(other, 2) == "1 10"
+}
