@@ -1,5 +1,5 @@
 // Finds the few days off that join weekends and holidays into a long break.
-import ./calendar { Brush, Calendar, Halves }
+import ./calendar { Halves }
 import ./dates { Day, Span, year_of }
 import ./outlook { Outlook }
 import ./plan { Plan }

@@ -1,5 +1,5 @@
 import ./allowance { Earning, Rate, Timing }
-import ./calendar { Part }
+import ./calendar { Brush, Part }
 import ./dates { date_of, year_span }
 import ./regions { Region }
 import ./samples { berlin, day, days }

@@ -110,6 +110,11 @@ fn Brush.over(self, booking: Booking, agenda: Agenda) -> Booking {
 fn Brush.sticks_to(self, use: Use) -> Bool { @kind is none or use is :work | :leave(_) }
 
 pub fn Calendar.paint(edit self, span: Span, brush: Brush) {
+  // A stroke never touches the leave on any other day.
+  claim every other: PlanDay {
+    span.has(other) or @bookings.get(other) == (old @bookings).get(other)
+  }
+
   for day in span.first..=span.last {
     plan_day = PlanDay.of(day) else continue
     booking = brush.over(@booking(day), @agenda(day))

@@ -9,6 +9,11 @@ pub type Outlook {
   pub readonly span: Span,
   pub readonly entries: List<Entry>,
 }
+  // No day is left out, and each is charged just what the calendar says that it costs.
+  claim @entries.size == max(@span.last - @span.first + 1, 0)
+  claim every i, entry in @entries {
+    entry.day == @span.first + i and entry.spent == @calendar.cost(entry.day)
+  }
 
 pub fn Outlook.new(take calendar: Calendar, take grants: Grants, span: Span) -> Outlook {
   entries = ledger.entries(calendar, grants, span)

@@ -29,6 +29,7 @@ fn Plan.calendar(self, span: Span) -> Calendar {
 pub fn Plan.outlook(self, year: Int) -> Outlook {
   // No leave is so far ahead that it's overlooked.
   claim every day, _ in @bookings { day <= result.span.last }
+  claim result.span.first == @allowance.start and identical(result.calendar.bookings, @bookings)
 
   var span = Span { first: @allowance.start, last: year_span(year + 1).last }
   for day, _ in @bookings { span.last = max(span.last, day) }
