@@ -25,3 +25,15 @@ test "pointing at the chart tells that day's balance" {
   tab.point_at(css(".chart"), tab.bounding_box(css(".chart")).width / 2.0, 50.0)
   expect tab.texts(css("#readout")) == ["Friday, July 2: work · 14 days left"]
 }
+
+test "a loss is drawn from the balance before it to the balance after" {
+  tab = open_with(berlin())
+  (chart, loss) = (tab.bounding_box(css(".chart")), tab.bounding_box(css(".loss.late")))
+
+  expect tab.texts(css(".tick")) == ["0", "10", "20", "30"]
+
+  // December's loss runs from 24 days down to 5.
+  pixels_a_day = chart.height / 30.0
+  expect (loss.y - chart.y - 6.0 * pixels_a_day).abs() < 0.5
+  expect (loss.height - 19.0 * pixels_a_day).abs() < 0.5
+}

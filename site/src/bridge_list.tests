@@ -30,6 +30,8 @@ test "a bridge is previewed while it's pointed at, and painted when it's taken" 
   tab = open_with(berlin())
   tab.hover(card(2))
   expect vacation(tab, 3) == "22 23 24 25" and month_ends(tab).starts_with("5 7 5 7 ")
+  expect tab.is_visible("Preview: take Mar 22 – 25, and be off Mar 20 – 29")
+  expect tab.texts(css(".loss")) == ["18 lost"]
   tab.hover(css("h1"))
   expect vacation(tab, 3) == ""
   tab.click(card(2))
@@ -45,6 +47,7 @@ test "an arch spans its break, and its label takes it" {
   arch = tab.bounding_box(css("#month-3 .arch"))
   expect arch.x == tab.bounding_box(cell("2027-03-20")).x
   expect arch.x + arch.width == tab.bounding_box(cell("2027-03-30")).x
+  expect tab.texts(css(".keystone")) == ["10 for 4", "4 for 1", "9 for 4"]
   tab.click("Take Mar 20 – 29 off for 4 days")
   expect tab.texts(css(".figures dd"))[1] == "4" and vacation(tab, 3) == "22 23 24 25"
 }

@@ -31,3 +31,9 @@ test "overdrafts are told with their dates, even next year's" {
   expect tab.texts(css(".notices .overdrawn"))
     == ["Overdrawn from Jan 12 until Feb 1, by up to 1 day."]
 }
+
+test "a loss that has already happened is told as one" {
+  var plan = berlin()
+  plan.allowance.carryover_month = 2
+  expect open_with(plan).is_visible("3 days expired unused after Feb 28.")
+}
