@@ -69,7 +69,7 @@ main { display: grid; grid-template-columns: minmax(0, 1fr) 360px; gap: 16px }
 .fields.week { display: grid; grid-template-columns: repeat(auto-fill, minmax(120px, 1fr)) }
 .fields .off { background-color: var(--rest) }
 
-.statement { --background: var(--sheet) }
+.statement, .statement :is(table, tr, th, td) { background: var(--sheet) }
 .statement td { height: auto; padding-block: 6px }
 .other-leave { display: flex; flex-wrap: wrap; gap: 4px 12px; margin: 0; padding: 0; font-size: 0.8rem }
 .other-leave li { display: flex; align-items: center; gap: 5px; margin: 0 }

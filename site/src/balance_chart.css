@@ -20,7 +20,7 @@ path { stroke-width: 1.5; stroke-linejoin: round; vector-effect: non-scaling-str
 .crosshair { inset-block: 0; width: 2px; background: var(--foreground); opacity: 0.5 }
 
 .loss { width: 5px; border-radius: 3px; background: var(--expiring); translate: -50% }
-.loss span { bottom: 100%; padding-inline: 3px; border-radius: 4px; background: var(--sheet); color: var(--expiring); font-weight: 700; white-space: nowrap; translate: -50% }
+.loss span { bottom: calc(100% + 2px); padding-inline: 3px; border-radius: 4px; background: var(--sheet); color: var(--expiring); font-weight: 700; white-space: nowrap; translate: -50% }
 .loss.late span { right: 0; translate: none }
 
 @container (width < 480px) {
