@@ -1,6 +1,7 @@
 import ./calendar { Brush, Calendar }
 import ./dates { Span, date_of, day_of }
 import ./ledger { Entry }
+import ./payroll
 
 fn two_a_month() -> Allowance {
   Allowance { start: day_of(2027, 1, 1), earning: Earning { rate: 2 } }
@@ -81,64 +82,62 @@ test "an extra day that expires in January is spent before days that will carry 
   expect nonzero(entries, entry => entry.expired)[0] == "2028-03-31 4"
 }
 
-// This works as a payroll office would, with one pot for last year's days and one for this year's,
-// and with no expiry dates on single days.
-fn payroll_balances(allowance: Allowance, calendar: Calendar) -> List<Int> {
-  var carried: Int = allowance.from_last_year, current: Int = allowance.from_this_year
-  var hundredths = 0, balances = List<Int>()
-  for day in allowance.start..=day_of(2029, 12, 31) {
-    (date, is_month_end) = (date_of(day), date_of(day + 1).day == 1)
-    hundredths += allowance.earning.rate.units * match allowance.earning.timing {
-      :month_start if date.day == 1 => 1
-      :month_end if is_month_end => 1
-      :year_start if date.day_of_year() == 1 => 12
-      else => 0
-    }
+test "a day that's over the carryover limit is spent before an older extra day that outlasts it" {
+  allowance = Allowance { ..two_a_month(), start: day_of(2027, 11, 2), carryover_limit: 2 }
+  extra = Extra { name: "Bonus", amount: 2, from: allowance.start, use_by: day_of(2028, 1, 15) }
+  day_off = day_of(2027, 12, 6)
+  calendar = Calendar {}.painted(Span.between(day_off, day_off), Brush {})
+  entries = through_2029(allowance, calendar: calendar, extras: [extra])
+  expect nonzero(entries, entry => entry.expired)[0] == "2028-01-15 2"
+}
 
-    current += hundredths / 50
-    hundredths %= 50
-
-    from_carried = min(carried, calendar.cost(day))
-    carried -= from_carried
-    current -= calendar.cost(day) - from_carried
-    if is_month_end and allowance.carryover_month == date.month { carried = 0 }
-    if is_month_end and date.month == 12 and current >= 0 {
-      carried += current
-      if allowance.carryover_limit is some(limit) { carried = min(carried, limit) }
-      current = 0
-    }
-
-    balances.push(carried + current)
-  }
-
-  balances
+test "25 days a year, counted from a payday in August, make an odd half day every six months" {
+  earning = Earning { rate: 25, period: :year, timing: :month_end }
+  entries = through_2029(Allowance { start: day_of(2027, 8, 31), earning })
+  expect nonzero(entries, entry => entry.earned)[..2] == ["2027-08-31 4", "2027-09-30 4"]
+  expect nonzero(entries, entry => entry.earned - 4)[..2] == ["2028-01-31 1", "2028-07-31 1"]
 }
 
 type Few = Int where 0 <= it <= 40
 type Fortnight = Int where 0 <= it <= 77
 
 test "balances agree with a payroll office's" (
-  terms: (Few, Timing, Few?, time.Month?),
-  opening: (Few, Few, Few),
+  terms: (Few, Period, Timing, Few?, time.Month?),
+  opening: (time.Month, Few, Few, Few),
+  given: [(Few, Fortnight, Fortnight); 2],
   vacations: List<(Fortnight, Few)>,
 ) {
-  (rate, timing, limit, carryover_month) = terms
-  (delay, from_last_year, from_this_year) = opening
-  start = day_of(2027, 1, 1) + delay % 31
+  set_time_limit(120s)
+  (rate, period, timing, limit, carryover_month) = terms
+  (month, delay, from_last_year, from_this_year) = opening
+  start = day_of(2027, month, 1) + delay % 31
   allowance = Allowance {
     start,
     from_last_year,
     from_this_year,
     carryover_month,
-    earning: Earning { rate: Rate.units(rate * 13), timing },
+    earning: Earning {
+      rate: Rate.units(rate * if period == :month { 13 } else { 97 }),
+      period,
+      timing,
+    },
     carryover_limit: limit.map(halves => Amount(halves)),
   }
+
+  extras = given.map(((amount, from, use_by)) => Extra {
+    name: "In lieu",
+    amount,
+    from: day_of(2027, 1, 1) + 14 * from,
+    use_by: day_of(2027, 1, 1) + 14 * use_by,
+  })
 
   var calendar = Calendar {}
   for (fortnight, length) in vacations {
     calendar.paint(Span.between(start + 14 * fortnight, start + 14 * fortnight + length), Brush {})
   }
 
-  balances = through_2029(allowance, calendar: calendar).map(entry => entry.balance)
-  expect balances == payroll_balances(allowance, calendar)
+  payroll.expect_same(
+    through_2029(allowance, calendar: calendar, extras: extras),
+    payroll.books(allowance, extras, day_of(2029, 12, 31), day => calendar.cost(day)),
+  )
 }
