@@ -37,3 +37,14 @@ test "a loss that has already happened is told as one" {
   plan.allowance.carryover_month = 2
   expect open_with(plan).is_visible("3 days expired unused after Feb 28.")
 }
+
+test "a year far from the start has its own holidays and earnings" {
+  var plan = berlin()
+  plan.holidays.region = none
+  plan.paint(days("2030-04-15", "2030-04-26"), Brush {})
+  plan.holidays.region = :germany
+  tab = open_with(plan)
+  expect tab.count(css(".notices .overdrawn")) == 0
+  for _ in 0..3 { tab.click("Next year") }
+  expect tab.texts(css(".figures dd")) == ["29", "8", "16", "5"]
+}
