@@ -1,6 +1,6 @@
 // Finds the few days off that join weekends and holidays into a long break.
 import ./calendar { Halves }
-import ./dates { Day, Span, year_of }
+import ./dates { Day, Span, last_plan_day, year_of }
 import ./outlook { Outlook }
 import ./plan { Plan }
 
@@ -23,7 +23,7 @@ fn candidates(outlook: Outlook, search: Search) -> List<Bridge> {
   for first in max(search.within.first, outlook.span.first)..=search.within.last {
     if calendar.agenda(first).is_off() or not calendar.agenda(first - 1).is_off() { continue }
     var cost = 0
-    for last in first..=outlook.span.last {
+    for last in first..=min(outlook.span.last, last_plan_day) {
       work = calendar.agenda(last).count(:work)
       cost += work
       if cost > search.max_cost { break }

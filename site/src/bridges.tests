@@ -1,4 +1,4 @@
-import ./allowance { Earning, Rate, Timing }
+import ./allowance { Allowance, Earning, Rate, Timing }
 import ./calendar { Brush, Part }
 import ./dates { date_of, year_span }
 import ./regions { Region }
@@ -102,4 +102,17 @@ test "a rescue spends only days that would expire, and overdraws nothing" (
   after = plan.outlook(2027).entries
   expect after.sum(entry => entry.expired) == before.sum(entry => entry.expired) - cost
   expect after.all(entry => entry.balance >= 0)
+}
+
+test "a bridge doesn't run into 2100, where it couldn't be painted or paid for" {
+  var plan = berlin()
+  plan.allowance = Allowance {
+    start: day("2099-12-01"),
+    from_this_year: 8,
+    earning: Earning { rate: 0 },
+  }
+
+  search = Search { within: year_span(2099), max_cost: 20, order: :length }
+  expect suggest(plan.outlook(2099), search).map(bridge => (bridge.leave, bridge.cost))
+    == [(days("2099-12-28", "2099-12-31"), 8)]
 }

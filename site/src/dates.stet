@@ -10,6 +10,8 @@ pub const last_year = 2099
 // A day that a plan may mention, which is one from `first_year` through `last_year`.
 pub type PlanDay = Int where 10_957 <= it <= 47_481, "must be in the years 2000 to 2099"
 
+pub const last_plan_day: PlanDay = 47_481
+
 // The days from `first` through `last`.
 pub data Span { first: Day, last: Day }
 
@@ -45,6 +47,7 @@ pub fn weekday_of(day: Day) -> Weekday { (day.floor_mod(7) + 3) % 7 }
 
 expect PlanDay.of(day_of(first_year, 1, 1)) is not none and PlanDay.of(day_of(1999, 12, 31)) is none
 expect PlanDay.of(day_of(last_year, 12, 31)) is not none and PlanDay.of(day_of(2100, 1, 1)) is none
+expect last_plan_day == day_of(last_year, 12, 31)
 expect month_span(2028, 2).length() == 29 and year_span(2027).length() == 365
 
 test "weekdays agree with the standard library's" (day: PlanDay) {
