@@ -72,6 +72,9 @@ pub fn Calendar.agenda(self, day: Day) -> Agenda {
 fn Calendar.holiday_part(self, day: Day) -> Part { @holidays.get(day)?.part else :neither }
 
 fn Calendar.booking(self, day: Day) -> Booking {
+  claim every painted, booking in @bookings { painted != day or result == booking }
+  claim result == Booking {} or any painted, _ in @bookings { painted == day }
+
   plan_day = PlanDay.of(day) else return Booking {}
   @bookings.get(plan_day) else Booking {}
 }
@@ -93,6 +96,21 @@ pub fn Calendar.cost(self, day: Day) -> Halves {
     result == [@booking(day).morning, @booking(day).afternoon].count(kind => kind == :vacation)
   }
 
+  // On any day, a half is charged just if it's in her week, isn't a holiday and is vacation.
+  spec hours = @week[weekday_of(day)]
+  spec closed = @holidays.get(day)?.part else :neither
+  claim result
+    == Int(
+      hours is :whole | :morning
+        and closed is :afternoon | :neither
+        and @booking(day).morning == :vacation
+    )
+      + Int(
+        hours is :whole | :afternoon
+          and closed is :morning | :neither
+          and @booking(day).afternoon == :vacation
+      )
+
   @agenda(day).count(:leave(:vacation))
 }
 
@@ -109,13 +127,41 @@ fn Brush.over(self, booking: Booking, agenda: Agenda) -> Booking {
 
 fn Brush.sticks_to(self, use: Use) -> Bool { @kind is none or use is :work | :leave(_) }
 
+spec fn Use.under(self, brush: Brush) -> Use {
+  if self is :rest | :holiday { return self }
+  if brush.kind is some(kind) { :leave(kind) } else { :work }
+}
+
+spec fn Agenda.under(self, brush: Brush) -> Agenda {
+  Agenda {
+    morning: if brush.part.has_morning { @morning.under(brush) } else { @morning },
+    afternoon: if brush.part.has_afternoon { @afternoon.under(brush) } else { @afternoon },
+  }
+}
+
 pub fn Calendar.paint(edit self, span: Span, brush: Brush) {
+  claim @week == old @week and identical(@holidays, old @holidays)
+
+  // A stroke covers all the working time that the brush passes over.
+  claim every day: PlanDay {
+    if span.has(day) { @agenda(day) == (old self).agenda(day).under(brush) }
+  }
+
   // A stroke never touches the leave on any other day.
   claim every other: PlanDay {
     span.has(other) or @bookings.get(other) == (old @bookings).get(other)
   }
 
   for day in span.first..=span.last {
+    invariant every other: PlanDay {
+      @agenda(other)
+        == if span.first <= other < day {
+          (old self).agenda(other).under(brush)
+        } else {
+          (old self).agenda(other)
+        }
+    }
+
     plan_day = PlanDay.of(day) else continue
     booking = brush.over(@booking(day), @agenda(day))
     if booking == Booking {} {
@@ -142,10 +188,32 @@ pub fn Calendar.swept(self, span: Span, brush: Brush) -> Calendar {
   }
 }
 
+// Whether this is `before` with all the working time in `span` taken as vacation, and with nothing
+// else changed. Days that a plan can't mention stay as they were.
+pub spec fn Calendar.is_filled(self, before: Calendar, span: Span) -> Bool {
+  @week == before.week and identical(@holidays, before.holidays) and every day: PlanDay {
+    @agenda(day) == if span.has(day) { before.agenda(day).taken_off() } else { before.agenda(day) }
+  }
+}
+
+pub spec fn Agenda.taken_off(self) -> Agenda {
+  Agenda {
+    morning: if @morning == :work { :leave(:vacation) } else { @morning },
+    afternoon: if @afternoon == :work { :leave(:vacation) } else { @afternoon },
+  }
+}
+
 // Takes all the working time in `span` as vacation, and leaves any other leave as it is.
 pub fn Calendar.filled(self, span: Span) -> Calendar {
+  claim result.is_filled(self, span)
+
   var calendar = self
   for day in span.first..=span.last {
+    invariant every other: PlanDay {
+      calendar.agenda(other)
+        == if span.first <= other < day { @agenda(other).taken_off() } else { @agenda(other) }
+    }
+
     (agenda, one_day) = (@agenda(day), Span.between(day, day))
     if agenda.morning == :work { calendar.paint(one_day, Brush { part: :morning }) }
     if agenda.afternoon == :work { calendar.paint(one_day, Brush { part: :afternoon }) }

@@ -1,6 +1,6 @@
 // A calendar together with the balances that follow from it, for asking "what if?"
 import ./calendar { Brush, Calendar, Halves }
-import ./dates { Day, Span }
+import ./dates { Day, PlanDay, Span }
 import ./ledger { Entry, Grants }
 
 pub type Outlook {
@@ -21,6 +21,17 @@ pub fn Outlook.new(take calendar: Calendar, take grants: Grants, span: Span) -> 
 }
 
 pub fn Outlook.with_vacation(self, days: Span) -> Outlook {
+  claim result.calendar.is_filled(@calendar, days)
+  claim identical(result.grants, @grants) and result.span == @span
+
+  // She's off on each of those days, and pays for all the work that she'd have done on it.
+  claim every day: PlanDay {
+    if days.has(day) {
+      result.calendar.agenda(day).is_off()
+        and result.calendar.cost(day) == @calendar.cost(day) + @calendar.agenda(day).count(:work)
+    }
+  }
+
   Outlook(@calendar.filled(days), @grants, @span)
 }
 
