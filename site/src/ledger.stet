@@ -1,7 +1,7 @@
 // The running balance, with an entry for every day.
 import ./calendar { Calendar, Halves }
 import ./dates { Day, Span }
-import ./wallet { Wallet }
+import ./wallet { Wallet, lasting }
 
 // For each day on which leave arrives, the expiry date of each half day that does.
 pub type Grants = Map<Day, List<Day>>
@@ -10,6 +10,26 @@ pub type Grants = Map<Day, List<Day>>
 pub data Entry { key day: Day, earned: Halves, spent: Halves, expired: Halves, balance: Halves }
 
 fn Entry.change(self) -> Halves { @earned - @spent - @expired }
+
+// What she has once `day` is paid for, counting only the half days that last past `date`. It's
+// below zero if she's in debt. Those that expire soonest are spent first, so she either still has
+// all that last past `date`, or has nothing else.
+pub spec fn left(calendar: Calendar, grants: Grants, start: Day, day: Day, date: Day) -> Halves {
+  require Int.min_value() <= start and day <= Int.max_value()
+  decreases day - start + 1
+
+  if day < start { return 0 }
+  arriving = grants.get(day) else []
+  in_all = left(calendar, grants, start, day - 1, day - 1) + arriving.size - calendar.cost(day)
+  untouched = max(left(calendar, grants, start, day - 1, date), 0) + lasting(arriving, date)
+  min(in_all, untouched)
+}
+
+spec fn is_deadline(grants: Grants, day: Day) -> Bool {
+  any arrival, expiries in grants {
+    any expiry in expiries { day == max(arrival, expiry) }
+  }
+}
 
 pub fn entries(calendar: Calendar, grants: Grants, span: Span) -> List<Entry> {
   claim result.size == max(span.last - span.first + 1, 0)
@@ -26,6 +46,14 @@ pub fn entries(calendar: Calendar, grants: Grants, span: Span) -> List<Entry> {
         - entry.expired
   }
 
+  // Each night she keeps just what's left of the half days that can be used on a later day.
+  claim every entry in result {
+    entry.balance == left(calendar, grants, span.first, entry.day, entry.day)
+  }
+
+  // She loses nothing except on a night that's the deadline of something that she was given.
+  claim every entry in result { entry.expired == 0 or is_deadline(grants, entry.day) }
+
   // She never loses days to expiry while she's overdrawn.
   claim every entry in result {
     entry.expired == 0 or (entry.expired > 0 and entry.balance >= 0)
@@ -34,11 +62,24 @@ pub fn entries(calendar: Calendar, grants: Grants, span: Span) -> List<Entry> {
   var wallet = Wallet(), written = List<Entry>()
   for day in span.first..=span.last {
     invariant wallet.balance() == (written.last()?.balance else 0)
+    invariant wallet.balance() == left(calendar, grants, span.first, day - 1, day - 1)
+    invariant every expiry in wallet.expiries { expiry >= day and is_deadline(grants, expiry) }
+    invariant every entry in written { entry.expired == 0 or is_deadline(grants, entry.day) }
+    invariant every date: Day {
+      if date >= day {
+        lasting(wallet.expiries, date) - wallet.owed
+          == left(calendar, grants, span.first, day - 1, date)
+      }
+    }
 
     arriving = grants.get(day) else []
     spent = calendar.cost(day)
     _ = wallet.settle(arriving, spent)
+    prove every expiry in arriving { is_deadline(grants, max(day, expiry)) }
+    prove every expiry in wallet.expiries { is_deadline(grants, max(day, expiry)) }
+    spec in_hand = wallet.expiries
     expired = wallet.expire(day)
+    prove if expired > 0 { in_hand[0] <= day and is_deadline(grants, day) }
     written.push(Entry { day, earned: arriving.size, spent, expired, balance: wallet.balance() })
   }
 

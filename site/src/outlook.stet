@@ -14,6 +14,11 @@ pub type Outlook {
   claim every i, entry in @entries {
     entry.day == @span.first + i and entry.spent == @calendar.cost(entry.day)
   }
+  // The balances are those that follow from this calendar and these grants.
+  claim every entry in @entries {
+    entry.earned == (@grants.get(entry.day)?.size else 0)
+      and entry.balance == ledger.left(@calendar, @grants, @span.first, entry.day, entry.day)
+  }
 
 pub fn Outlook.new(take calendar: Calendar, take grants: Grants, span: Span) -> Outlook {
   entries = ledger.entries(calendar, grants, span)

@@ -14,6 +14,11 @@ pub fn Wallet.new() -> Wallet { Wallet { expiries: [], owed: 0 } }
 
 pub fn Wallet.balance(self) -> Halves { @expiries.size - @owed }
 
+// How many of these half days can still be used after `date`.
+pub spec fn lasting(expiries: [Day], date: Day) -> Halves {
+  expiries.count(expiry => expiry > date)
+}
+
 // Takes in the half days that arrive, and then pays `cost` and any debt. Returns those it spent.
 pub fn Wallet.settle(edit self, arriving: [Day], cost: Halves) -> List<Day> {
   require cost >= 0
@@ -25,6 +30,12 @@ pub fn Wallet.settle(edit self, arriving: [Day], cost: Halves) -> List<Day> {
   // The days that expire soonest are spent first.
   claim every spent in result {
     every kept in @expiries { spent <= kept }
+  }
+
+  // So those that last past any date are touched only when there's nothing else left.
+  claim every date: Day {
+    lasting(@expiries, date)
+      == min(@expiries.size, lasting(old @expiries, date) + lasting(arriving, date))
   }
 
   var pool = @expiries + arriving
@@ -44,6 +55,9 @@ pub fn Wallet.expire(edit self, day: Day) -> Halves {
   // Nothing is lost before its time, and nothing outlasts it.
   claim every lost in (old @expiries)[..result] { lost <= day }
   claim every kept in @expiries { kept > day }
+  claim every date: Day {
+    lasting(@expiries, date) == lasting(old @expiries, max(date, day))
+  }
 
   lost = @expiries.find_where(expiry => expiry > day) else @expiries.size
   @expiries.remove_range(0, lost)
