@@ -22,15 +22,45 @@ pub fn Span.has(self, day: Day) -> Bool { @first <= day <= @last }
 pub fn Span.nearest(self, day: Day) -> Day { day.clamp(@first, @last) }
 pub fn Span.overlaps(self, other: Span) -> Bool { @first <= other.last and other.first <= @last }
 
+// Whether `day` is in the years 0 to 9999, which are the ones that have dates.
+pub spec fn is_dated(day: Day) -> Bool { -719_528 <= day <= 2_932_896 }
+
 pub fn day_of(year: Int, month: Int, day_of_month: Int) -> Day {
+  claim is_dated(result)
+  claim (date_of(result).year, date_of(result).month, date_of(result).day)
+    == (year, month, day_of_month)
+
   date = Date.of(year, month, day_of_month) else panic("there's no such date")
+  proof time.epoch_day_round_trip(date)
   date.day_number()
 }
 
 pub fn date_of(day: Day) -> Date { Date.from_day_number(day) }
 pub fn year_of(day: Day) -> Int { date_of(day).year }
 
+pub proof fn dates_are_in_order(a: Day, b: Day) {
+  require is_dated(a) and is_dated(b)
+  claim (a < b)
+    == (year_of(a) < year_of(b)
+      or (year_of(a) == year_of(b)
+        and (date_of(a).month < date_of(b).month
+          or (date_of(a).month == date_of(b).month and date_of(a).day < date_of(b).day))))
+
+  time.date_round_trip_from_day(a)
+  time.date_round_trip_from_day(b)
+  time.epoch_day_is_monotonic(date_of(a), date_of(b))
+}
+
 pub fn year_span(year: Int) -> Span {
+  claim is_dated(result.first) and is_dated(result.last)
+  claim year_of(result.first) == year == year_of(result.last)
+  claim every day: time.DayNumber {
+    (day < result.first) == (year_of(day) < year) and (day > result.last) == (year_of(day) > year)
+  } by {
+    dates_are_in_order(day, result.first)
+    dates_are_in_order(result.last, day)
+  }
+
   Span { first: day_of(year, 1, 1), last: day_of(year, 12, 31) }
 }
 

@@ -2,7 +2,7 @@
 import json { Json }
 import time { Date }
 import ./calendar { Holiday, Part }
-import ./dates { Day, PlanDay, date_of, year_span }
+import ./dates { Day, PlanDay, date_of, is_dated, year_of, year_span }
 import ./regions { PublicHoliday, Region }
 
 pub data OwnHoliday { name: Text, day: PlanDay, part: Part = :whole, is_yearly: Bool = false }
@@ -13,7 +13,21 @@ pub data Holidays { region: Region? = none, worked: List<Text> = [], own: List<O
 pub OwnHoliday is Json
 pub Holidays is Json
 
+pub spec fn OwnHoliday.falls_on(self, day: time.DayNumber) -> Bool {
+  (first, date) = (date_of(@day), date_of(day))
+  first.month == date.month and first.day == date.day and (@is_yearly or first.year == date.year)
+}
+
 fn OwnHoliday.day_in(self, year: Int) -> Day? {
+  claim every day: time.DayNumber {
+    (result == day) == (year_of(day) == year and @falls_on(day))
+  } by {
+    time.date_round_trip_from_day(day)
+    if Date.of(year, date_of(@day).month, date_of(@day).day) is some(found) {
+      time.epoch_day_round_trip(found)
+    }
+  }
+
   date = date_of(@day)
   if date.year != year and not @is_yearly { return none }
   (try Date.of(year, date.month, date.day)).day_number()
@@ -21,21 +35,71 @@ fn OwnHoliday.day_in(self, year: Int) -> Day? {
 
 // Her country's holidays that are taken in `year`, in order, whether or not she gets them.
 pub fn Holidays.public(self, year: Int) -> List<PublicHoliday> {
+  claim every holiday in result { is_dated(holiday.day) and year_of(holiday.day) == year }
+
   region = @region else return []
   near = region.holidays(year) + region.holidays(year + 1)
   near.filter(holiday => year_span(year).has(holiday.day)).sorted_by(holiday => holiday.day)
 }
 
+pub type Half = morning | afternoon
+
+pub spec fn covers(part: Part, half: Half) -> Bool {
+  if half == :morning { part.has_morning } else { part.has_afternoon }
+}
+
+pub spec fn is_free(holidays: Map<Day, Holiday>, day: Day, half: Half) -> Bool {
+  holidays.get(day) is some(holiday) and covers(holiday.part, half)
+}
+
+// Whether any holiday that she gets frees this half of `day`.
+pub spec fn Holidays.frees(self, day: time.DayNumber, half: Half) -> Bool {
+  @public(year_of(day)).any(public => public.day == day and not @worked.has(public.name))
+    or @own.any(own => own.falls_on(day) and covers(own.part, half))
+}
+
 pub fn Holidays.by_day(self, first_year: Int, last_year: Int) -> Map<Day, Holiday> {
+  claim every day: time.DayNumber {
+    every half: Half {
+      is_free(result, day, half) == (first_year <= year_of(day) <= last_year and @frees(day, half))
+    }
+  }
+
   var days = Map<Day, Holiday>()
   for year in first_year..=last_year {
-    for public in @public(year) {
+    invariant every day: time.DayNumber {
+      every half: Half {
+        is_free(days, day, half) == (first_year <= year_of(day) < year and @frees(day, half))
+      }
+    }
+
+    spec earlier = days
+    listed = @public(year)
+    for at, public in listed {
+      invariant every day: time.DayNumber {
+        every half: Half {
+          is_free(days, day, half)
+            == (is_free(earlier, day, half)
+              or listed[..at].any(given => given.day == day and not @worked.has(given.name)))
+        }
+      }
+
       if not @worked.has(public.name) {
         add(edit days, public.day, Holiday { name: public.label() })
       }
     }
 
-    for own in @own {
+    spec with_public = days
+    for at, own in @own {
+      invariant every day: time.DayNumber {
+        every half: Half {
+          is_free(days, day, half)
+            == (is_free(with_public, day, half)
+              or (year_of(day) == year
+                and @own[..at].any(given => given.falls_on(day) and covers(given.part, half))))
+        }
+      }
+
       if own.day_in(year) is some(day) {
         add(edit days, day, Holiday { name: own.name, part: own.part })
       }
@@ -47,10 +111,21 @@ pub fn Holidays.by_day(self, first_year: Int, last_year: Int) -> Map<Day, Holida
 
 // When two holidays share a day, she gets the time that either gives.
 fn add(edit days: Map<Day, Holiday>, day: Day, take holiday: Holiday) {
+  claim every other: Day {
+    every half: Half {
+      is_free(days, other, half)
+        == (is_free(old days, other, half) or (other == day and covers((old holiday).part, half)))
+    }
+  }
+
   if days.get(day) is some(other) {
     holiday.name = "{other.name} / {holiday.name}"
-    if other.part != holiday.part { holiday.part = :whole }
+    holiday.part = either(other.part, holiday.part)
   }
 
   days[day] = holiday
+}
+
+fn either(a: Part, b: Part) -> Part {
+  if a == :neither { b } else if b == :neither or b == a { a } else { :whole }
 }

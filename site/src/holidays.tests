@@ -25,3 +25,11 @@ test "a half holiday doesn't shorten a whole one on the same day" {
   expect days.get(day_of(2026, 12, 24))?.part == :afternoon
   expect days.get(eve.day) == Holiday { name: "Christmas Day (observed) / Christmas Eve" }
 }
+
+// The form doesn't offer such a holiday, but a backup can have one.
+test "a holiday that gives no time off doesn't lengthen a half one" {
+  fair = OwnHoliday { name: "Fair", day: day_of(2027, 5, 4), part: :afternoon }
+  party = OwnHoliday { ..fair, name: "Party", part: :neither }
+  days = Holidays { own: each([fair, party], [party, fair]) }.by_day(2027, 2027)
+  expect days.get(fair.day)?.part == :afternoon
+}

@@ -79,7 +79,7 @@ fn random_plan(seed: u64) -> Plan {
   if rng.below(2) == 0 { plan.holidays.worked = ["New Year's Day", "Easter Monday"] }
   for _ in 0..rng.below(5) { plan.week[rng.below(7)] = Part.all[rng.below(4)] }
   for _ in 0..rng.below(20) {
-    (on, part, is_yearly) = (start + rng.below(length), Part.all[rng.below(3)], rng.below(2) == 0)
+    (on, part, is_yearly) = (start + rng.below(length), Part.all[rng.below(4)], rng.below(2) == 0)
     plan.holidays.own.push(OwnHoliday { name: "Fair", day: on, part, is_yearly })
   }
 
