@@ -2,7 +2,9 @@
 import json { Json }
 import time
 import ./calendar { Halves }
-import ./dates { Day, PlanDay, month_span, year_of, year_span }
+import ./dates {
+  Day, PlanDay, date_of, dates_are_in_order, is_dated, month_span, year_of, year_span,
+}
 import ./ledger { Grants }
 
 // An amount that she enters, in half days. It can be as much as a whole year.
@@ -65,7 +67,64 @@ pub fn Earning.after_months(self, months: Size) -> Halves {
   months * @rate.units * @period.times_a_year / 600
 }
 
-fn Earning.payday(self, year: Int, month: Int) -> Day {
+// How many months, counting from the year 0, have been credited before `day`.
+spec fn Earning.months_before(self, day: time.DayNumber) -> Int {
+  date = date_of(day)
+  12 * date.year + match @timing {
+    :month_start => if date.day == 1 { date.month - 1 } else { date.month }
+    :month_end => date.month - 1
+    :year_start => if date.month == 1 and date.day == 1 { 0 } else { 12 }
+  }
+}
+
+// The same, once any that are due on `day` have been.
+spec fn Earning.months_through(self, day: time.DayNumber) -> Int {
+  date = date_of(day)
+  12 * date.year + match @timing {
+    :month_start => date.month
+    :month_end => if date.day == time.days_in_month(date.year, date.month) {
+      date.month
+    } else {
+      date.month - 1
+    }
+    :year_start => 12
+  }
+}
+
+// What she has earned since the start, when that many months have been credited.
+spec fn Allowance.earned_by(self, months: Int) -> Halves {
+  opaque
+  (months - @earning.months_before(@start)) * @earning.rate.units * @earning.period.times_a_year
+    / 600
+}
+
+spec fn Allowance.starts_after_deadline(self) -> Bool {
+  @carryover_month is some(month) and month < date_of(@start).month
+}
+
+// All that becomes hers on `day`: what she starts with, what she earns, and any extra days.
+pub spec fn Allowance.due_on(self, extras: [Extra], day: time.DayNumber) -> Halves {
+  opening = @from_this_year + if @starts_after_deadline() { 0 } else { @from_last_year }
+  (if day == @start { opening } else { 0 })
+    + @earned_by(@earning.months_through(day))
+    - @earned_by(@earning.months_before(day))
+    + @extra_on(extras, day)
+}
+
+spec fn Allowance.extra_on(self, extras: [Extra], day: Day) -> Halves {
+  extras.sum(extra => if day == max(extra.from, @start) <= extra.use_by { extra.amount } else { 0 })
+}
+
+fn Earning.payday(self, year: Int, month: time.Month) -> Day {
+  claim is_dated(result) and year_of(result) == year
+  claim every day: time.DayNumber {
+    (result < day) == (12 * year + month <= @months_before(day))
+      and (result <= day) == (12 * year + month <= @months_through(day))
+  } by {
+    dates_are_in_order(result, day)
+    dates_are_in_order(day, result)
+  }
+
   match @timing {
     :month_start => month_span(year, month).first
     :month_end => month_span(year, month).last
@@ -76,18 +135,67 @@ fn Earning.payday(self, year: Int, month: Int) -> Day {
 // A half day that becomes hers on `day`, and belongs to the allowance for `year`.
 data Earned { day: Day, year: Int }
 
+// Whether `earned` has her opening amounts and the first `months` credits, each on its own day.
+spec fn Allowance.is_credited(self, earned: [Earned], months: Int) -> Bool {
+  every day: time.DayNumber {
+    if day >= @start {
+      earned.count(half => half.day == day)
+        == (if day == @start { @from_last_year + @from_this_year } else { 0 })
+          + @earned_by(max(min(months, @earning.months_through(day)), @earning.months_before(day)))
+          - @earned_by(@earning.months_before(day))
+    }
+  }
+}
+
+// Last year's half days come first, and each of the rest belongs to the year in which it arrives.
+spec fn Allowance.is_oldest_first(self, earned: [Earned]) -> Bool {
+  earned.size >= @from_last_year and every i, half in earned {
+    is_dated(half.day)
+      and (if i < @from_last_year {
+        half.day == @start and half.year == year_of(@start) - 1
+      } else {
+        half.year == year_of(half.day)
+      })
+      and every older in 0..i {
+        is_dated(earned[older].day) and year_of(earned[older].day) <= year_of(half.day)
+      }
+  }
+}
+
 // Every half day of her allowance, oldest first.
 fn Allowance.earned(self, last_year: Int) -> List<Earned> {
+  claim @is_credited(result, 12 * (last_year + 1))
+  claim @is_oldest_first(result)
+
   first_year = year_of(@start)
   var earned = List.filled(@from_last_year, Earned { day: @start, year: first_year - 1 })
   earned.grow_by(@from_this_year, Earned { day: @start, year: first_year })
 
+  prove every day: time.DayNumber {
+    if day >= @start {
+      @earning.months_before(day) >= @earning.months_before(@start)
+    }
+  } by {
+    dates_are_in_order(day, @start)
+  }
+
   var months = 0
   for year in first_year..=last_year {
+    invariant months == max(12 * year - @earning.months_before(@start), 0)
+    invariant @is_credited(earned, 12 * year)
+    invariant @is_oldest_first(earned)
+    invariant every half in earned { year_of(half.day) <= year }
+
     for month in 1..=12 {
+      invariant months == max(12 * year + month - 1 - @earning.months_before(@start), 0)
+      invariant @is_credited(earned, 12 * year + month - 1)
+      invariant @is_oldest_first(earned)
+      invariant every half in earned { year_of(half.day) <= year }
+
       day = @earning.payday(year, month)
       if day < @start { continue }
       halves = @earning.after_months(months + 1) - @earning.after_months(months)
+      prove halves == @earned_by(12 * year + month) - @earned_by(12 * year + month - 1)
       earned.grow_by(halves, Earned { day, year })
       months += 1
     }
@@ -100,8 +208,14 @@ fn Allowance.earned(self, last_year: Int) -> List<Earned> {
 // That gives each half day a fixed expiry date, whatever she paints: it's over the carryover limit
 // at the end of the year in which a limit's worth of newer ones has been earned.
 fn Allowance.expiry(self, earned: [Earned], index: Int) -> Day {
+  proved require 0 <= index < earned.size and @is_oldest_first(earned)
+
+  // Only last year's days can have expired by the time that they're counted.
+  claim (result < earned[index].day) == (index < @from_last_year and @starts_after_deadline())
+
   var expiry = no_expiry
   if @carryover_month is some(month) { expiry = month_span(earned[index].year + 1, month).last }
+  proof if @carryover_month is not none { dates_are_in_order(expiry, earned[index].day) }
   if @carryover_limit is some(limit) and earned.get(index + limit) is some(newer) {
     expiry = min(expiry, year_span(year_of(newer.day)).last)
   }
@@ -111,10 +225,32 @@ fn Allowance.expiry(self, earned: [Earned], index: Int) -> Day {
 
 // All the leave that arrives from the start through `last_year`.
 pub fn Allowance.grants(self, extras: [Extra], last_year: Int) -> Grants {
+  claim every day: time.DayNumber {
+    if day >= @start and year_of(day) <= last_year {
+      (result.get(day)?.size else 0) == @due_on(extras, day)
+    }
+  }
+
   var grants = Grants()
   earned = @earned(last_year)
-  for index, half in earned { grant(edit grants, half.day, 1, @expiry(earned, index)) }
-  for extra in extras {
+  spec lapsed = if @starts_after_deadline() { @from_last_year } else { 0 }
+  for index, half in earned {
+    invariant every day: Day {
+      (grants.get(day)?.size else 0)
+        == earned[..index].count(other => other.day == day)
+          - if day == @start { min(index, lapsed) } else { 0 }
+    }
+
+    grant(edit grants, half.day, 1, @expiry(earned, index))
+  }
+
+  spec regular = grants
+  for at, extra in extras {
+    invariant every day: Day {
+      (grants.get(day)?.size else 0)
+        == (regular.get(day)?.size else 0) + @extra_on(extras[..at], day)
+    }
+
     grant(edit grants, max(extra.from, @start), extra.amount, extra.use_by)
   }
 

@@ -25,10 +25,15 @@ pub fn Span.overlaps(self, other: Span) -> Bool { @first <= other.last and other
 // Whether `day` is in the years 0 to 9999, which are the ones that have dates.
 pub spec fn is_dated(day: Day) -> Bool { -719_528 <= day <= 2_932_896 }
 
+pub spec fn is_on(day: Day, year: Int, month: Int, day_of_month: Int) -> Bool {
+  is_dated(day)
+    and year_of(day) == year
+    and date_of(day).month == month
+    and date_of(day).day == day_of_month
+}
+
 pub fn day_of(year: Int, month: Int, day_of_month: Int) -> Day {
-  claim is_dated(result)
-  claim (date_of(result).year, date_of(result).month, date_of(result).day)
-    == (year, month, day_of_month)
+  claim is_on(result, year, month, day_of_month)
 
   date = Date.of(year, month, day_of_month) else panic("there's no such date")
   proof time.epoch_day_round_trip(date)
@@ -65,7 +70,14 @@ pub fn year_span(year: Int) -> Span {
 }
 
 pub fn month_span(year: Int, month: Int) -> Span {
+  claim is_on(result.first, year, month, 1)
+  claim 1 <= month <= 12 and is_on(result.last, year, month, time.days_in_month(year, month))
+
   first = day_of(year, month, 1)
+  proof if Date.of(year, month, time.days_in_month(year, month)) is some(last) {
+    time.epoch_day_round_trip(last)
+  }
+
   Span { first, last: first + time.days_in_month(year, month) - 1 }
 }
 
@@ -73,7 +85,12 @@ pub fn month_span(year: Int, month: Int) -> Span {
 pub type Weekday = Int where 0 <= it <= 6
 
 // Day 0 was a Thursday.
-pub fn weekday_of(day: Day) -> Weekday { (day.floor_mod(7) + 3) % 7 }
+pub fn weekday_of(day: Day) -> Weekday {
+  claim if is_dated(day) { result + 1 == date_of(day).weekday() }
+
+  proof time.date_round_trip_from_day(day)
+  (day.floor_mod(7) + 3) % 7
+}
 
 expect PlanDay.of(day_of(first_year, 1, 1)) is not none and PlanDay.of(day_of(1999, 12, 31)) is none
 expect PlanDay.of(day_of(last_year, 12, 31)) is not none and PlanDay.of(day_of(2100, 1, 1)) is none

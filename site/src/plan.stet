@@ -1,9 +1,10 @@
 // All that she has entered. It's the one value that's saved, and that Undo goes back through.
 import json { Json }
+import time
 import ./allowance { Allowance, Earning, Extra }
-import ./calendar { Booking, Brush, Calendar, Week, five_day_week }
-import ./dates { PlanDay, Span, year_of, year_span }
-import ./holidays { Holidays }
+import ./calendar { Agenda, Booking, Brush, Calendar, Kind, Use, Week, five_day_week }
+import ./dates { PlanDay, Span, dates_are_in_order, is_dated, weekday_of, year_of, year_span }
+import ./holidays { Half, Holidays, covers, is_free }
 import ./outlook { Outlook }
 
 pub data Plan {
@@ -19,10 +20,47 @@ pub Plan is Json
 
 pub fn Plan.first_year(self) -> Int { year_of(@allowance.start) }
 
+// Whether `calendar` has her week and her leave, and just her holidays for each year that `span`
+// touches or is next to.
+pub spec fn Plan.is_shown_by(self, calendar: Calendar, span: Span) -> Bool {
+  calendar.week == @week
+    and identical(calendar.bookings, @bookings)
+    and is_dated(span.first)
+    and is_dated(span.last)
+    and every day: time.DayNumber {
+      if year_of(span.first) - 1 <= year_of(day) <= year_of(span.last) + 1 {
+        every half: Half {
+          is_free(calendar.holidays, day, half) == @holidays.frees(day, half)
+        }
+      }
+    }
+}
+
 // A break can run over New Year, so the calendar has a spare year of holidays at each end.
 fn Plan.calendar(self, span: Span) -> Calendar {
+  claim @is_shown_by(result, span)
+
   holidays = @holidays.by_day(year_of(span.first) - 1, year_of(span.last) + 1)
   Calendar { week: @week, holidays, bookings: @bookings }
+}
+
+spec fn Plan.works(self, day: time.DayNumber, half: Half) -> Bool {
+  covers(@week[weekday_of(day)], half) and not @holidays.frees(day, half)
+}
+
+// What a day is given to, read straight from what she entered.
+pub spec fn Plan.agenda(self, day: PlanDay) -> Agenda {
+  booking = @bookings.get(day) else Booking {}
+  Agenda {
+    morning: @use_of(day, :morning, booking.morning),
+    afternoon: @use_of(day, :afternoon, booking.afternoon),
+  }
+}
+
+spec fn Plan.use_of(self, day: PlanDay, half: Half, booked: Kind?) -> Use {
+  if not covers(@week[weekday_of(day)], half) { return :rest }
+  if @holidays.frees(day, half) { return :holiday }
+  if booked is some(kind) { :leave(kind) } else { :work }
 }
 
 // The balances from the start until at least a year after `year`.
@@ -30,9 +68,32 @@ pub fn Plan.outlook(self, year: Int) -> Outlook {
   // No leave is so far ahead that it's overlooked.
   claim every day, _ in @bookings { day <= result.span.last }
   claim result.span.first == @allowance.start and identical(result.calendar.bookings, @bookings)
+  claim result.span.last >= year_span(year + 1).last
+
+  // It has her week, her holidays and her grants, right through to its last day.
+  claim @is_shown_by(result.calendar, result.span)
+  claim identical(result.grants, @allowance.grants(@extras, year_of(result.span.last)))
+  claim every day: PlanDay {
+    if result.span.has(day) { result.calendar.agenda(day) == @agenda(day) }
+  }
+
+  // She's credited with just what's due to her, on every day.
+  claim every entry in result.entries { entry.earned == @allowance.due_on(@extras, entry.day) }
+
+  // She never pays for time that's outside her week, or that a holiday frees.
+  claim every entry in result.entries {
+    entry.spent <= Int(@works(entry.day, :morning)) + Int(@works(entry.day, :afternoon))
+  }
 
   var span = Span { first: @allowance.start, last: year_span(year + 1).last }
   for day, _ in @bookings { span.last = max(span.last, day) }
+
+  prove every day: time.DayNumber {
+    if span.has(day) { year_of(span.first) <= year_of(day) <= year_of(span.last) }
+  } by {
+    dates_are_in_order(day, span.first)
+    dates_are_in_order(span.last, day)
+  }
 
   Outlook(@calendar(span), @allowance.grants(@extras, year_of(span.last)), span)
 }
