@@ -16,8 +16,17 @@ pub table Order | label: Str {
 // A bridge's leave has to begin `within` these days.
 pub data Search { within: Span, max_cost: Halves, order: Order = :value }
 
+// Whether it begins when she asked, and each of its days can be painted and counts against her
+// balance.
+spec fn Bridge.fits(self, outlook: Outlook, search: Search) -> Bool {
+  search.within.has(@leave.first)
+    and outlook.span.first <= @leave.first <= @leave.last <= min(outlook.span.last, last_plan_day)
+}
+
 // Every bridge that fits the search, whether or not she can afford it, best first.
 fn candidates(outlook: Outlook, search: Search) -> List<Bridge> {
+  claim every bridge in result { bridge.fits(outlook, search) }
+
   calendar = outlook.calendar
   var found = List<Bridge>()
   for first in max(search.within.first, outlook.span.first)..=search.within.last {
@@ -70,6 +79,20 @@ pub fn suggest(outlook: Outlook, search: Search) -> List<Bridge> {
     }
   }
 
+  // None of its days escapes that check.
+  claim every bridge in result { bridge.fits(outlook, search) }
+
+  // Suggestions don't overlap, and that's the only reason to leave out one that she can afford.
+  claim every i, bridge in result {
+    every better in result[..i] { not better.whole.overlaps(bridge.whole) }
+  }
+
+  claim every bridge in candidates(outlook, search) {
+    if outlook.with_vacation(bridge.leave).is_covered_from(bridge.leave.first) {
+      result.any(offered => offered == bridge or offered.whole.overlaps(bridge.whole))
+    }
+  }
+
   var chosen = List<Bridge>()
   for bridge in candidates(outlook, search) {
     if chosen.any(better => better.whole.overlaps(bridge.whole)) { continue }
@@ -91,6 +114,9 @@ pub fn book(edit plan: Plan, leave: Span) -> Bool {
   } else {
     identical(plan, old plan)
   }
+
+  // It takes off just the bridge's working time.
+  claim if result { plan.is_filled(old plan, leave) }
 
   var booked = plan
   booked.fill(leave)

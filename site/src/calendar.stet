@@ -132,7 +132,7 @@ spec fn Use.under(self, brush: Brush) -> Use {
   if brush.kind is some(kind) { :leave(kind) } else { :work }
 }
 
-spec fn Agenda.under(self, brush: Brush) -> Agenda {
+pub spec fn Agenda.under(self, brush: Brush) -> Agenda {
   Agenda {
     morning: if brush.part.has_morning { @morning.under(brush) } else { @morning },
     afternoon: if brush.part.has_afternoon { @afternoon.under(brush) } else { @afternoon },
@@ -206,6 +206,9 @@ pub spec fn Agenda.taken_off(self) -> Agenda {
 // Takes all the working time in `span` as vacation, and leaves any other leave as it is.
 pub fn Calendar.filled(self, span: Span) -> Calendar {
   claim result.is_filled(self, span)
+  claim every other: PlanDay {
+    span.has(other) or result.bookings.get(other) == @bookings.get(other)
+  }
 
   var calendar = self
   for day in span.first..=span.last {

@@ -39,6 +39,16 @@ pub spec fn Plan.is_shown_by(self, calendar: Calendar, span: Span) -> Bool {
 // A break can run over New Year, so the calendar has a spare year of holidays at each end.
 fn Plan.calendar(self, span: Span) -> Calendar {
   claim @is_shown_by(result, span)
+  claim every day: time.DayNumber {
+    if span.has(day) { year_of(span.first) <= year_of(day) <= year_of(span.last) }
+  } by {
+    dates_are_in_order(day, span.first)
+    dates_are_in_order(span.last, day)
+  }
+
+  claim every day: PlanDay {
+    if span.has(day) { result.agenda(day) == @agenda(day) }
+  }
 
   holidays = @holidays.by_day(year_of(span.first) - 1, year_of(span.last) + 1)
   Calendar { week: @week, holidays, bookings: @bookings }
@@ -88,22 +98,43 @@ pub fn Plan.outlook(self, year: Int) -> Outlook {
   var span = Span { first: @allowance.start, last: year_span(year + 1).last }
   for day, _ in @bookings { span.last = max(span.last, day) }
 
-  prove every day: time.DayNumber {
-    if span.has(day) { year_of(span.first) <= year_of(day) <= year_of(span.last) }
-  } by {
-    dates_are_in_order(day, span.first)
-    dates_are_in_order(span.last, day)
-  }
-
   Outlook(@calendar(span), @allowance.grants(@extras, year_of(span.last)), span)
 }
 
+// Whether this is `before`, apart from the leave in `span`.
+pub spec fn Plan.differs_only_in(self, span: Span, before: Plan) -> Bool {
+  identical(self, Plan { ..before, bookings: @bookings }) and every day: PlanDay {
+    span.has(day) or @bookings.get(day) == before.bookings.get(day)
+  }
+}
+
+spec fn Plan.is_painted(self, before: Plan, span: Span, brush: Brush) -> Bool {
+  @differs_only_in(span, before) and every day: PlanDay {
+    if span.has(day) { @agenda(day) == before.agenda(day).under(brush) }
+  }
+}
+
+pub spec fn Plan.is_filled(self, before: Plan, span: Span) -> Bool {
+  @differs_only_in(span, before) and every day: PlanDay {
+    if span.has(day) { @agenda(day) == before.agenda(day).taken_off() }
+  }
+}
+
 pub fn Plan.paint(edit self, span: Span, brush: Brush) {
+  claim @is_painted(old self, span, brush)
+
   @bookings = @calendar(span).painted(span, brush).bookings
 }
 
-pub fn Plan.fill(edit self, span: Span) { @bookings = @calendar(span).filled(span).bookings }
+pub fn Plan.fill(edit self, span: Span) {
+  claim @is_filled(old self, span)
+
+  @bookings = @calendar(span).filled(span).bookings
+}
 
 pub fn Plan.sweep(edit self, span: Span, brush: Brush) {
+  claim @is_painted(old self, span, brush)
+    or @is_painted(old self, span, Brush { ..brush, kind: none })
+
   @bookings = @calendar(span).swept(span, brush).bookings
 }
