@@ -1,7 +1,7 @@
 // Finds the few days off that join weekends and holidays into a long break.
 import ./calendar { Halves }
-import ./dates { Day, Span, last_plan_day, year_of }
-import ./outlook { Outlook }
+import ./dates { Day, PlanDay, Span, dates_are_in_order, is_dated, last_plan_day, year_of }
+import ./outlook { Outlook, same_balances }
 import ./plan { Plan }
 
 // Taking off the working time in `leave`, for `cost`, frees all of `whole`. `booked` is the leave
@@ -125,12 +125,53 @@ pub fn book(edit plan: Plan, leave: Span) -> Bool {
   true
 }
 
+// Whether she has as much on the night of `end` as she had `before`, and no new or deeper debt.
+spec fn is_no_worse(after: Outlook, before: Outlook, end: Day) -> Bool {
+  after.span == before.span and every i, entry in after.entries {
+    if entry.day == end or entry.balance < 0 { entry.balance == before.entries[i].balance }
+  }
+}
+
 // Books the best bridge that only uses days which would expire by the end of the search, and goes
 // on until there's none. Returns those that it booked.
 pub fn rescue(edit plan: Plan, search: Search) -> List<Bridge> {
-  var booked = List<Bridge>()
-  while best_free_bridge(plan.outlook(year_of(search.within.last)), search) is some(bridge) {
+  spec year = year_of(search.within.last)
+  claim is_no_worse(plan.outlook(year), (old plan).outlook(year), search.within.last)
+
+  // It only adds vacation, and only on working time within the search.
+  claim plan.differs_only_in(search.within, old plan)
+  claim every day: PlanDay {
+    plan.agenda(day) == (old plan).agenda(day)
+      or plan.agenda(day) == (old plan).agenda(day).taken_off()
+  }
+
+  var booked = List<Bridge>(), outlook = plan.outlook(year_of(search.within.last))
+  spec at_first = outlook
+  while best_free_bridge(outlook, search) is some(bridge) {
+    invariant plan.outlook(year) returns _ and identical(plan.outlook(year), outlook)
+    invariant is_no_worse(outlook, at_first, search.within.last)
+    invariant plan.differs_only_in(search.within, old plan)
+    invariant every day: PlanDay {
+      plan.agenda(day) == (old plan).agenda(day)
+        or plan.agenda(day) == (old plan).agenda(day).taken_off()
+    }
+
+    spec preview = outlook.with_vacation(bridge.leave)
     if not book(edit plan, bridge.leave) { break }
+    outlook = plan.outlook(year_of(search.within.last))
+    prove outlook.span == preview.span by {
+      dates_are_in_order(outlook.span.last, preview.span.last)
+      dates_are_in_order(preview.span.last, outlook.span.last)
+      dates_are_in_order(search.within.last, outlook.span.last)
+      dates_are_in_order(search.within.last, preview.span.last)
+    }
+
+    prove identical(outlook.grants, preview.grants)
+    prove every day: PlanDay {
+      if outlook.span.has(day) { outlook.calendar.agenda(day) == preview.calendar.agenda(day) }
+    }
+
+    proof same_balances(outlook, preview, outlook.span.last + 1)
     booked.push(bridge)
   }
 
@@ -138,11 +179,19 @@ pub fn rescue(edit plan: Plan, search: Search) -> List<Bridge> {
 }
 
 fn best_free_bridge(outlook: Outlook, search: Search) -> Bridge? {
+  claim if result is some(bridge) {
+    bridge.fits(outlook, search)
+      and bridge.leave.last <= search.within.last
+      and outlook.with_vacation(bridge.leave) returns _
+      and is_no_worse(outlook.with_vacation(bridge.leave), outlook, search.within.last)
+  }
+
   end = search.within.last
   for bridge in candidates(outlook, search) {
     if bridge.leave.last > end { continue }
     after = outlook.with_vacation(bridge.leave)
     if after.balance(end) == outlook.balance(end) and after.is_covered_from(bridge.leave.first) {
+      proof same_balances(after, outlook, bridge.leave.first)
       return bridge
     }
   }

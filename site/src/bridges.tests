@@ -1,8 +1,8 @@
-import ./allowance { Allowance, Earning, Rate, Timing }
+import ./allowance { Allowance, Earning, Extra, Rate, Timing }
 import ./calendar { Brush, Part }
 import ./dates { date_of, year_span }
 import ./regions { Region }
-import ./samples { berlin, day, days }
+import ./samples { berlin, day, days, random_plan }
 
 fn up_to(days_spent: Int) -> Search { Search { within: year_span(2027), max_cost: 2 * days_spent } }
 
@@ -115,4 +115,35 @@ test "a bridge doesn't run into 2100, where it couldn't be painted or paid for" 
   search = Search { within: year_span(2099), max_cost: 20, order: :length }
   expect suggest(plan.outlook(2099), search).map(bridge => (bridge.leave, bridge.cost))
     == [(days("2099-12-28", "2099-12-31"), 8)]
+}
+
+test "a rescue changes no balance from the end of the year onward, in any plan" (seed: u64) {
+  set_time_limit(120s)
+  var plan = random_plan(seed)
+  year = plan.first_year() + Int(seed % 3)
+  search = Search { within: year_span(year), max_cost: 8 }
+  before = plan.outlook(year + 3).entries
+  cost = rescue(edit plan, search).sum(bridge => bridge.cost)
+  after = plan.outlook(year + 3).entries
+  expect after.sum(entry => entry.spent) == before.sum(entry => entry.spent) + cost
+  for i, entry in after {
+    if entry.day >= search.within.last { expect entry.balance == before[i].balance }
+  }
+
+  expect rescue(edit plan, search) == []
+}
+
+test "a rescue spends an extra day before its deadline, and none that would carry over" {
+  var plan = berlin()
+  (plan.allowance.carryover_limit, plan.allowance.carryover_month) = (none, none)
+  (use_by, booked) = each(("2027-05-07", 1), ("2027-05-06", 0), ("2028-01-01", 0))
+  plan.extras.push(Extra {
+    name: "In lieu",
+    amount: 2,
+    from: day("2027-01-01"),
+    use_by: day(use_by),
+  })
+
+  expect rescue(edit plan, up_to(4)).map(bridge => bridge.leave)
+    == List.filled(booked, days("2027-05-07", "2027-05-07"))
 }

@@ -57,8 +57,7 @@ pub proof fn dates_are_in_order(a: Day, b: Day) {
 }
 
 pub fn year_span(year: Int) -> Span {
-  claim is_dated(result.first) and is_dated(result.last)
-  claim year_of(result.first) == year == year_of(result.last)
+  claim is_on(result.first, year, 1, 1) and is_on(result.last, year, 12, 31)
   claim every day: time.DayNumber {
     (day < result.first) == (year_of(day) < year) and (day > result.last) == (year_of(day) > year)
   } by {

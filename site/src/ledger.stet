@@ -25,6 +25,26 @@ pub spec fn left(calendar: Calendar, grants: Grants, start: Day, day: Day, date:
   min(in_all, untouched)
 }
 
+// Taking more vacation never leaves her with more.
+pub proof fn spending_lowers(
+  less: Calendar,
+  more: Calendar,
+  grants: Grants,
+  start: Day,
+  day: Day,
+  date: Day,
+) {
+  require Int.min_value() <= start and day <= Int.max_value()
+  require every earlier in start..=day { less.cost(earlier) <= more.cost(earlier) }
+  decreases day - start + 1
+  claim left(more, grants, start, day, date) <= left(less, grants, start, day, date)
+
+  if day >= start {
+    spending_lowers(less, more, grants, start, day - 1, day - 1)
+    spending_lowers(less, more, grants, start, day - 1, date)
+  }
+}
+
 spec fn is_deadline(grants: Grants, day: Day) -> Bool {
   any arrival, expiries in grants {
     any expiry in expiries { day == max(arrival, expiry) }

@@ -47,7 +47,29 @@ pub fn Outlook.with_sweep(self, days: Span, brush: Brush) -> Outlook {
 // This is none before the balance is counted.
 pub fn Outlook.entry(self, day: Day) -> Entry? { @entries.get(day - @span.first) }
 
-pub fn Outlook.balance(self, day: Day) -> Halves? { @entry(day)?.balance }
+pub fn Outlook.balance(self, day: Day) -> Halves? {
+  claim (result is not none) == @span.has(day)
+  claim if result is some(balance) {
+    balance == ledger.left(@calendar, @grants, @span.first, day, day)
+  }
+
+  @entry(day)?.balance
+}
+
+// A balance depends only on the grants, and on what the days up to it cost.
+pub proof fn same_balances(a: Outlook, b: Outlook, before: Day) {
+  require a.span == b.span and identical(a.grants, b.grants)
+  require every day: PlanDay {
+    if a.span.has(day) and day < before { a.calendar.agenda(day) == b.calendar.agenda(day) }
+  }
+
+  claim every i, entry in a.entries {
+    if entry.day < before { entry.balance == b.entries[i].balance }
+  } by {
+    ledger.spending_lowers(a.calendar, b.calendar, a.grants, a.span.first, entry.day, entry.day)
+    ledger.spending_lowers(b.calendar, a.calendar, a.grants, a.span.first, entry.day, entry.day)
+  }
+}
 
 pub fn Outlook.is_covered_from(self, day: Day) -> Bool {
   @entries.all(entry => entry.day < day or entry.balance >= 0)

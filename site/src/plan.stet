@@ -3,7 +3,9 @@ import json { Json }
 import time
 import ./allowance { Allowance, Earning, Extra }
 import ./calendar { Agenda, Booking, Brush, Calendar, Kind, Use, Week, five_day_week }
-import ./dates { PlanDay, Span, dates_are_in_order, is_dated, weekday_of, year_of, year_span }
+import ./dates {
+  PlanDay, Span, dates_are_in_order, is_dated, is_on, weekday_of, year_of, year_span,
+}
 import ./holidays { Half, Holidays, covers, is_free }
 import ./outlook { Outlook }
 
@@ -78,7 +80,11 @@ pub fn Plan.outlook(self, year: Int) -> Outlook {
   // No leave is so far ahead that it's overlooked.
   claim every day, _ in @bookings { day <= result.span.last }
   claim result.span.first == @allowance.start and identical(result.calendar.bookings, @bookings)
-  claim result.span.last >= year_span(year + 1).last
+
+  // It ends with the year after `year`, unless she has leave that's later still.
+  claim is_on(result.span.last, year + 1, 12, 31)
+    or (year_of(result.span.last) > year + 1
+      and any day, _ in @bookings { day == result.span.last })
 
   // It has her week, her holidays and her grants, right through to its last day.
   claim @is_shown_by(result.calendar, result.span)

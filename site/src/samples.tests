@@ -1,9 +1,12 @@
 // Plans and dates that several files' tests share.
+import random
 import time { Date }
-import ./allowance { Allowance, Earning }
+import ./allowance { Allowance, Amount, Earning, Extra, Period, Rate, Timing }
+import ./calendar { Booking, Kind, Part }
 import ./dates { Day, Span }
-import ./holidays { Holidays }
+import ./holidays { Holidays, OwnHoliday }
 import ./plan { Plan }
+import ./regions { Region }
 
 pub fn day(date: Str) -> Day { (Date.parse(date) else panic("not a date")).day_number() }
 pub fn days(first: Str, last: Str) -> Span { Span { first: day(first), last: day(last) } }
@@ -19,4 +22,46 @@ pub fn berlin() -> Plan {
   }
 
   Plan { allowance, holidays: Holidays { region: :germany } }
+}
+
+// A busy plan that runs for up to eight years, from any day of the century.
+pub fn random_plan(seed: u64) -> Plan {
+  var rng = random.new(seed)
+  start = day("2000-02-01") + rng.below(90 * 365)
+  length = 1 + rng.below(8 * 365)
+  period = Period.all[rng.below(2)]
+  rate = Rate.units(rng.below(4000) / period.times_a_year)
+  allowance = Allowance {
+    start,
+    from_last_year: rng.below(20),
+    from_this_year: rng.below(20),
+    earning: Earning { rate, period, timing: Timing.all[rng.below(3)] },
+    carryover_limit: Amount.of(rng.below(80) - 20),
+    carryover_month: time.Month.of(rng.below(24)),
+  }
+
+  var plan = Plan { allowance, holidays: Holidays { region: Region.all.get(rng.below(8)) } }
+  if rng.below(2) == 0 { plan.holidays.worked = ["New Year's Day", "Easter Monday"] }
+  for _ in 0..rng.below(5) { plan.week[rng.below(7)] = Part.all[rng.below(4)] }
+  for _ in 0..rng.below(20) {
+    (on, part, is_yearly) = (start + rng.below(length), Part.all[rng.below(4)], rng.below(2) == 0)
+    plan.holidays.own.push(OwnHoliday { name: "Fair", day: on, part, is_yearly })
+  }
+
+  for _ in 0..rng.below(6) {
+    from = start - 30 + rng.below(length)
+    (amount, use_by) = (rng.below(12), from + rng.below(500))
+    plan.extras.push(Extra { name: "In lieu", amount, from, use_by })
+  }
+
+  // This lands on free days too, as leave does if her week or her holidays change afterward.
+  for _ in 0..rng.below(20) {
+    first = start - 30 + rng.below(length)
+    kinds = List.filled_by(2, _ => Kind.all.get(max(rng.below(12) - 7, 0)))
+    for on in first..=first + rng.below(30) {
+      plan.bookings[on] = Booking { morning: kinds[0], afternoon: kinds[1] }
+    }
+  }
+
+  plan
 }
