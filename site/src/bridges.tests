@@ -1,6 +1,7 @@
 import ./allowance { Allowance, Earning, Extra, Rate, Timing }
-import ./calendar { Brush, Part }
+import ./calendar { Brush, Calendar, Part }
 import ./dates { date_of, year_span }
+import ./payroll
 import ./regions { Region }
 import ./samples { berlin, day, days, random_plan }
 
@@ -146,4 +147,76 @@ test "a rescue spends an extra day before its deadline, and none that would carr
 
   expect rescue(edit plan, up_to(4)).map(bridge => bridge.leave)
     == List.filled(booked, days("2027-05-07", "2027-05-07"))
+}
+
+// Tries each run of days between two working days as a break, where the code starts from the leave.
+fn every_bridge(calendar: Calendar, search: Search) -> List<Bridge> {
+  var found = List<Bridge>()
+  for first in search.within.first - 366..=search.within.last {
+    if calendar.agenda(first - 1).is_off() { continue }
+    var working = List<Day>(), holidays = List<Day>(), cost = 0, booked = 0
+    for last in first..first + 2 * 366 {
+      agenda = calendar.agenda(last)
+      halves = [agenda.morning, agenda.afternoon]
+      if halves.has(:work) { working.push(last) }
+      if halves.has(:holiday) { holidays.push(last) }
+      cost += halves.count(use => use == :work)
+      booked += halves.count(use => use is :leave(_))
+      if cost > search.max_cost { break }
+      if working.is_empty() or holidays.is_empty() or calendar.agenda(last + 1).is_off() {
+        continue
+      }
+
+      leave = Span { first: working[0], last: working[working.size - 1] }
+      if first < leave.first and leave.last < last and search.within.has(leave.first) {
+        found.push(Bridge { leave, whole: Span { first, last }, cost, booked, holidays })
+      }
+    }
+  }
+
+  found
+}
+
+fn rank(bridge: Bridge, order: Order) -> (Int, Int) {
+  length = bridge.whole.length()
+  value = 1_000_000_000 * length / (bridge.cost + bridge.booked)
+  if order == :value { (-value, -length) } else { (-length, -value) }
+}
+
+// A payroll office charges for all of a bridge's working time, whatever gets painted.
+fn payroll_allows(plan: Plan, outlook: Outlook, leave: Span) -> Bool {
+  calendar = outlook.calendar
+  entries = payroll.books(plan.allowance, plan.extras, outlook.span.last, on => {
+    calendar.cost(on) + if leave.has(on) { calendar.agenda(on).count(:work) } else { 0 }
+  })
+
+  entries.all(entry => entry.day < leave.first or entry.balance >= 0)
+}
+
+test "the suggestions are the best bridges that a payroll office would allow" (
+  seed: u64,
+  days_spent: Few,
+  order: Order,
+) {
+  set_time_limit(120s)
+  plan = random_plan(seed)
+  year = plan.first_year() + Int(seed % 3)
+  (outlook, search) =
+    (plan.outlook(year), Search { within: year_span(year), max_cost: 2 * days_spent, order })
+  var expected = List<Bridge>()
+  for bridge in every_bridge(outlook.calendar, search).sorted_by(bridge => rank(bridge, order)) {
+    is_clear = bridge.whole.days().all(free => not expected.any(better => better.whole.has(free)))
+    if is_clear
+        and bridge.leave.first >= plan.allowance.start
+        and payroll_allows(plan, outlook, bridge.leave) {
+      expected.push(bridge)
+    }
+  }
+
+  expect suggest(outlook, search) == expected
+  for bridge in expected {
+    var booked = copy plan
+    expect book(edit booked, bridge.leave)
+    payroll.expect_same(booked.outlook(year).entries, outlook.with_vacation(bridge.leave).entries)
+  }
 }
