@@ -137,6 +137,18 @@ pub fn statement(ledger: [Entry], span: Span) -> Statement? {
 pub data Overdraft { span: Span, depth: Halves }
 
 pub fn overdrafts(ledger: [Entry]) -> List<Overdraft> {
+  // She's warned of every day in debt, and the debt is never understated.
+  claim every entry in ledger {
+    entry.balance >= 0
+      or any run in result { run.span.has(entry.day) and run.depth >= -entry.balance }
+  }
+
+  // Nor is it overstated.
+  claim every run in result {
+    run.depth > 0
+      and any entry in ledger { run.span.has(entry.day) and run.depth == -entry.balance }
+  }
+
   var found = List<Overdraft>()
   for entry in ledger {
     if entry.balance >= 0 { continue }

@@ -64,3 +64,25 @@ test "a whole plan agrees with a payroll office, whichever year is on show" (see
     payroll.expect_same(plan.outlook(year).entries, expected.filter(entry => entry.day <= end))
   }
 }
+
+test "each month's statement adds up, and opens where the last one closed" (seed: u64) {
+  plan = random_plan(seed)
+  entries = plan.outlook(plan.first_year()).entries
+  var balance = 0
+  for index in date_of(plan.allowance.start).month - 1..24 {
+    month = dates.month_span(plan.first_year() + index / 12, index % 12 + 1)
+    totals = ledger.statement(entries, month) else panic("a month is missing")
+    expect totals.opening == balance
+    balance += totals.earned - totals.spent - totals.expired
+    expect totals.closing == balance
+  }
+}
+
+test "the overdrafts cover just the days in debt, and are never split" (seed: u64) {
+  plan = random_plan(seed)
+  entries = plan.outlook(plan.first_year()).entries
+  runs = ledger.overdrafts(entries).map(overdraft => overdraft.span)
+  expect runs.flat_map(run => run.days())
+    == entries.filter(entry => entry.balance < 0).map(entry => entry.day)
+  for i in 1..runs.size { expect runs[i].first > runs[i - 1].last + 1 }
+}

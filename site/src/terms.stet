@@ -11,6 +11,10 @@ pub data Mistake { message: Text }
 fn in_days(halves: Amount) -> Days { Days.units(halves * 50) }
 
 pub fn in_halves(days: Days) -> Amount {
+  // What she enters is taken exactly, or else refused. It's never rounded.
+  claim succeeds == (days.units % 50 == 0 and 0 <= days.units <= 36_600)
+  claim if succeeds { result * 50 == days.units }
+
   if days.units % 50 == 0 and Amount.of(days.units / 50) is some(halves) { return halves }
   fail Mistake { message: "In place of {days}, enter whole or half days, from 0 to 366." }
 }
@@ -82,5 +86,14 @@ pub fn Terms.allowance(self) -> Allowance fails Mistake {
       else fail Mistake { message: "Enter the days that you earn, up to 366 a year." },
     carryover_limit: @carryover_limit.map(in_halves),
     carryover_month: @carryover_month,
+  }
+}
+
+test "opening the form and saving it changes nothing" (allowance: Allowance) {
+  has_lapsed = allowance.carryover_month is some(month) and month < date_of(allowance.start).month
+  if has_lapsed and allowance.from_last_year > 0 {
+    expect Terms(allowance).allowance() fails Mistake { .. }
+  } else {
+    expect Terms(allowance).allowance() == allowance
   }
 }
