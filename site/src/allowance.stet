@@ -67,62 +67,11 @@ pub fn Earning.after_months(self, months: Size) -> Halves {
   months * @rate.units * @period.times_a_year / 600
 }
 
-// How many months, counting from the year 0, have been credited before `day`.
-spec fn Earning.months_before(self, day: time.DayNumber) -> Int {
-  date = date_of(day)
-  12 * date.year + match @timing {
-    :month_start => if date.day == 1 { date.month - 1 } else { date.month }
-    :month_end => date.month - 1
-    :year_start => if date.month == 1 and date.day == 1 { 0 } else { 12 }
-  }
-}
-
-// The same, once any that are due on `day` have been.
-spec fn Earning.months_through(self, day: time.DayNumber) -> Int {
-  date = date_of(day)
-  12 * date.year + match @timing {
-    :month_start => date.month
-    :month_end => if date.day == time.days_in_month(date.year, date.month) {
-      date.month
-    } else {
-      date.month - 1
-    }
-    :year_start => 12
-  }
-}
-
-// What she has earned since the start, when that many months have been credited.
-spec fn Allowance.earned_by(self, months: Int) -> Halves {
-  opaque
-  (months - @earning.months_before(@start)) * @earning.rate.units * @earning.period.times_a_year
-    / 600
-}
-
-spec fn Allowance.starts_after_deadline(self) -> Bool {
-  @carryover_month is some(month) and month < date_of(@start).month
-}
-
-// All that becomes hers on `day`: what she starts with, what she earns, and any extra days.
-pub spec fn Allowance.due_on(self, extras: [Extra], day: time.DayNumber) -> Halves {
-  opening = @from_this_year + if @starts_after_deadline() { 0 } else { @from_last_year }
-  (if day == @start { opening } else { 0 })
-    + @earned_by(@earning.months_through(day))
-    - @earned_by(@earning.months_before(day))
-    + @extra_on(extras, day)
-}
-
-spec fn Allowance.extra_on(self, extras: [Extra], day: Day) -> Halves {
-  extras.sum(extra => if day == max(extra.from, @start) <= extra.use_by { extra.amount } else { 0 })
-}
-
 fn Earning.payday(self, year: Int, month: time.Month) -> Day {
   claim is_dated(result) and year_of(result) == year
   claim every day: time.DayNumber {
     (result < day) == (12 * year + month <= @months_before(day))
       and (result <= day) == (12 * year + month <= @months_through(day))
-  } by {
-    dates_are_in_order(result, day)
-    dates_are_in_order(day, result)
   }
 
   match @timing {
@@ -134,33 +83,6 @@ fn Earning.payday(self, year: Int, month: time.Month) -> Day {
 
 // A half day that becomes hers on `day`, and belongs to the allowance for `year`.
 data Earned { day: Day, year: Int }
-
-// Whether `earned` has her opening amounts and the first `months` credits, each on its own day.
-spec fn Allowance.is_credited(self, earned: [Earned], months: Int) -> Bool {
-  every day: time.DayNumber {
-    if day >= @start {
-      earned.count(half => half.day == day)
-        == (if day == @start { @from_last_year + @from_this_year } else { 0 })
-          + @earned_by(max(min(months, @earning.months_through(day)), @earning.months_before(day)))
-          - @earned_by(@earning.months_before(day))
-    }
-  }
-}
-
-// Last year's half days come first, and each of the rest belongs to the year in which it arrives.
-spec fn Allowance.is_oldest_first(self, earned: [Earned]) -> Bool {
-  earned.size >= @from_last_year and every i, half in earned {
-    is_dated(half.day)
-      and (if i < @from_last_year {
-        half.day == @start and half.year == year_of(@start) - 1
-      } else {
-        half.year == year_of(half.day)
-      })
-      and every older in 0..i {
-        is_dated(earned[older].day) and year_of(earned[older].day) <= year_of(half.day)
-      }
-  }
-}
 
 // Every half day of her allowance, oldest first.
 fn Allowance.earned(self, last_year: Int) -> List<Earned> {
@@ -260,4 +182,82 @@ pub fn Allowance.grants(self, extras: [Extra], last_year: Int) -> Grants {
 // Leave that expired before the start was never part of the balance.
 fn grant(edit grants: Grants, day: Day, halves: Size, expiry: Day) {
   if day <= expiry { grants.get_or_insert(day, []).grow_by(halves, expiry) }
+}
+
+// The rest is for the claims, which go by the date where the code steps from month to month.
+
+// All that becomes hers on `day`: what she starts with, what she earns, and any extra days.
+pub spec fn Allowance.due_on(self, extras: [Extra], day: time.DayNumber) -> Halves {
+  opening = @from_this_year + if @starts_after_deadline() { 0 } else { @from_last_year }
+  (if day == @start { opening } else { 0 })
+    + @earned_by(@earning.months_through(day))
+    - @earned_by(@earning.months_before(day))
+    + @extra_on(extras, day)
+}
+
+spec fn Allowance.extra_on(self, extras: [Extra], day: Day) -> Halves {
+  extras.sum(extra => if day == max(extra.from, @start) <= extra.use_by { extra.amount } else { 0 })
+}
+
+// How many months, counting from the year 0, have been credited before `day`.
+spec fn Earning.months_before(self, day: time.DayNumber) -> Int {
+  date = date_of(day)
+  12 * date.year + match @timing {
+    :month_start => if date.day == 1 { date.month - 1 } else { date.month }
+    :month_end => date.month - 1
+    :year_start => if date.month == 1 and date.day == 1 { 0 } else { 12 }
+  }
+}
+
+// The same, once any that are due on `day` have been.
+spec fn Earning.months_through(self, day: time.DayNumber) -> Int {
+  date = date_of(day)
+  12 * date.year + match @timing {
+    :month_start => date.month
+    :month_end => if date.day == time.days_in_month(date.year, date.month) {
+      date.month
+    } else {
+      date.month - 1
+    }
+    :year_start => 12
+  }
+}
+
+// What she has earned since the start, when that many months have been credited.
+spec fn Allowance.earned_by(self, months: Int) -> Halves {
+  opaque
+
+  (months - @earning.months_before(@start)) * @earning.rate.units * @earning.period.times_a_year
+    / 600
+}
+
+spec fn Allowance.starts_after_deadline(self) -> Bool {
+  @carryover_month is some(month) and month < date_of(@start).month
+}
+
+// Whether `earned` has her opening amounts and the first `months` credits, each on its own day.
+spec fn Allowance.is_credited(self, earned: [Earned], months: Int) -> Bool {
+  every day: time.DayNumber {
+    if day >= @start {
+      earned.count(half => half.day == day)
+        == (if day == @start { @from_last_year + @from_this_year } else { 0 })
+          + @earned_by(max(min(months, @earning.months_through(day)), @earning.months_before(day)))
+          - @earned_by(@earning.months_before(day))
+    }
+  }
+}
+
+// Last year's half days come first, and each of the rest belongs to the year in which it arrives.
+spec fn Allowance.is_oldest_first(self, earned: [Earned]) -> Bool {
+  earned.size >= @from_last_year and every i, half in earned {
+    is_dated(half.day)
+      and (if i < @from_last_year {
+        half.day == @start and half.year == year_of(@start) - 1
+      } else {
+        half.year == year_of(half.day)
+      })
+      and every older in 0..i {
+        is_dated(earned[older].day) and year_of(earned[older].day) <= year_of(half.day)
+      }
+  }
 }

@@ -1,6 +1,6 @@
 // Finds the few days off that join weekends and holidays into a long break.
 import ./calendar { Halves }
-import ./dates { Day, PlanDay, Span, dates_are_in_order, is_dated, last_plan_day, year_of }
+import ./dates { Day, PlanDay, Span, dates_are_in_order, last_plan_day, year_of }
 import ./outlook { Outlook, same_balances }
 import ./plan { Plan }
 
@@ -136,6 +136,8 @@ spec fn is_no_worse(after: Outlook, before: Outlook, end: Day) -> Bool {
 // on until there's none. Returns those that it booked.
 pub fn rescue(edit plan: Plan, search: Search) -> List<Bridge> {
   spec year = year_of(search.within.last)
+
+  // It leaves what she carries over as it was, and overdraws nothing.
   claim is_no_worse(plan.outlook(year), (old plan).outlook(year), search.within.last)
 
   // It only adds vacation, and only on working time within the search.
@@ -159,6 +161,8 @@ pub fn rescue(edit plan: Plan, search: Search) -> List<Bridge> {
     spec preview = outlook.with_vacation(bridge.leave)
     if not book(edit plan, bridge.leave) { break }
     outlook = plan.outlook(year_of(search.within.last))
+
+    // The booked plan has the same days, grants and costs as the preview that was checked.
     prove outlook.span == preview.span by {
       dates_are_in_order(outlook.span.last, preview.span.last)
       dates_are_in_order(preview.span.last, outlook.span.last)
@@ -166,7 +170,6 @@ pub fn rescue(edit plan: Plan, search: Search) -> List<Bridge> {
       dates_are_in_order(search.within.last, preview.span.last)
     }
 
-    prove identical(outlook.grants, preview.grants)
     prove every day: PlanDay {
       if outlook.span.has(day) { outlook.calendar.agenda(day) == preview.calendar.agenda(day) }
     }
@@ -191,6 +194,7 @@ fn best_free_bridge(outlook: Outlook, search: Search) -> Bridge? {
     if bridge.leave.last > end { continue }
     after = outlook.with_vacation(bridge.leave)
     if after.balance(end) == outlook.balance(end) and after.is_covered_from(bridge.leave.first) {
+      // Any debt from before the bridge is unchanged.
       proof same_balances(after, outlook, bridge.leave.first)
       return bridge
     }

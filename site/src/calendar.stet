@@ -99,17 +99,11 @@ pub fn Calendar.cost(self, day: Day) -> Halves {
   // On any day, a half is charged just if it's in her week, isn't a holiday and is vacation.
   spec hours = @week[weekday_of(day)]
   spec closed = @holidays.get(day)?.part else :neither
+  spec works_morning = hours is :whole | :morning and closed is :afternoon | :neither
+  spec works_afternoon = hours is :whole | :afternoon and closed is :morning | :neither
   claim result
-    == Int(
-      hours is :whole | :morning
-        and closed is :afternoon | :neither
-        and @booking(day).morning == :vacation
-    )
-      + Int(
-        hours is :whole | :afternoon
-          and closed is :morning | :neither
-          and @booking(day).afternoon == :vacation
-      )
+    == Int(works_morning and @booking(day).morning == :vacation)
+      + Int(works_afternoon and @booking(day).afternoon == :vacation)
 
   @agenda(day).count(:leave(:vacation))
 }

@@ -36,7 +36,6 @@ pub fn day_of(year: Int, month: Int, day_of_month: Int) -> Day {
   claim is_on(result, year, month, day_of_month)
 
   date = Date.of(year, month, day_of_month) else panic("there's no such date")
-  proof time.epoch_day_round_trip(date)
   date.day_number()
 }
 
@@ -50,19 +49,12 @@ pub proof fn dates_are_in_order(a: Day, b: Day) {
       or (year_of(a) == year_of(b)
         and (date_of(a).month < date_of(b).month
           or (date_of(a).month == date_of(b).month and date_of(a).day < date_of(b).day))))
-
-  time.date_round_trip_from_day(a)
-  time.date_round_trip_from_day(b)
-  time.epoch_day_is_monotonic(date_of(a), date_of(b))
 }
 
 pub fn year_span(year: Int) -> Span {
   claim is_on(result.first, year, 1, 1) and is_on(result.last, year, 12, 31)
   claim every day: time.DayNumber {
     (day < result.first) == (year_of(day) < year) and (day > result.last) == (year_of(day) > year)
-  } by {
-    dates_are_in_order(day, result.first)
-    dates_are_in_order(result.last, day)
   }
 
   Span { first: day_of(year, 1, 1), last: day_of(year, 12, 31) }
@@ -87,7 +79,6 @@ pub type Weekday = Int where 0 <= it <= 6
 pub fn weekday_of(day: Day) -> Weekday {
   claim if is_dated(day) { result + 1 == date_of(day).weekday() }
 
-  proof time.date_round_trip_from_day(day)
   (day.floor_mod(7) + 3) % 7
 }
 

@@ -19,14 +19,7 @@ pub spec fn OwnHoliday.falls_on(self, day: time.DayNumber) -> Bool {
 }
 
 fn OwnHoliday.day_in(self, year: Int) -> Day? {
-  claim every day: time.DayNumber {
-    (result == day) == (year_of(day) == year and @falls_on(day))
-  } by {
-    time.date_round_trip_from_day(day)
-    if Date.of(year, date_of(@day).month, date_of(@day).day) is some(found) {
-      time.epoch_day_round_trip(found)
-    }
-  }
+  claim every day: time.DayNumber { (result == day) == (year_of(day) == year and @falls_on(day)) }
 
   date = date_of(@day)
   if date.year != year and not @is_yearly { return none }
@@ -59,6 +52,7 @@ pub spec fn Holidays.frees(self, day: time.DayNumber, half: Half) -> Bool {
 }
 
 pub fn Holidays.by_day(self, first_year: Int, last_year: Int) -> Map<Day, Holiday> {
+  // It frees just the time that her holidays do, in each of those years.
   claim every day: time.DayNumber {
     every half: Half {
       is_free(result, day, half) == (first_year <= year_of(day) <= last_year and @frees(day, half))

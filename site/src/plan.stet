@@ -22,22 +22,6 @@ pub Plan is Json
 
 pub fn Plan.first_year(self) -> Int { year_of(@allowance.start) }
 
-// Whether `calendar` has her week and her leave, and just her holidays for each year that `span`
-// touches or is next to.
-pub spec fn Plan.is_shown_by(self, calendar: Calendar, span: Span) -> Bool {
-  calendar.week == @week
-    and identical(calendar.bookings, @bookings)
-    and is_dated(span.first)
-    and is_dated(span.last)
-    and every day: time.DayNumber {
-      if year_of(span.first) - 1 <= year_of(day) <= year_of(span.last) + 1 {
-        every half: Half {
-          is_free(calendar.holidays, day, half) == @holidays.frees(day, half)
-        }
-      }
-    }
-}
-
 // A break can run over New Year, so the calendar has a spare year of holidays at each end.
 fn Plan.calendar(self, span: Span) -> Calendar {
   claim @is_shown_by(result, span)
@@ -54,25 +38,6 @@ fn Plan.calendar(self, span: Span) -> Calendar {
 
   holidays = @holidays.by_day(year_of(span.first) - 1, year_of(span.last) + 1)
   Calendar { week: @week, holidays, bookings: @bookings }
-}
-
-spec fn Plan.works(self, day: time.DayNumber, half: Half) -> Bool {
-  covers(@week[weekday_of(day)], half) and not @holidays.frees(day, half)
-}
-
-// What a day is given to, read straight from what she entered.
-pub spec fn Plan.agenda(self, day: PlanDay) -> Agenda {
-  booking = @bookings.get(day) else Booking {}
-  Agenda {
-    morning: @use_of(day, :morning, booking.morning),
-    afternoon: @use_of(day, :afternoon, booking.afternoon),
-  }
-}
-
-spec fn Plan.use_of(self, day: PlanDay, half: Half, booked: Kind?) -> Use {
-  if not covers(@week[weekday_of(day)], half) { return :rest }
-  if @holidays.frees(day, half) { return :holiday }
-  if booked is some(kind) { :leave(kind) } else { :work }
 }
 
 // The balances from the start until at least a year after `year`.
@@ -107,25 +72,6 @@ pub fn Plan.outlook(self, year: Int) -> Outlook {
   Outlook(@calendar(span), @allowance.grants(@extras, year_of(span.last)), span)
 }
 
-// Whether this is `before`, apart from the leave in `span`.
-pub spec fn Plan.differs_only_in(self, span: Span, before: Plan) -> Bool {
-  identical(self, Plan { ..before, bookings: @bookings }) and every day: PlanDay {
-    span.has(day) or @bookings.get(day) == before.bookings.get(day)
-  }
-}
-
-spec fn Plan.is_painted(self, before: Plan, span: Span, brush: Brush) -> Bool {
-  @differs_only_in(span, before) and every day: PlanDay {
-    if span.has(day) { @agenda(day) == before.agenda(day).under(brush) }
-  }
-}
-
-pub spec fn Plan.is_filled(self, before: Plan, span: Span) -> Bool {
-  @differs_only_in(span, before) and every day: PlanDay {
-    if span.has(day) { @agenda(day) == before.agenda(day).taken_off() }
-  }
-}
-
 pub fn Plan.paint(edit self, span: Span, brush: Brush) {
   claim @is_painted(old self, span, brush)
 
@@ -143,4 +89,60 @@ pub fn Plan.sweep(edit self, span: Span, brush: Brush) {
     or @is_painted(old self, span, Brush { ..brush, kind: none })
 
   @bookings = @calendar(span).swept(span, brush).bookings
+}
+
+// The rest is for the claims.
+
+// Whether `calendar` has her week and her leave, and just her holidays for each year that `span`
+// touches or is next to.
+pub spec fn Plan.is_shown_by(self, calendar: Calendar, span: Span) -> Bool {
+  calendar.week == @week
+    and identical(calendar.bookings, @bookings)
+    and is_dated(span.first)
+    and is_dated(span.last)
+    and every day: time.DayNumber {
+      if year_of(span.first) - 1 <= year_of(day) <= year_of(span.last) + 1 {
+        every half: Half {
+          is_free(calendar.holidays, day, half) == @holidays.frees(day, half)
+        }
+      }
+    }
+}
+
+spec fn Plan.works(self, day: time.DayNumber, half: Half) -> Bool {
+  covers(@week[weekday_of(day)], half) and not @holidays.frees(day, half)
+}
+
+// What a day is given to, read straight from what she entered.
+pub spec fn Plan.agenda(self, day: PlanDay) -> Agenda {
+  booking = @bookings.get(day) else Booking {}
+  Agenda {
+    morning: @use_of(day, :morning, booking.morning),
+    afternoon: @use_of(day, :afternoon, booking.afternoon),
+  }
+}
+
+spec fn Plan.use_of(self, day: PlanDay, half: Half, booked: Kind?) -> Use {
+  if not covers(@week[weekday_of(day)], half) { return :rest }
+  if @holidays.frees(day, half) { return :holiday }
+  if booked is some(kind) { :leave(kind) } else { :work }
+}
+
+// Whether this is `before`, apart from the leave in `span`.
+pub spec fn Plan.differs_only_in(self, span: Span, before: Plan) -> Bool {
+  identical(self, Plan { ..before, bookings: @bookings }) and every day: PlanDay {
+    span.has(day) or @bookings.get(day) == before.bookings.get(day)
+  }
+}
+
+spec fn Plan.is_painted(self, before: Plan, span: Span, brush: Brush) -> Bool {
+  @differs_only_in(span, before) and every day: PlanDay {
+    if span.has(day) { @agenda(day) == before.agenda(day).under(brush) }
+  }
+}
+
+pub spec fn Plan.is_filled(self, before: Plan, span: Span) -> Bool {
+  @differs_only_in(span, before) and every day: PlanDay {
+    if span.has(day) { @agenda(day) == before.agenda(day).taken_off() }
+  }
 }
