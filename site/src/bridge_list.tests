@@ -108,3 +108,11 @@ test "a bridge that would begin today isn't offered" {
   plan.holidays = Holidays { own: [OwnHoliday { name: "Fair", day: day("2027-03-02") }] }
   expect offers(open_with(plan)) == ["6 days off for 3"]
 }
+
+test "expiring days aren't spent on a bridge that's already past" {
+  var plan = berlin()
+  plan.holidays.own.push(OwnHoliday { name: "Fair", day: day("2027-02-18") })
+  tab = open_with(plan)
+  tab.click("Spend my expiring days on bridges")
+  expect vacation(tab, 2) == "" and vacation(tab, 3).starts_with("22 23 24 25")
+}

@@ -220,3 +220,10 @@ test "the suggestions are the best bridges that a payroll office would allow" (
     payroll.expect_same(booked.outlook(year).entries, outlook.with_vacation(bridge.leave).entries)
   }
 }
+
+test "a debt that's just been paid off doesn't hold back a bridge" {
+  var plan = berlin()
+  plan.paint(days("2027-04-05", "2027-04-15"), Brush {})
+  expect plan.outlook(2027).balance(day("2027-04-30")) == -2
+  expect offers(plan, up_to(4)) == ["2027-05-07: 4 for 1"]
+}

@@ -50,3 +50,8 @@ test "a second sweep erases, unless it has something new to paint" {
   expect costs(once.swept(monday, Brush { part: :morning })) == [1, 0, 0, 0, 0, 0, 0]
   expect costs(once.swept(first_week(), Brush {})) == [2, 2, 2, 2, 2, 0, 0]
 }
+
+test "a sweep over another kind, or over half days, paints them and doesn't erase" {
+  earlier = Calendar {}.painted(first_week(), each(Brush { kind: :sick }, Brush { part: :morning }))
+  expect costs(earlier.swept(first_week(), Brush {})) == [2, 2, 2, 2, 2, 0, 0]
+}

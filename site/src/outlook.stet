@@ -72,6 +72,8 @@ pub proof fn same_balances(a: Outlook, b: Outlook, before: Day) {
 }
 
 pub fn Outlook.is_covered_from(self, day: Day) -> Bool {
+  claim result == not any entry in @entries { entry.day >= day and entry.balance < 0 }
+
   @entries.all(entry => entry.day < day or entry.balance >= 0)
 }
 

@@ -48,3 +48,10 @@ test "a year far from the start has its own holidays and earnings" {
   for _ in 0..3 { tab.click("Next year") }
   expect tab.texts(css(".figures dd")) == ["29", "8", "16", "5"]
 }
+
+test "a Friday morning off isn't a break, since she's back after lunch" {
+  var plan = berlin()
+  plan.paint(days("2027-06-04", "2027-06-04"), Brush { part: :morning })
+  tab = open_with(plan)
+  expect not tab.has_text(css(".notices"), "Longest break") and tab.count(css(".day.in-break")) == 0
+}
