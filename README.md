@@ -17,15 +17,32 @@ It's written in Stet, whose pages are experimental and have been tried mostly in
 
 ## The rules that it keeps
 
-**Holidays and nonworking days never use up leave.** It's proved that such a day costs nothing whatever is painted on it, that a short day or a half holiday costs half a day at most, and that an ordinary working day costs just the vacation on it (calendar.stet). Looking up a date's weekday, holiday and paint is only tested, and so is which half of a short day is charged.
+**Holidays and nonworking days never use up leave.**
+- Proved: in every year that's counted, a half day is charged just if it's in your week, no holiday of yours frees it, and it's painted as vacation. That includes finding the weekday, repeating your own holidays, and leaving out the public ones that you work (plan.stet, calendar.stet, holidays.stet).
+- Only tested: which dates a country's holidays fall on.
 
-**Balances are exact in half days.** It's proved that each day's balance is the day before's, plus what arrives, less that day's cost and what expires (ledger.stet). It's also proved that the total earned after any number of months is never above the exact figure, nor a half day short of it (allowance.stet). Turning that into paydays is only tested.
+**Balances are exact in half days.**
+- Proved: each day's balance is the day before's, plus what arrives, less that day's cost and what expires (ledger.stet, outlook.stet). What arrives is just what's due that day from your opening amounts, your rate and your extra days. After each payday, the total earned is never above the exact figure, nor a half day short of it (allowance.stet, plan.stet).
+- Proved: turning days into half days never rounds (terms.stet), and the list of overdrafts covers every day in debt (ledger.stet).
+- Only tested: getting the forms' fields into the plan, and the totals for a month or a year.
 
-**The days that expire soonest are spent first.** It's proved that a payment never spends a half day while keeping one that expires sooner, and that expiry drops just those whose date has come (wallet.stet). Working out each date from the carryover rules, and applying it on the right night, are only tested, against a separate model that keeps the books as a payroll office would.
+**The days that expire soonest are spent first.**
+- Proved: given each half day's deadline, every balance is the one that comes from spending the soonest first, and losing what's left of each on the night of its deadline. Nothing is lost on any other night (wallet.stet, ledger.stet).
+- Only tested: the deadlines themselves, whether they come from the carryover rules or from an extra day. Whole plans are compared, day by day for up to eight years, with a separate model that keeps the books as a payroll office would (payroll.tests).
 
-**A suggested bridge never overdraws the balance on any later date.** This is checked on every call: a bridge is painted on a copy and the balances are worked out again, both when it's suggested and when it's taken. It's proved that no bridge gets past that check, and that the balances reach your last leave, however many years ahead (bridges.stet, outlook.stet, plan.stet). That bridges are found at all, are ranked well, and paint and cost what they say is only tested.
+**A suggested bridge never overdraws the balance on any later date.**
+- Checked on every call: a bridge is painted on a copy and the balances are worked out again, both when it's suggested and when it's taken.
+- Proved: no bridge gets past that check. The copy takes all of the bridge's working time as vacation and keeps your other leave, and its balances reach your last leave, however many years ahead. A bridge that's found and passes the check is left out only if it overlaps one that's offered (bridges.stet, outlook.stet, plan.stet).
+- Only tested, against a search of every break: finding and ranking the bridges, the length and cost on their labels, and that one which is offered is accepted when you take it.
 
-All that the page draws and writes is only tested too. The rules, the views and their tests are in site/src.
+**Spending expiring days never lowers what you carry over.**
+- Checked on every call: each bridge is tried on a copy first.
+- Proved: the plan that results has the same balance at the end of the days searched, and no new or deeper debt. The only change is that some working time in those days becomes vacation (bridges.stet).
+- Only tested: that the page searches from tomorrow to December 31, that later years' balances stay the same too, and that it goes on until no bridge fits.
+
+It's also proved that a stroke paints or erases all the working time under it, and touches no other day (plan.stet). Which of the two a sweep does is only tested, and so are saving, Undo, the requests, and all that the page draws and writes.
+
+The proofs cover calls that return, so it's only tested that nothing panics or runs forever. The rules, the views and their tests are in site/src.
 
 ## Where the brief was silent
 
@@ -36,9 +53,9 @@ All that the page draws and writes is only tested too. The rules, the views and 
 - You may paint more than you have. The debt is paid from the next days to arrive, and no bridge is suggested before or during it.
 - One week and one rate hold from the **Count from** date onward. If yours change, move that date and enter what you had then.
 - A bridge begins after today, and takes in a holiday that frees working time. Suggestions don't overlap, and each is affordable by itself, so the list changes when you take one.
-- Spending expiring days takes the best bridge that fits, again and again. It never lowers what you carry over, but may not find the best combination.
+- Spending expiring days takes the best bridge that fits, again and again. It may not find the best combination.
 - Public holidays follow today's national rules, with no regional or one-off days. Where a country moves one off a Saturday or a Sunday, only the moved day is off, whatever your own week is.
-- Dates run from 2000 to 2099.
+- Dates run from 2000 to 2099, and no bridge asks for leave after that.
 
 ## Stet's parts
 
