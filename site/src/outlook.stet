@@ -19,6 +19,14 @@ pub type Outlook {
     entry.earned == (@grants.get(entry.day)?.size else 0)
       and entry.balance == ledger.left(@calendar, @grants, @span.first, entry.day, entry.day)
   }
+  // What's shown as lost is all that's missing from that night's balance.
+  claim every i, entry in @entries {
+    entry.expired
+      == (if i == 0 { 0 } else { @entries[i - 1].balance })
+        + entry.earned
+        - entry.spent
+        - entry.balance
+  }
 
 pub fn Outlook.new(take calendar: Calendar, take grants: Grants, span: Span) -> Outlook {
   entries = ledger.entries(calendar, grants, span)
