@@ -86,3 +86,13 @@ test "the overdrafts cover just the days in debt, and are never split" (seed: u6
     == entries.filter(entry => entry.balance < 0).map(entry => entry.day)
   for i in 1..runs.size { expect runs[i].first > runs[i - 1].last + 1 }
 }
+
+test "Christmas on a Saturday is free for someone who works Tuesday to Saturday" {
+  var plan = berlin()
+  plan.holidays.region = :england
+  plan.week = [:neither, :whole, :whole, :whole, :whole, :whole, :neither]
+  christmas = days("2027-12-24", "2027-12-29")
+  plan.paint(christmas, Brush {})
+  expect ledger.within(plan.outlook(2027).entries, christmas).map(entry => entry.spent)
+    == [2, 0, 0, 0, 0, 2]
+}
