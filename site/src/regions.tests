@@ -1,3 +1,8 @@
+import ./calendar { Week }
+import ./holidays { Holidays }
+import ./plan { Plan }
+import ./samples { berlin }
+
 fn Region.dates(self, year: Int) -> Text {
   @holidays(year).map(holiday => "{dates.date_of(holiday.day)}".replace("{year}-", "")).join(" ")
 }
@@ -23,4 +28,26 @@ test "Easter is right in early, late and exceptional years" {
   (year, month, day) =
     each((2000, 4, 23), (2008, 3, 23), (2024, 3, 31), (2038, 4, 25), (2049, 4, 18), (2076, 4, 19))
   expect easter_sunday(year) == day_of(year, month, day)
+}
+
+type Year = Int where 2000 <= it <= 2099
+
+test "a holiday frees one day if she works its date or the day it's observed, and never two" (
+  region: Region,
+  week: Week,
+  year: Year,
+) {
+  set_time_limit(120s)
+  names: List<Text> = region.rules().map(((name, _)) => name)
+  for i, observed in region.holidays(year) {
+    holidays = Holidays { region, worked: names.filter(name => name != observed.name) }
+    var plan = Plan { ..berlin(), week, holidays }
+    plan.allowance.start = day_of(year, 12, 31)
+    calendar = plan.outlook(year).calendar
+
+    date = region.rules()[i].1.day_in(year)
+    near = dates.Span { first: date - 7, last: date + 7 }
+    is_worked = [date, observed.day].any(day => week[weekday_of(day)] != :neither)
+    expect near.days().count(day => calendar.agenda(day).count(:holiday) > 0) == Int(is_worked)
+  }
 }
