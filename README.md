@@ -54,7 +54,7 @@ The proofs cover calls that return, so it's only tested that nothing panics or r
 - One week and one rate hold from the **Count from** date onward. If yours change, move that date and enter what you had then.
 - A bridge begins after today, and takes in a holiday that frees working time. Suggestions don't overlap, and each is affordable by itself, so the list changes when you take one.
 - Spending expiring days takes the best bridge that fits, again and again. It may not find the best combination.
-- Public holidays follow today's national rules, with no regional or one-off days. Where a country moves one off a Saturday or a Sunday, only the moved day is off, whatever your own week is.
+- Public holidays follow today's national rules, with no regional or one-off days. Where a country moves one off a Saturday or a Sunday, only the moved day is off. But it isn't moved from a day that you work to one that you have off anyway.
 - Dates run from 2000 to 2099, and no bridge asks for leave after that.
 
 ## Stet's parts

@@ -29,7 +29,8 @@ pub view HolidayDialog(on.close) {
         }
       </div>
       <div class="public">
-        for holiday in @chosen.public(planner.year) key "{holiday.name} {holiday.day}" {
+        for holiday in @chosen.public(planner.plan.week, planner.year)
+            key "{holiday.name} {holiday.day}" {
           <PublicRow holiday={holiday}/>
         }
       </div>

@@ -1,7 +1,7 @@
 // The holidays that she gets: her country's, less those that she has to work, and her own.
 import json { Json }
 import time { Date }
-import ./calendar { Holiday, Part }
+import ./calendar { Holiday, Part, Week }
 import ./dates { Day, PlanDay, date_of, is_dated, year_of, year_span }
 import ./regions { PublicHoliday, Region }
 
@@ -27,11 +27,11 @@ fn OwnHoliday.day_in(self, year: Int) -> Day? {
 }
 
 // Her country's holidays that are taken in `year`, in order, whether or not she gets them.
-pub fn Holidays.public(self, year: Int) -> List<PublicHoliday> {
+pub fn Holidays.public(self, week: Week, year: Int) -> List<PublicHoliday> {
   claim every holiday in result { is_dated(holiday.day) and year_of(holiday.day) == year }
 
   region = @region else return []
-  near = region.holidays(year) + region.holidays(year + 1)
+  near = (region.holidays(year) + region.holidays(year + 1)).map(holiday => holiday.in_week(week))
   near.filter(holiday => year_span(year).has(holiday.day)).sorted_by(holiday => holiday.day)
 }
 
@@ -46,16 +46,17 @@ pub spec fn is_free(holidays: Map<Day, Holiday>, day: Day, half: Half) -> Bool {
 }
 
 // Whether any holiday that she gets frees this half of `day`.
-pub spec fn Holidays.frees(self, day: time.DayNumber, half: Half) -> Bool {
-  @public(year_of(day)).any(public => public.day == day and not @worked.has(public.name))
+pub spec fn Holidays.frees(self, week: Week, day: time.DayNumber, half: Half) -> Bool {
+  @public(week, year_of(day)).any(public => public.day == day and not @worked.has(public.name))
     or @own.any(own => own.falls_on(day) and covers(own.part, half))
 }
 
-pub fn Holidays.by_day(self, first_year: Int, last_year: Int) -> Map<Day, Holiday> {
+pub fn Holidays.by_day(self, week: Week, first_year: Int, last_year: Int) -> Map<Day, Holiday> {
   // It frees just the time that her holidays do, in each of those years.
   claim every day: time.DayNumber {
     every half: Half {
-      is_free(result, day, half) == (first_year <= year_of(day) <= last_year and @frees(day, half))
+      is_free(result, day, half)
+        == (first_year <= year_of(day) <= last_year and @frees(week, day, half))
     }
   }
 
@@ -63,12 +64,12 @@ pub fn Holidays.by_day(self, first_year: Int, last_year: Int) -> Map<Day, Holida
   for year in first_year..=last_year {
     invariant every day: time.DayNumber {
       every half: Half {
-        is_free(days, day, half) == (first_year <= year_of(day) < year and @frees(day, half))
+        is_free(days, day, half) == (first_year <= year_of(day) < year and @frees(week, day, half))
       }
     }
 
     spec earlier = days
-    listed = @public(year)
+    listed = @public(week, year)
     for at, public in listed {
       invariant every day: time.DayNumber {
         every half: Half {

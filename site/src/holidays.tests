@@ -1,7 +1,9 @@
+import ./calendar { five_day_week }
 import ./dates { day_of }
 
 test "next New Year's Day can be taken this year, and a holiday that's worked isn't taken" {
-  days = Holidays { region: :united_states, worked: ["Columbus Day"] }.by_day(2027, 2027)
+  days =
+    Holidays { region: :united_states, worked: ["Columbus Day"] }.by_day(five_day_week, 2027, 2027)
   expect days.get(day_of(2027, 12, 31)) == Holiday { name: "New Year's Day (observed)" }
   expect days.size == 11 and not days.has(day_of(2027, 10, 11))
 }
@@ -9,7 +11,7 @@ test "next New Year's Day can be taken this year, and a holiday that's worked is
 test "her own holidays repeat only if she says so, and only on dates that exist" {
   leap_day = OwnHoliday { name: "Leap Day", day: day_of(2028, 2, 29), is_yearly: true }
   move = OwnHoliday { name: "Office move", day: day_of(2029, 5, 4) }
-  expect Holidays { own: [leap_day, move] }.by_day(2027, 2032).keys()
+  expect Holidays { own: [leap_day, move] }.by_day(five_day_week, 2027, 2032).keys()
     == [leap_day.day, move.day, day_of(2032, 2, 29)]
 }
 
@@ -21,7 +23,7 @@ test "a half holiday doesn't shorten a whole one on the same day" {
     is_yearly: true,
   }
 
-  days = Holidays { region: :united_states, own: [eve] }.by_day(2026, 2027)
+  days = Holidays { region: :united_states, own: [eve] }.by_day(five_day_week, 2026, 2027)
   expect days.get(day_of(2026, 12, 24))?.part == :afternoon
   expect days.get(eve.day) == Holiday { name: "Christmas Day (observed) / Christmas Eve" }
 }
@@ -30,6 +32,6 @@ test "a half holiday doesn't shorten a whole one on the same day" {
 test "a holiday that gives no time off doesn't lengthen a half one" {
   fair = OwnHoliday { name: "Fair", day: day_of(2027, 5, 4), part: :afternoon }
   party = OwnHoliday { ..fair, name: "Party", part: :neither }
-  days = Holidays { own: each([fair, party], [party, fair]) }.by_day(2027, 2027)
+  days = Holidays { own: each([fair, party], [party, fair]) }.by_day(five_day_week, 2027, 2027)
   expect days.get(fair.day)?.part == :afternoon
 }

@@ -36,7 +36,7 @@ fn Plan.calendar(self, span: Span) -> Calendar {
     if span.has(day) { result.agenda(day) == @agenda(day) }
   }
 
-  holidays = @holidays.by_day(year_of(span.first) - 1, year_of(span.last) + 1)
+  holidays = @holidays.by_day(@week, year_of(span.first) - 1, year_of(span.last) + 1)
   Calendar { week: @week, holidays, bookings: @bookings }
 }
 
@@ -103,14 +103,14 @@ pub spec fn Plan.is_shown_by(self, calendar: Calendar, span: Span) -> Bool {
     and every day: time.DayNumber {
       if year_of(span.first) - 1 <= year_of(day) <= year_of(span.last) + 1 {
         every half: Half {
-          is_free(calendar.holidays, day, half) == @holidays.frees(day, half)
+          is_free(calendar.holidays, day, half) == @holidays.frees(@week, day, half)
         }
       }
     }
 }
 
 spec fn Plan.works(self, day: time.DayNumber, half: Half) -> Bool {
-  covers(@week[weekday_of(day)], half) and not @holidays.frees(day, half)
+  covers(@week[weekday_of(day)], half) and not @holidays.frees(@week, day, half)
 }
 
 // What a day is given to, read straight from what she entered.
@@ -124,7 +124,7 @@ pub spec fn Plan.agenda(self, day: PlanDay) -> Agenda {
 
 spec fn Plan.use_of(self, day: PlanDay, half: Half, booked: Kind?) -> Use {
   if not covers(@week[weekday_of(day)], half) { return :rest }
-  if @holidays.frees(day, half) { return :holiday }
+  if @holidays.frees(@week, day, half) { return :holiday }
   if booked is some(kind) { :leave(kind) } else { :work }
 }
 

@@ -38,7 +38,10 @@ fn plain_cost(plan: Plan, on: Day) -> Int {
   date = date_of(on)
   if plan.holidays.region is some(region) {
     for public in region.holidays(date.year) + region.holidays(date.year + 1) {
-      if public.day == on and not plan.holidays.worked.has(public.name) { return 0 }
+      taken = [public.day, public.date].first_where(
+        other => plan.week[date_of(other).weekday() - 1] != :neither
+      )
+      if taken == on and not plan.holidays.worked.has(public.name) { return 0 }
     }
   }
 

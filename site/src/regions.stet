@@ -1,5 +1,6 @@
 // The public holidays of a few countries, worked out for any year from today's rules.
 import json { Json }
+import ./calendar { Week }
 import ./dates { Day, day_of, weekday_of }
 
 // What a country does about a holiday that falls on a Saturday or a Sunday.
@@ -136,20 +137,26 @@ fn Rule.day_in(self, year: Int) -> Day {
   }
 }
 
-// `day` is the day that's given off, which may be in the year before the holiday itself.
-pub data PublicHoliday { name: Text, day: Day, is_moved: Bool = false }
+// `day` is the day that's given off, which may be in the year before the holiday's own `date`.
+pub data PublicHoliday { name: Text, date: Day, day: Day }
 
 pub fn PublicHoliday.label(self) -> Text {
-  if @is_moved { "{@name} (observed)" } else { @name }
+  if @day == @date { @name } else { "{@name} (observed)" }
+}
+
+// A holiday isn't moved from a day that she works to one that she has off anyway.
+pub fn PublicHoliday.in_week(self, week: Week) -> PublicHoliday {
+  stays = week[weekday_of(@date)] != :neither and week[weekday_of(@day)] == :neither
+  PublicHoliday { ..self, day: if stays { @date } else { @day } }
 }
 
 pub fn Region.holidays(self, year: Int) -> List<PublicHoliday> {
-  var holidays = @rules().map(((name, rule)) => PublicHoliday { name, day: rule.day_in(year) })
-  for i in 0..holidays.size {
-    day = @shift.apply(holidays[i].day, holidays)
-    holidays[i].is_moved = day != holidays[i].day
-    holidays[i].day = day
-  }
+  var holidays = @rules().map(((name, rule)) => {
+    date = rule.day_in(year)
+    PublicHoliday { name, date, day: date }
+  })
+
+  for i in 0..holidays.size { holidays[i].day = @shift.apply(holidays[i].date, holidays) }
 
   holidays
 }
