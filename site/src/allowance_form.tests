@@ -75,3 +75,16 @@ test "a week needs a working day" {
   tab.click("Save")
   expect tab.is_visible("Choose at least one working day.")
 }
+
+test "she can't start with more of last year's days than her limit" {
+  tab = open_with(berlin())
+  tab.click("Week and allowance")
+  tab.type("Days left from last year", "5.5")
+  tab.click("Save")
+  expect tab.is_visible(
+    "You can keep only 5 days from last year. If you were allowed more, list the rest under Extra days."
+  )
+  tab.type("Days left from last year", "5")
+  tab.click("Save")
+  expect month_ends(tab).starts_with("7 9 6 ")
+}
