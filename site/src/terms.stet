@@ -88,12 +88,3 @@ pub fn Terms.allowance(self) -> Allowance fails Mistake {
     carryover_month: @carryover_month,
   }
 }
-
-test "opening the form and saving it changes nothing" (allowance: Allowance) {
-  has_lapsed = allowance.carryover_month is some(month) and month < date_of(allowance.start).month
-  if has_lapsed and allowance.from_last_year > 0 {
-    expect Terms(allowance).allowance() fails Mistake { .. }
-  } else {
-    expect Terms(allowance).allowance() == allowance
-  }
-}

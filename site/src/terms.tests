@@ -1,0 +1,28 @@
+import ./dates { day_of }
+import ./payroll
+
+// Whether a payroll office that had kept her books since last year would still have all of last
+// year's days on the date that she starts. 2028 has every date, since it's a leap year.
+fn could_have_kept(allowance: Allowance) -> Bool {
+  start = date_of(allowance.start)
+  earlier = Allowance {
+    ..allowance,
+    start: day_of(2027, 12, 31),
+    from_last_year: 0,
+    from_this_year: allowance.from_last_year,
+    earning: Earning { rate: 0 },
+  }
+
+  eve = day_of(2028, start.month, start.day) - 1
+  payroll.books(earlier, [], eve, _ => 0).all(entry => entry.expired == 0)
+}
+
+test "the form gives back an allowance unchanged, unless it starts with days that were lost" (
+  allowance: Allowance,
+) {
+  if could_have_kept(allowance) {
+    expect Terms(allowance).allowance() == allowance
+  } else {
+    expect Terms(allowance).allowance() fails Mistake { .. }
+  }
+}
