@@ -78,13 +78,20 @@ pub fn Terms.allowance(self) -> Allowance fails Mistake {
     }
   }
 
+  carryover_limit = @carryover_limit.map(in_halves)
+  if carryover_limit is some(limit) and from_last_year > limit {
+    fail Mistake {
+      message: "You can keep only {words.amount(limit)} from last year. If you were allowed more, list the rest under Extra days.",
+    }
+  }
+
   Allowance {
     start,
     from_last_year,
     from_this_year: in_halves(@from_this_year else 0),
     earning: @earning()
       else fail Mistake { message: "Enter the days that you earn, up to 366 a year." },
-    carryover_limit: @carryover_limit.map(in_halves),
+    carryover_limit,
     carryover_month: @carryover_month,
   }
 }
