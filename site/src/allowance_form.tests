@@ -88,3 +88,18 @@ test "she can't start with more of last year's days than her limit" {
   tab.click("Save")
   expect month_ends(tab).starts_with("7 9 6 ")
 }
+
+test "a form that was left open doesn't undo another tab's rate, unless she saves it again" {
+  (tab, other) = (open_with(berlin()), open_tab("/"))
+  tab.click("Week and allowance")
+  tab.type("Friday", "Off")
+  other.click("Week and allowance")
+  other.type("Days earned", "3")
+  other.click("Save")
+  tab.click("Save")
+  expect month_ends(other).starts_with("6 9 9 ")
+  expect tab.has_text(css("dialog .alert"), "changed in another tab")
+  tab.click("Save")
+  expect month_ends(other).starts_with("5 7 6 ")
+  expect marked(other, 3, ".am-rest").starts_with("5 6 7 12 ")
+}
