@@ -1,6 +1,10 @@
+import json
 import test_tabs { css, open_tab }
-import ./samples { berlin }
-import ./screens { cell, open_with }
+import ./allowance { Extra }
+import ./calendar { Brush }
+import ./holidays { OwnHoliday }
+import ./samples { berlin, day, days }
+import ./screens { cell, open_with, saved_plan }
 
 with test_tabs
 
@@ -26,4 +30,36 @@ test "she's told if her saved plan is damaged" {
 test "random use never breaks the page" {
   set_time_limit(120s)
   open_tab("/").run_random_steps(60)
+}
+
+test "no form that's left open takes back any part of what another tab has saved" {
+  set_time_limit(120s)
+  (form, field, typed, button) = each(
+    ("Week and allowance", "Days earned", "2", "Save"),
+    ("Holidays", "Date", "2027-06-02", "Add holiday"),
+    ("Extra days", "Days", "1", "Add days"),
+  )
+
+  var theirs = berlin()
+  match each("week", "allowance", "the rest") {
+    "week" => theirs.week[0] = :morning
+    "allowance" => theirs.allowance.carryover_month = 6
+    else => {
+      fair = day("2027-09-01")
+      theirs.holidays.own.push(OwnHoliday { name: "Theirs", day: fair })
+      theirs.extras.push(Extra { name: "Theirs", amount: 1, from: fair, use_by: fair })
+      theirs.paint(days("2027-07-01", "2027-07-02"), Brush {})
+    }
+  }
+
+  tab = open_with(berlin())
+  tab.click(form)
+  tab.type(field, typed)
+  tab.store(:local, "year-of-days-off", json.encode(theirs), is_heard: each(true, false))
+  tab.click(button)
+
+  var saved = saved_plan(tab)
+  saved.holidays.own.retain(holiday => holiday.name == "Theirs")
+  saved.extras.retain(extra => extra.name == "Theirs")
+  expect saved == theirs
 }

@@ -11,6 +11,10 @@ pub fn open_with(plan: Plan) -> BrowserTab {
   tab
 }
 
+pub fn saved_plan(tab: BrowserTab) -> Plan {
+  json.try_decode<Plan>(tab.stored(:local, "year-of-days-off") else "") else panic("no plan is saved")
+}
+
 pub fn cell(date: Str) -> Text { css("#day-{day(date)}") }
 
 // The days of a month that are drawn with these classes.
