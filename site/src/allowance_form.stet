@@ -12,6 +12,9 @@ pub view AllowanceForm(on.close) {
   var erases_leave = planner.plan.is_example
   var mistake = ""
 
+  // What she knows that saving will replace.
+  var replaced = (planner.plan.week, planner.plan.allowance)
+
   fn save() {
     if @week.all(part => part == :neither) {
       @mistake = "Choose at least one working day."
@@ -23,14 +26,20 @@ pub view AllowanceForm(on.close) {
       return
     }
 
+    var is_stale = false
     planner.update(plan => {
+      is_stale = (plan.week, plan.allowance) != @replaced
+      if is_stale { return }
       if plan.is_example and @erases_leave { plan.bookings = Map() }
       plan.is_example = false
       plan.week = @week
       plan.allowance = entered
     })
 
-    on.close()
+    if not is_stale { return on.close() }
+    @replaced = (planner.plan.week, planner.plan.allowance)
+    @mistake =
+      "These have been changed in another tab. Save again to replace them, or cancel to keep them."
   }
 
   <dialog.AlertDialog
