@@ -39,3 +39,12 @@ test "a holiday of her own gives back the leave under it, until it's removed" {
   tab.click("Close")
   expect tab.texts(css(".figures dd"))[1] == "1"
 }
+
+test "a look at another country doesn't forget the holidays that she works" {
+  tab = open_with(berlin())
+  tab.click("Holidays")
+  tab.click("Whit Monday May 17")
+  tab.type("Public holidays of", "Spain (nationwide)")
+  tab.type("Public holidays of", "Germany (nationwide)")
+  expect not tab.is_checked("Whit Monday May 17")
+}
