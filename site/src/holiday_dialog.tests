@@ -1,7 +1,7 @@
 import test_tabs { css }
 import ./calendar { Brush }
 import ./samples { berlin, days }
-import ./screens { marked, open_with }
+import ./screens { marked, open_with, saved_plan }
 
 with test_tabs
 
@@ -47,4 +47,24 @@ test "a look at another country doesn't forget the holidays that she works" {
   tab.type("Public holidays of", "Spain (nationwide)")
   tab.type("Public holidays of", "Germany (nationwide)")
   expect not tab.is_checked("Whit Monday May 17")
+}
+
+test "changing any choice and changing it back leaves her plan as it was" {
+  set_time_limit(120s)
+  var plan = berlin()
+  plan.holidays.worked = ["Whit Monday"]
+  plan.holidays.own = [OwnHoliday { name: "Fair", day: samples.day("2027-05-04") }]
+  plan.paint(days("2027-05-01", "2027-07-31"), Brush { kind: :unpaid })
+  tab = open_with(plan)
+  tab.click("Holidays")
+  for country in tab.texts(css("dialog div.fields option")) {
+    tab.type("Public holidays of", country)
+    tab.type("Public holidays of", "Germany (nationwide)")
+    expect saved_plan(tab) == plan
+  }
+
+  for row in 1..=9 {
+    for _ in 0..2 { tab.click(css(".public label:nth-child({row}) input")) }
+    expect saved_plan(tab) == plan
+  }
 }
