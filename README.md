@@ -56,6 +56,7 @@ The proofs cover calls that return, so it's only tested that nothing panics or r
 - A bridge begins after today, and takes in a holiday that frees working time. Suggestions don't overlap, and each is affordable by itself, so the list changes when you take one.
 - Spending expiring days takes the best bridge that fits, again and again. It may not find the best combination.
 - Public holidays follow today's national rules, with no regional or one-off days. Where a country moves one off a Saturday or a Sunday, only the moved day is off. But it isn't moved from a day that you work to one that you have off anyway.
+- A public holiday that you untick stays unticked in every year, and in any other country that has one of that name.
 - Dates run from 2000 to 2099, and no bridge asks for leave after that.
 
 ## Stet's parts

@@ -43,12 +43,7 @@ pub view HolidayDialog(on.close) {
   </dialog.Dialog>
 }
 
-fn set_region(region: Region?) {
-  planner.update(plan => {
-    plan.holidays.region = region
-    plan.holidays.worked.clear()
-  })
-}
+fn set_region(region: Region?) { planner.update(plan => plan.holidays.region = region) }
 
 view PublicRow(holiday: PublicHoliday) {
   fn set_given(is_given: Bool) {
