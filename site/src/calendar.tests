@@ -55,3 +55,9 @@ test "a sweep over another kind, or over half days, paints them and doesn't eras
   earlier = Calendar {}.painted(first_week(), each(Brush { kind: :sick }, Brush { part: :morning }))
   expect costs(earlier.swept(first_week(), Brush {})) == [2, 2, 2, 2, 2, 0, 0]
 }
+
+test "pressing a holiday doesn't erase the leave that it covers" {
+  var calendar = Calendar {}.painted(first_week(), Brush { kind: :family })
+  calendar.holidays[march(3)] = Holiday { name: "Fair" }
+  expect calendar.swept(Span.between(march(3), march(3)), Brush {}).bookings.size == 5
+}
