@@ -174,6 +174,11 @@ pub fn Calendar.painted(self, span: Span, brush: Brush) -> Calendar {
 
 // A sweep paints, unless all that it covers is painted that way already, and then it erases.
 pub fn Calendar.swept(self, span: Span, brush: Brush) -> Calendar {
+  // Only the eraser can change her leave without her seeing any change.
+  claim if brush.kind is not none and every day: PlanDay { result.agenda(day) == @agenda(day) } {
+    every day: PlanDay { result.booking(day) == @booking(day) }
+  }
+
   painted = @painted(span, brush)
   if painted.bookings == @bookings {
     @painted(span, Brush { ..brush, kind: none })

@@ -12,7 +12,8 @@ pub fn open_with(plan: Plan) -> BrowserTab {
 }
 
 pub fn saved_plan(tab: BrowserTab) -> Plan {
-  json.try_decode<Plan>(tab.stored(:local, "year-of-days-off") else "") else panic("no plan is saved")
+  json.try_decode<Plan>(tab.stored(:local, "year-of-days-off") else "")
+    else panic("no plan is saved")
 }
 
 pub fn cell(date: Str) -> Text { css("#day-{day(date)}") }
