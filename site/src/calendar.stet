@@ -146,6 +146,13 @@ pub fn Calendar.paint(edit self, span: Span, brush: Brush) {
     span.has(other) or @bookings.get(other) == (old @bookings).get(other)
   }
 
+  // Only the eraser touches the leave that a holiday or a day off has covered.
+  claim every day: PlanDay {
+    if brush.kind is not none and @agenda(day) == (old self).agenda(day) {
+      @booking(day) == (old self).booking(day)
+    }
+  }
+
   for day in span.first..=span.last {
     invariant every other: PlanDay {
       @agenda(other)
@@ -172,19 +179,24 @@ pub fn Calendar.painted(self, span: Span, brush: Brush) -> Calendar {
   calendar
 }
 
-// A sweep paints, unless all that it covers is painted that way already, and then it erases.
+// A sweep paints, unless all that it covers is painted that way already, and then it erases. One
+// that covers no working time does neither.
 pub fn Calendar.swept(self, span: Span, brush: Brush) -> Calendar {
   // Only the eraser can change her leave without her seeing any change.
   claim if brush.kind is not none and every day: PlanDay { result.agenda(day) == @agenda(day) } {
     every day: PlanDay { result.booking(day) == @booking(day) }
   }
 
-  painted = @painted(span, brush)
-  if painted.bookings == @bookings {
-    @painted(span, Brush { ..brush, kind: none })
-  } else {
-    painted
-  }
+  @painted(
+    span,
+    if @is_painted_already(span, brush) { Brush { ..brush, kind: none } } else { brush },
+  )
+}
+
+fn Calendar.is_painted_already(self, span: Span, brush: Brush) -> Bool {
+  erased = @painted(span, Brush { ..brush, kind: none })
+  @painted(span, brush).bookings == @bookings
+    and span.days().any(day => erased.agenda(day) != @agenda(day))
 }
 
 // Whether this is `before` with all the working time in `span` taken as vacation, and with nothing
