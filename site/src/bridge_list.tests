@@ -116,3 +116,12 @@ test "expiring days aren't spent on a bridge that's already past" {
   tab.click("Spend my expiring days on bridges")
   expect vacation(tab, 2) == "" and vacation(tab, 3).starts_with("22 23 24 25")
 }
+
+test "a bridge is refused if another tab has just moved the start past it" {
+  var plan = berlin()
+  tab = open_with(plan)
+  plan.allowance.start = day("2027-06-01")
+  tab.store(:local, "year-of-days-off", json.encode(plan), is_heard: false)
+  tab.click(card(1))
+  expect vacation(tab, 5) == ""
+}
