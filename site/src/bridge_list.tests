@@ -99,7 +99,7 @@ test "a bridge is refused if another tab has just spent its days" {
   plan.paint(days("2027-07-01", "2027-08-31"), Brush {})
   tab.store(:local, "year-of-days-off", json.encode(plan), is_heard: false)
   tab.click(card(1))
-  expect tab.is_visible("Your plan has changed, and that bridge would now overdraw it.")
+  expect tab.is_visible("Your plan has changed, and your balance no longer covers that bridge.")
   expect vacation(tab, 5) == ""
 }
 

@@ -121,6 +121,7 @@ pub fn book(edit plan: Plan, leave: Span) -> Bool {
   // It takes off just the bridge's working time.
   claim if result { plan.is_filled(old plan, leave) }
 
+  if leave.first < plan.allowance.start or leave.last > last_plan_day { return false }
   var booked = plan
   booked.fill(leave)
   if not booked.outlook(year_of(leave.last)).is_covered_from(leave.first) { return false }
