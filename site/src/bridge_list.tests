@@ -125,3 +125,12 @@ test "a bridge is refused if another tab has just moved the start past it" {
   tab.click(card(1))
   expect vacation(tab, 5) == ""
 }
+
+test "her balance isn't blamed when every bridge costs more than she asked to spend" {
+  var plan = berlin()
+  plan.holidays.region = :england
+  tab = open_with(plan)
+  tab.type("Most days to spend on a bridge", "2")
+  expect tab.texts(css(".empty"))
+    == ["The rest of this year has no bridge for as little as 2 days."]
+}
