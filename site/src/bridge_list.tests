@@ -1,7 +1,7 @@
 import json
 import test_tabs { BrowserTab, css }
-import ./allowance { Earning }
-import ./calendar { Brush }
+import ./allowance { Allowance, Earning }
+import ./calendar { Brush, Part }
 import ./holidays { Holidays, OwnHoliday }
 import ./samples { berlin, day, days }
 import ./screens { cell, marked, month_ends, open_with, vacation }
@@ -133,4 +133,35 @@ test "her balance isn't blamed when every bridge costs more than she asked to sp
   tab.type("Most days to spend on a bridge", "2")
   expect tab.texts(css(".empty"))
     == ["The rest of this year has no bridge for as little as 2 days."]
+}
+
+test "an empty list blames her balance just when more days would bring a bridge" {
+  set_time_limit(120s)
+  var plan = berlin()
+  (date, part) =
+    each(("2027-06-03", Part.whole), ("2027-06-03", Part.afternoon), ("2028-01-04", Part.whole))
+  plan.holidays = Holidays { own: [OwnHoliday { name: "Fair", day: day(date), part }] }
+  if each(false, true) { plan.paint(days("2027-09-01", "2027-09-01"), Brush {}) }
+
+  var sizes_with_bridges = List<Text>()
+  for is_rich in [true, false] {
+    plan.allowance = Allowance {
+      start: day("2027-01-01"),
+      from_this_year: if is_rich { 100 } else { 0 },
+      earning: Earning { rate: 0 },
+    }
+
+    tab = open_with(plan)
+    for size in ["1", "5", "10"] {
+      tab.type("Most days to spend on a bridge", size)
+      if is_rich {
+        if not offers(tab).is_empty() { sizes_with_bridges.push(size) }
+      } else {
+        is_blamed = ["balance", "overdrawn"].any(word => tab.has_text(css(".empty"), word))
+        expect is_blamed == sizes_with_bridges.has(size)
+      }
+    }
+
+    tab.close()
+  }
 }
