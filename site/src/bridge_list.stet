@@ -48,15 +48,19 @@ fn why_none() -> Text {
     return "This year is over. Look for bridges in the next one."
   }
 
+  if bridges.any_exists(planner.outlook, suggestions.search) {
+    if planner.outlook.is_covered_from(ahead.first) {
+      return "No bridge of this size fits your balance."
+    }
+
+    return "Your plan is overdrawn. Erase some vacation to make room for a bridge."
+  }
+
   if planner.outlook.calendar.total(ahead, agenda => agenda.count(:holiday)) == 0 {
     return "A bridge needs a holiday on a working day, and the rest of this year has none."
   }
 
-  if not planner.outlook.is_covered_from(ahead.first) {
-    return "Your plan is overdrawn. Erase some vacation to make room for a bridge."
-  }
-
-  "No bridge of this size fits your balance."
+  "The rest of this year has no bridge for as little as {words.amount(suggestions.search.max_cost)}."
 }
 
 // Previews a bridge while it's pointed at, and books it when it's pressed.

@@ -47,6 +47,11 @@ fn candidates(outlook: Outlook, search: Search) -> List<Bridge> {
   found
 }
 
+// Whether there would be anything to suggest, if she had days enough.
+pub fn any_exists(outlook: Outlook, search: Search) -> Bool {
+  not candidates(outlook, search).is_empty()
+}
+
 fn bridge_over(outlook: Outlook, leave: Span) -> Bridge {
   (calendar, whole) = (outlook.calendar, outlook.break_around(leave))
   Bridge {
