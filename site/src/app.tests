@@ -1,10 +1,11 @@
+import clock { FakeClock }
 import json
 import test_tabs { css, open_tab }
 import ./allowance { Extra }
 import ./calendar { Brush }
 import ./holidays { OwnHoliday }
 import ./samples { berlin, day, days }
-import ./screens { cell, open_with, saved_plan }
+import ./screens { cell, month_ends, open_with, saved_plan }
 
 with test_tabs
 
@@ -62,4 +63,11 @@ test "no form that's left open takes back any part of what another tab has saved
   saved.holidays.own.retain(holiday => holiday.name == "Theirs")
   saved.extras.retain(extra => extra.name == "Theirs")
   expect saved == theirs
+}
+
+test "her plan opens on a computer whose clock has gone back to 1970" {
+  var reset = FakeClock { ms: 0 }
+  with Clock = edit reset {
+    expect month_ends(open_with(berlin())) == "5 7 6 8 10 12 14 16 18 20 22 5"
+  }
 }
