@@ -5,7 +5,7 @@ import ./allowance { Extra }
 import ./calendar { Brush }
 import ./holidays { OwnHoliday }
 import ./samples { berlin, day, days }
-import ./screens { cell, month_ends, open_with, saved_plan }
+import ./screens { cell, month_ends, open_with, saved_plan, vacation }
 
 with test_tabs
 
@@ -69,5 +69,24 @@ test "her plan opens on a computer whose clock has gone back to 1970" {
   var reset = FakeClock { ms: 0 }
   with Clock = edit reset {
     expect month_ends(open_with(berlin())) == "5 7 6 8 10 12 14 16 18 20 22 5"
+  }
+}
+
+test "whatever the clock says, the page shows a year that she can paint" {
+  set_time_limit(120s)
+  (today, workday) = each(
+    ("1999-12-31", "2000-06-01"),
+    ("2000-01-01", "2000-06-01"),
+    ("2099-12-31", "2099-06-01"),
+    ("2100-01-01", "2099-06-01"),
+    ("2250-01-01", "2099-06-01"),
+  )
+
+  var device = FakeClock { ms: day(today) * 24h.ms() }
+  with Clock = edit device {
+    tab = open_tab("/")
+    tab.press_in(cell(workday), "enter")
+    tab.reload()
+    expect vacation(tab, 6) == "1"
   }
 }
