@@ -10,6 +10,9 @@ fn local_today() -> Day {
   (locale.local_date(Clock.now()) else panic("the clock has no date")).day_number()
 }
 
+// A clock can be far out, as when its battery has run down.
+fn opening_year() -> Int { year_of(local_today()).clamp(dates.first_year, dates.last_year) }
+
 pub var today = local_today()
 
 // The page may be left open overnight.
@@ -20,7 +23,7 @@ task follow_the_date {
   }
 }
 
-var example = example_plan(year_of(local_today()), locale.zone_name() else "")
+var example = example_plan(opening_year(), locale.zone_name() else "")
 live saved = storage.slot("year-of-days-off", @example, on.outside_change: @history.clear())
 pub live plan = @saved.value
 pub live is_unreadable = @saved.is_unreadable
@@ -47,7 +50,7 @@ fn save(change: fn(edit Plan)) {
   if changed != @plan { @saved.set(changed) }
 }
 
-var chosen_year = year_of(local_today())
+var chosen_year = opening_year()
 pub live year = max(@chosen_year, @plan.first_year())
 pub live days = year_span(@year)
 
