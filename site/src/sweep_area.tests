@@ -118,3 +118,11 @@ test "two tabs that paint at the same time keep both sweeps" {
   other.finger_up()
   expect vacation(tab, 2) == "1 10" and vacation(other, 2) == "1 10"
 }
+
+test "in a narrow window, Up doesn't put the cursor under the toolbar" {
+  tab = open_with(berlin())
+  tab.resize(390, 700)
+  tab.focus(cell("2027-06-28"))
+  for _ in 0..6 { tab.press("up") }
+  expect not tab.bounding_box(css(".day:focus")).overlaps(tab.bounding_box(css(".toolbar")))
+}
