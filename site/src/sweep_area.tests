@@ -126,3 +126,19 @@ test "in a narrow window, Up doesn't put the cursor under the toolbar" {
   for _ in 0..6 { tab.press("up") }
   expect not tab.bounding_box(css(".day:focus")).overlaps(tab.bounding_box(css(".toolbar")))
 }
+
+test "the cursor stays in sight, going either way in any window that scrolls" {
+  set_time_limit(120s)
+  (width, height) = each((320, 480), (683, 380), (1280, 330))
+  tab = open_with(berlin())
+  tab.resize(width, height)
+  tab.focus(cell("2027-01-04"))
+  for key in ["down", "up"] {
+    for _ in 0..11 {
+      tab.press(key)
+      box = tab.bounding_box(css(".day:focus"))
+      expect 0.0 <= box.y <= F64(height) - box.height
+      expect not tab.bounding_boxes(css(".toolbar, #readout")).any(bar => bar.overlaps(box))
+    }
+  }
+}
