@@ -24,6 +24,9 @@
   color: var(--foreground);
   font-size: clamp(0.68rem, 1.2cqw, 0.85rem);
   font-variant-numeric: tabular-nums;
+
+  /* This keeps the cursor clear of the sticky toolbar and readout. */
+  scroll-margin-block: 8rem 6rem;
 }
 
 .day:hover:enabled { border-color: var(--muted-foreground) }
