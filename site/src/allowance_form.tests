@@ -1,6 +1,7 @@
 import test_tabs { css, open_tab }
+import ./allowance { Extra }
 import ./calendar { Brush }
-import ./samples { berlin, days }
+import ./samples { berlin, day, days }
 import ./screens { marked, month_ends, open_with, vacation }
 
 with test_tabs
@@ -102,4 +103,18 @@ test "a form that was left open doesn't undo another tab's rate, unless she save
   tab.click("Save")
   expect month_ends(other).starts_with("5 7 6 ")
   expect marked(other, 3, ".am-rest").starts_with("5 6 7 12 ")
+}
+
+test "she's warned that moving the start would bring back extra days that she has used" {
+  var plan = berlin()
+  plan.extras = [
+    Extra { name: "In lieu", amount: 8, from: day("2027-01-01"), use_by: day("2027-03-15") },
+  ]
+  plan.paint(days("2027-02-01", "2027-02-04"), Brush {})
+  tab = open_with(plan)
+  tab.click("Week and allowance")
+  tab.type("Count from", "2027-03-01")
+  expect tab.texts(css(".recounted")) == [
+    "“In lieu” counts in full on Mar 1, as 4 days. If you've used any by then, replace it under Extra days with what's left.",
+  ]
 }
