@@ -3,6 +3,7 @@ import ./allowance { Extra }
 import ./calendar { Brush }
 import ./samples { berlin, day, days }
 import ./screens { marked, month_ends, open_with, vacation }
+import ./plan { Plan }
 
 with test_tabs
 
@@ -117,4 +118,24 @@ test "she's warned that moving the start would bring back extra days that she ha
   expect tab.texts(css(".recounted")) == [
     "“In lieu” counts in full on Mar 1, as 4 days. If you've used any by then, replace it under Extra days with what's left.",
   ]
+}
+
+test "the form names just the extras from before the start that add to her balance" {
+  var plan = berlin()
+  start = day("2027-03-10")
+  for from in start - 2..=start + 1 {
+    for use_by in from..=start + 1 {
+      plan.extras.push(Extra { name: "{from} to {use_by}", amount: 2, from, use_by })
+    }
+  }
+
+  tab = open_with(plan)
+  tab.click("Week and allowance")
+  tab.type("Count from", "2027-03-10")
+  plan.allowance.start = start
+  without = Plan { ..plan, extras: [] }.outlook(2027).entries
+  for extra in plan.extras {
+    is_counted = Plan { ..plan, extras: [extra] }.outlook(2027).entries != without
+    expect tab.has_text(css("dialog"), extra.name) == (extra.from < start and is_counted)
+  }
 }
