@@ -51,7 +51,7 @@ The proofs cover calls that return, so it's only tested that nothing panics or r
 - Leave can be used on the day that it's credited, and on the day that it expires.
 - The leave year is the calendar year. The carryover limit applies on December 31, and what's carried can have a deadline. The form refuses to start you with last year's days that either would have taken. Extra days have their own deadlines, and don't count toward the limit.
 - You may paint more than you have. The debt is paid from the next days to arrive, and no bridge is suggested before or during it.
-- One week and one rate hold from the **Count from** date onward. If yours change, move that date and enter what you had then.
+- One week and one rate hold from the **Count from** date onward. If yours change, move that date and enter what you had then. Extra days that haven't expired count in full on that date, and the form warns you of each.
 - If another tab changes your week or allowance while the form is open, Save asks before it replaces them.
 - A bridge begins after today, and takes in a holiday that frees working time. Suggestions don't overlap, and each is affordable by itself, so the list changes when you take one.
 - Spending expiring days takes the best bridge that fits, again and again. It may not find the best combination.

@@ -2,6 +2,7 @@
 import widgets/dialog
 import ./allowance { Period, Timing }
 import ./calendar { Part, Week }
+import ./dates { Day }
 import ./planner
 import ./terms { Terms }
 import ./words
@@ -141,5 +142,18 @@ view OpeningFields(edit draft: Terms) {
     <small>
       "Leave out anything that's credited on that date, and any extra days that you list."
     </small>
+    if @draft.start is some(start) { <RecountedExtras start={start.day_number()}/> }
   </fieldset>
+}
+
+// Vacation from before the start isn't charged, so extra days that she spent on it would come back.
+view RecountedExtras(start: Day) {
+  for index, extra in planner.plan.extras key index {
+    if extra.from < start <= extra.use_by {
+      <small class="recounted" role="status">
+        "“{extra.name}” counts in full on {words.short_date(start)}, as {words.amount(extra.amount)}. "
+        "If you've used any by then, replace it under Extra days with what's left."
+      </small>
+    }
+  }
 }
