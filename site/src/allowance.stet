@@ -59,7 +59,7 @@ const no_expiry = Int.max_value()
 // months.
 pub fn Earning.after_months(self, months: Size) -> Halves {
   // In twelve-hundredths of a day, of which a half day has 600.
-  spec exact = months * @rate.units * @period.times_a_year
+  spec exact = months * @rate.units * if @period == :month { 12 } else { 1 }
 
   // She's never credited with more than she has earned, nor kept waiting for a whole half day.
   claim result * 600 <= exact < (result + 1) * 600

@@ -121,7 +121,9 @@ pub fn book(edit plan: Plan, leave: Span) -> Bool {
   }
 
   // None of its days escapes that check, by being too early to count or too late to paint.
-  claim if result { plan.allowance.start <= leave.first and leave.last <= last_plan_day }
+  claim if result {
+    plan.allowance.start <= leave.first and leave.last <= last_plan_day
+  }
 
   // It takes off just the bridge's working time.
   claim if result { plan.is_filled(old plan, leave) }

@@ -20,7 +20,15 @@ pub fn Span.length(self) -> Int { @last - @first + 1 }
 pub fn Span.days(self) -> List<Day> { List.filled_by(max(@length(), 0), i => @first + i) }
 pub fn Span.has(self, day: Day) -> Bool { @first <= day <= @last }
 pub fn Span.nearest(self, day: Day) -> Day { day.clamp(@first, @last) }
-pub fn Span.overlaps(self, other: Span) -> Bool { @first <= other.last and other.first <= @last }
+
+pub fn Span.overlaps(self, other: Span) -> Bool {
+  // If they share any day, they share the later of their first days.
+  claim if @first <= @last and other.first <= other.last {
+    result == (@has(other.first) or other.has(@first))
+  }
+
+  @first <= other.last and other.first <= @last
+}
 
 // Whether `day` is in the years 0 to 9999, which are the ones that have dates.
 pub spec fn is_dated(day: Day) -> Bool { -719_528 <= day <= 2_932_896 }

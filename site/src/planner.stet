@@ -11,7 +11,9 @@ fn local_today() -> Day {
 }
 
 // A clock can be far out, as when its battery has run down.
-fn opening_year() -> Int { year_of(local_today()).clamp(dates.first_year, dates.last_year) }
+fn opening_year() -> Int {
+  year_of(local_today()).clamp(dates.first_year, dates.last_year)
+}
 
 pub var today = local_today()
 

@@ -33,7 +33,10 @@ pub fn accept(bridge: Bridge) {
   if is_booked {
     toasts.show("You're off {words.range(bridge.whole)}.", kind: :success)
   } else {
-    toasts.show("Your plan has changed, and your balance no longer covers that bridge.", kind: :warning)
+    toasts.show(
+      "Your plan has changed, and your balance no longer covers that bridge.",
+      kind: :warning,
+    )
   }
 }
 
