@@ -70,6 +70,19 @@ pub fn Terms.earning(self) -> Earning? {
 }
 
 pub fn Terms.allowance(self) -> Allowance fails Mistake {
+  // Each field of the form lands in its own place, exactly. A blank amount is none at all, but a
+  // blank limit is no limit.
+  claim if succeeds {
+    @start == date_of(result.start)
+      and result.from_last_year * 50 == (@from_last_year?.units else 0)
+      and result.from_this_year * 50 == (@from_this_year?.units else 0)
+      and @rate == result.earning.rate
+      and @period == result.earning.period
+      and @timing == result.earning.timing
+      and result.carryover_limit.map(limit => limit * 50) == @carryover_limit?.units
+      and result.carryover_month == @carryover_month
+  }
+
   start = plan_day(@start)
   from_last_year = in_halves(@from_last_year else 0)
   if from_last_year > 0 and @carryover_month is some(month) and month < date_of(start).month {
