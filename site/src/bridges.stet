@@ -170,7 +170,7 @@ pub fn rescue(edit plan: Plan, search: Search) -> List<Bridge> {
     }
 
     spec preview = outlook.with_vacation(bridge.leave)
-    if not book(edit plan, bridge.leave) { break }
+    if not book(edit plan, bridge.leave) { panic("a bridge that was just checked was refused") }
     outlook = plan.outlook(year_of(search.within.last))
 
     // The booked plan has the same days, grants and costs as the preview that was checked.
