@@ -8,11 +8,22 @@ It's written in Stet, whose pages are experimental and have been tried mostly in
     stet test           # runs the tests, some of them in Chromium
     stet prove          # proves the claims
 
+## Open questions for the owner
+
+The first two can get a balance wrong, so settle them before a release.
+
+1. **Which day is the holiday, for someone who works both its date and the day that it's observed?** Today it's the observed day, so a Monday-to-Saturday worker in England pays for December 25, 2027, unless she adds it as her own. It could be the date itself, or both.
+2. **Should moving Count from carry the books forward?** Today it starts them afresh. Extra days that she has used come back, with a warning, and a fraction that was waiting is dropped: at 25 days a year, moving it to April 1 gives 24½. The alternative is to keep each week and rate with the date that it began.
+3. **Should a debt block bridges that wouldn't deepen it?** Today an overdraft in 2029 hides every bridge in 2027, even those that use only expiring days.
+4. **Must a bridge have a whole free day on each side?** Today it must, so neither the Friday after a free Thursday afternoon nor the Friday before a Monday holiday is suggested by itself.
+5. **Should spending expiring days look for the best combination?** Today it takes the best bridge that fits, again and again, which can lose days that another choice would save.
+6. **Should a plan survive the browser being killed?** Today that can lose the last minute of changes. Stet's `:unsent` storage would keep them, but saved plans would have to be moved there.
+
 ## How to use it
 
 1. Press **Make it mine**, and enter your working week, earning rate and carryover limit. Pick a country or add your own under **Holidays**, and list any time in lieu under **Extra days**.
 2. Choose a kind of leave, and whole or half days, and drag across the calendar. Drag over the same days again to erase them. With a keyboard, use the arrows, Shift and Enter.
-3. The arches are **bridges**: "9 for 4" means nine days off in a row for four of vacation. Point at one to preview it, and press it to take it. One button spends the days that would expire on bridges.
+3. The arches are **bridges**: "9 for 4" means nine days off in a row for four of vacation, besides any that you've painted there already. Point at one to preview it, and press it to take it. One button spends the days that would expire on bridges.
 4. **Requests** has the letter to copy or email, and a calendar file. **Statement** has each month's figures. The ⋯ menu has backups and printing.
 
 ## The rules that it keeps
@@ -23,8 +34,8 @@ It's written in Stet, whose pages are experimental and have been tried mostly in
 
 **Balances are exact in half days.**
 - Proved: each day's balance is the day before's, plus what arrives, less that day's cost and what expires (ledger.stet, outlook.stet). What arrives is just what's due that day from your opening amounts, your rate and your extra days. After each payday, the total earned is never above the exact figure, nor a half day short of it (allowance.stet, plan.stet).
-- Proved: turning days into half days never rounds (terms.stet), and the list of overdrafts covers every day in debt (ledger.stet).
-- Only tested: getting the forms' fields into the plan, and the totals for a month or a year.
+- Proved: turning days into half days never rounds, and an allowance that the form accepts has just what its fields hold (terms.stet). The list of overdrafts covers every day in debt (ledger.stet).
+- Only tested: which entries the forms refuse, saving the others in the plan, and the totals for a month or a year.
 
 **The days that expire soonest are spent first.**
 - Proved: given each half day's deadline, every balance is the one that comes from spending the soonest first, and losing what's left of each on the night of its deadline. Nothing is lost on any other night (wallet.stet, ledger.stet).
@@ -54,7 +65,6 @@ The proofs cover calls that return, so it's only tested that nothing panics or r
 - One week and one rate hold from the **Count from** date onward. If yours change, move that date and enter what you had then. Extra days that haven't expired count in full on that date, and the form warns you of each.
 - If another tab changes your week or allowance while the form is open, Save asks before it replaces them.
 - A bridge begins after today, and takes in a holiday that frees working time. Suggestions don't overlap, and each is affordable by itself, so the list changes when you take one.
-- Spending expiring days takes the best bridge that fits, again and again. It may not find the best combination.
 - Public holidays follow today's national rules, with no regional or one-off days. Where a country moves one off a Saturday or a Sunday, only the moved day is off. But it isn't moved from a day that you work to one that you have off anyway.
 - A public holiday that you untick stays unticked in every year, and in any other country that has one of that name.
 - Dates run from 2000 to 2099, and no bridge asks for leave after that.
