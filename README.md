@@ -8,17 +8,6 @@ It's written in Stet, whose pages are experimental and have been tried mostly in
     stet test           # runs the tests, some of them in Chromium
     stet prove          # proves the claims
 
-## Open questions for the owner
-
-The first two can get a balance wrong, so settle them before a release.
-
-1. **Which day is the holiday, for someone who works both its date and the day that it's observed?** Today it's the observed day, so a Monday-to-Saturday worker in England pays for December 25, 2027, unless she adds it as her own. It could be the date itself, or both.
-2. **Should moving Count from carry the books forward?** Today it starts them afresh. Extra days that she has used come back, with a warning, and a fraction that was waiting is dropped: at 25 days a year, moving it to April 1 gives 24½. The alternative is to keep each week and rate with the date that it began.
-3. **Should a debt block bridges that wouldn't deepen it?** Today an overdraft in 2029 hides every bridge in 2027, even those that use only expiring days.
-4. **Must a bridge have a whole free day on each side?** Today it must, so neither the Friday after a free Thursday afternoon nor the Friday before a Monday holiday is suggested by itself.
-5. **Should spending expiring days look for the best combination?** Today it takes the best bridge that fits, again and again, which can lose days that another choice would save.
-6. **Should a plan survive the browser being killed?** Today that can lose the last minute of changes. Stet's `:unsent` storage would keep them, but saved plans would have to be moved there.
-
 ## How to use it
 
 1. Press **Make it mine**, and enter your working week, earning rate and carryover limit. Pick a country or add your own under **Holidays**, and list any time in lieu under **Extra days**.
@@ -61,12 +50,21 @@ The proofs cover calls that return, so it's only tested that nothing panics or r
 - A rate such as 1.25 is credited in whole half days, and the remainder waits for later months.
 - Leave can be used on the day that it's credited, and on the day that it expires.
 - The leave year is the calendar year. The carryover limit applies on December 31, and what's carried can have a deadline. The form refuses to start you with last year's days that either would have taken. Extra days have their own deadlines, and don't count toward the limit.
-- You may paint more than you have. The debt is paid from the next days to arrive, and no bridge is suggested before or during it.
-- One week and one rate hold from the **Count from** date onward. If yours change, move that date and enter what you had then. Extra days that haven't expired count in full on that date, and the form warns you of each.
+- You may paint more than you have. The debt is paid from the next days to arrive, and blocks only the bridges that would add to it.
+- One week and one rate hold from the **Count from** date onward. If yours change, move that date and enter what you had then.
+- When you move **Count from** later, the form asks what's left of each extra that began before the new date and can still be used on it. The extra then has that amount from the new date, or is removed at 0. One Undo takes back the whole save.
 - If another tab changes your week or allowance while the form is open, Save asks before it replaces them.
 - A bridge begins after today, and takes in a holiday that frees working time. Suggestions don't overlap, and each is affordable by itself, so the list changes when you take one.
-- Public holidays follow today's national rules, with no regional or one-off days. Where a country moves one off a Saturday or a Sunday, only the moved day is off. But it isn't moved from a day that you work to one that you have off anyway.
+- Public holidays follow today's national rules, with no regional or one-off days.
+- Where a country observes a weekend holiday on a weekday, you get one of the two days. It's the holiday's own date if you work on that weekday, and at least as much as on the observed one. Otherwise it's the observed day, which is the same for everyone in the country. Employers differ, so you can add the other day as your own, under **Holidays**.
 - A public holiday that you untick stays unticked in every year, and in any other country that has one of that name.
+
+## Limits
+
+- Apart from asking about extra days, moving **Count from** starts the books afresh, so a fraction that was waiting is dropped.
+- A bridge needs a whole free day on each side.
+- Spending expiring days takes the best bridge each time, which may not be the best combination.
+- A browser that's killed may lose the last minute of changes.
 - Dates run from 2000 to 2099, and no bridge asks for leave after that.
 
 ## Stet's parts
