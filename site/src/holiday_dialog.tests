@@ -1,6 +1,6 @@
 import test_tabs { css }
 import ./calendar { Brush }
-import ./samples { berlin, days }
+import ./samples { berlin, days, plain }
 import ./screens { marked, open_with, saved_plan }
 
 with test_tabs
@@ -67,4 +67,20 @@ test "changing any choice and changing it back leaves her plan as it was" {
     for _ in 0..2 { tab.click(css(".public label:nth-child({row}) input")) }
     expect saved_plan(tab) == plan
   }
+}
+
+test "Christmas on a Saturday is free if she works all that day, and observed if only the morning" {
+  (saturday, cost, free, listed) = each(
+    (Part.whole, "5", "25 28", "Christmas Day Dec 25"),
+    (Part.morning, "5½", "27 28", "Christmas Day (observed) Dec 27"),
+  )
+
+  var plan = plain()
+  plan.holidays.region = :england
+  plan.week[5] = saturday
+  plan.paint(days("2027-12-20", "2027-12-26"), Brush {})
+  tab = open_with(plan)
+  expect tab.texts(css(".figures dd"))[1] == cost and marked(tab, 12, ".am-holiday") == free
+  tab.click("Holidays")
+  expect tab.is_checked(listed) and tab.is_checked("Boxing Day (observed) Dec 28")
 }

@@ -11,6 +11,11 @@ import ./regions { Region }
 pub fn day(date: Str) -> Day { (Date.parse(date) else panic("not a date")).day_number() }
 pub fn days(first: Str, last: Str) -> Span { Span { first: day(first), last: day(last) } }
 
+// Two days on the first of each month, with no holidays, nothing to start with and no expiry.
+pub fn plain() -> Plan {
+  Plan { allowance: Allowance { start: day("2027-01-01"), earning: Earning { rate: 2 } } }
+}
+
 // Three days from last year, and two more on the first of each month. Five can be kept until March.
 pub fn berlin() -> Plan {
   allowance = Allowance {
