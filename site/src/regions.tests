@@ -1,4 +1,4 @@
-import ./calendar { Week }
+import ./calendar { Calendar, Week }
 import ./holidays { Holidays }
 import ./plan { Plan }
 import ./samples { berlin }
@@ -32,7 +32,7 @@ test "Easter is right in early, late and exceptional years" {
 
 type Year = Int where 2000 <= it <= 2099
 
-test "a holiday frees one day if she works its date or the day it's observed, and never two" (
+test "a holiday frees the longer workday of its date and its observed day, or its date in a tie" (
   region: Region,
   week: Week,
   year: Year,
@@ -47,7 +47,12 @@ test "a holiday frees one day if she works its date or the day it's observed, an
 
     date = region.rules()[i].1.day_in(year)
     near = dates.Span { first: date - 7, last: date + 7 }
-    is_worked = [date, observed.day].any(day => week[weekday_of(day)] != :neither)
-    expect near.days().count(day => calendar.agenda(day).count(:holiday) > 0) == Int(is_worked)
+    ordinary = Calendar { week }
+    longest = [date, observed.day]
+      .filter(day => not ordinary.agenda(day).is_off())
+      .max_by(day => (ordinary.agenda(day).count(:work), day == date))
+    for day in near.days() {
+      expect (calendar.agenda(day).count(:holiday) > 0) == (day == longest)
+    }
   }
 }
