@@ -20,6 +20,8 @@ pub table Part | label: Str  | has_morning: Bool | has_afternoon: Bool {
   neither      | "Off"       | false             | false
 }
 
+pub fn Part.halves(self) -> Halves { Int(@has_morning) + Int(@has_afternoon) }
+
 // The part of each weekday that she works, starting with Monday.
 pub type Week = [Part; 7]
 

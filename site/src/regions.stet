@@ -144,9 +144,10 @@ pub fn PublicHoliday.label(self) -> Text {
   if @day == @date { @name } else { "{@name} (observed)" }
 }
 
-// A holiday isn't moved from a day that she works to one that she has off anyway.
+// A holiday is moved from a day that she works only to one on which she works more.
 pub fn PublicHoliday.in_week(self, week: Week) -> PublicHoliday {
-  stays = week[weekday_of(@date)] != :neither and week[weekday_of(@day)] == :neither
+  (on_date, on_observed) = (week[weekday_of(@date)].halves(), week[weekday_of(@day)].halves())
+  stays = on_date > 0 and on_date >= on_observed
   PublicHoliday { ..self, day: if stays { @date } else { @day } }
 }
 
