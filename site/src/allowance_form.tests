@@ -1,8 +1,8 @@
-import test_tabs { css, open_tab }
-import ./allowance { Extra }
+import test_tabs { BrowserTab, css, open_tab }
+import ./allowance { Amount, Extra }
 import ./calendar { Brush }
-import ./samples { berlin, day, days }
-import ./screens { marked, month_ends, open_with, vacation }
+import ./samples { berlin, day, days, plain }
+import ./screens { marked, month_ends, open_with, saved_plan, vacation }
 import ./plan { Plan }
 
 with test_tabs
@@ -138,4 +138,36 @@ test "the form names just the extras from before the start that add to her balan
     is_counted = Plan { ..plan, extras: [extra] }.outlook(2027).entries != without
     expect tab.has_text(css("dialog"), extra.name) == (extra.from < start and is_counted)
   }
+}
+
+fn lieu(halves: Amount, from: Str, use_by: Str) -> Extra {
+  Extra { name: "Lieu", amount: halves, from: day(from), use_by: day(use_by) }
+}
+
+// She has used two of her three days in lieu.
+fn with_lieu() -> Plan {
+  var plan = Plan { ..plain(), extras: [lieu(6, "2027-01-15", "2027-06-30")] }
+  plan.paint(days("2027-02-01", "2027-02-02"), Brush {})
+  plan
+}
+
+fn count_from_april(tab: BrowserTab) {
+  tab.click("Week and allowance")
+  tab.type("Count from", "2027-04-01")
+  tab.type("Days left from this year", "6")
+}
+
+test "extra days that she has used don't come back when she moves the start" {
+  tab = open_with(with_lieu())
+  expect month_ends(tab).starts_with("5 5 7 9 ")
+  count_from_april(tab)
+  if tab.is_visible("Days left of Lieu") { tab.type("Days left of Lieu", "1") }
+  tab.click("Save")
+  expect month_ends(tab).starts_with("9 11 12 ")
+  tab.click("Extra days")
+  expect tab.has_text(css(".extras li"), "Lieu: 1 day")
+  expect tab.texts(css(".extras small")) == ["From Apr 1, 2027, use by Jun 30, 2027"]
+  tab.click("Close")
+  tab.click("Undo")
+  expect saved_plan(tab) == with_lieu()
 }
