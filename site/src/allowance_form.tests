@@ -1,6 +1,7 @@
 import test_tabs { BrowserTab, css, open_tab }
 import ./allowance { Amount, Extra }
 import ./calendar { Brush }
+import ./payroll
 import ./samples { berlin, day, days, plain }
 import ./screens { marked, month_ends, open_with, saved_plan, vacation }
 import ./plan { Plan }
@@ -170,4 +171,35 @@ test "extra days that she has used don't come back when she moves the start" {
   tab.click("Close")
   tab.click("Undo")
   expect saved_plan(tab) == with_lieu()
+}
+
+type Few = Int where 0 <= it <= 3
+
+test "after a later start she has just what's left of each extra, however its dates lie" (
+  given: [(Few, Few, Few, Few); 4],
+) {
+  set_time_limit(120s)
+  start = day("2027-03-10")
+  var plan = plain(), remains = List<Extra>()
+  for i, (delay, length, used, left) in given {
+    from = start - 2 + delay
+    extra = Extra { name: "Extra {i}", amount: used + left, from, use_by: from + length }
+    plan.extras.push(extra)
+    remains.push(if from < start { Extra { ..extra, amount: left } } else { extra })
+  }
+
+  tab = open_with(plan)
+  tab.click("Week and allowance")
+  tab.type("Count from", "2027-03-10")
+  for extra in remains {
+    question = "Days left of {extra.name}"
+    if tab.is_visible(question) { tab.type(question, "{F64(extra.amount) / 2.0}") }
+  }
+
+  tab.click("Save")
+  plan.allowance.start = start
+  payroll.expect_same(
+    saved_plan(tab).outlook(2027).entries,
+    payroll.books(plan.allowance, remains, day("2028-12-31"), _ => 0),
+  )
 }
