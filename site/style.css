@@ -66,7 +66,6 @@ main { display: grid; grid-template-columns: minmax(0, 1fr) 360px; gap: 16px }
 .fields label.double { flex: 2 1 240px }
 .fields :is(input:not([type="checkbox"]), select) { width: 100%; min-width: 0 }
 .fields > small { flex-basis: 100%; color: var(--muted-foreground) }
-.fields > .recounted { color: var(--expiring) }
 .fields.week { display: grid; grid-template-columns: repeat(auto-fill, minmax(120px, 1fr)) }
 .fields .off { background-color: var(--rest) }
 

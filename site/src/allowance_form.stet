@@ -1,15 +1,18 @@
 // The dialog for her working week and her allowance. Nothing changes until she saves it.
 import widgets/dialog
-import ./allowance { Period, Timing }
+import ./allowance { Allowance, Period, Timing }
 import ./calendar { Part, Week }
 import ./dates { Day }
+import ./plan { Plan }
 import ./planner
-import ./terms { Terms }
+import ./recount { Answers, Question }
+import ./terms { Days, Mistake, Terms }
 import ./words
 
 pub view AllowanceForm(on.close) {
   var week = planner.plan.week
   var draft = Terms(planner.plan.allowance)
+  var answers = Answers()
   var erases_leave = planner.plan.is_example
   var mistake = ""
 
@@ -27,20 +30,23 @@ pub view AllowanceForm(on.close) {
       return
     }
 
-    var is_stale = false
-    planner.update(plan => {
-      is_stale = (plan.week, plan.allowance) != @replaced
-      if is_stale { return }
-      if plan.is_example and @erases_leave { plan.bookings = Map() }
-      plan.is_example = false
-      plan.week = @week
-      plan.allowance = entered
-    })
+    @mistake = ""
+    planner.update(plan => apply(edit plan, entered) catch e { @mistake = e.message })
+    if @mistake.is_empty() { on.close() }
+  }
 
-    if not is_stale { return on.close() }
-    @replaced = (planner.plan.week, planner.plan.allowance)
-    @mistake =
-      "These have been changed in another tab. Save again to replace them, or cancel to keep them."
+  fn apply(edit plan: Plan, entered: Allowance) {
+    if (plan.week, plan.allowance) != @replaced {
+      @replaced = (plan.week, plan.allowance)
+      fail Mistake {
+        message: "These have been changed in another tab. Save again to replace them, or cancel to keep them.",
+      }
+    }
+
+    recount.set_allowance(edit plan, entered, @answers)
+    if plan.is_example and @erases_leave { plan.bookings = Map() }
+    plan.is_example = false
+    plan.week = @week
   }
 
   <dialog.AlertDialog
@@ -54,6 +60,13 @@ pub view AllowanceForm(on.close) {
       <EarningFields draft={edit @draft}/>
       <CarryoverFields draft={edit @draft}/>
       <OpeningFields draft={edit @draft}/>
+      if @draft.start is some(start) {
+        <RecountFields
+          start={start.day_number()}
+          answers={edit @answers}
+          on.mistake={@mistake = value}
+        />
+      }
       if planner.plan.is_example {
         <label>
           <input type="checkbox" checked={edit @erases_leave}/>
@@ -142,18 +155,41 @@ view OpeningFields(edit draft: Terms) {
     <small>
       "Leave out anything that's credited on that date, and any extra days that you list."
     </small>
-    if @draft.start is some(start) { <RecountedExtras start={start.day_number()}/> }
   </fieldset>
 }
 
-// Vacation from before the start isn't charged, so extra days that she spent on it would come back.
-view RecountedExtras(start: Day) {
-  for index, extra in planner.plan.extras key index {
-    if extra.from < start <= extra.use_by {
-      <small class="recounted" role="status">
-        "“{extra.name}” counts in full on {words.short_date(start)}, as {words.amount(extra.amount)}. "
-        "If you've used any by then, replace it under Extra days with what's left."
-      </small>
+view RecountFields(start: Day, edit answers: Answers, on.mistake: Text) {
+  live questions = recount.questions(planner.plan, start)
+
+  if @questions.is_empty() { return }
+  <fieldset class="fields recount">
+    <legend>"What's left of your extra days on {words.short_date(start)}"</legend>
+    for question in @questions key question {
+      <AnswerField
+        question={question}
+        answers={edit @answers}
+        on.invalid={on.mistake(recount.refusal(question.extra))}
+      />
     }
-  }
+  </fieldset>
+}
+
+view AnswerField(question: Question, edit answers: Answers, on.invalid) {
+  var days: Days? = @answers.get(question) else none
+
+  extra = question.extra
+
+  <label>
+    "Days left of {extra.name}"
+    <input
+      inputmode="decimal"
+      value={edit @days}
+      on.input={@answers[question] = @days}
+      on.invalid={on.invalid()}
+    />
+  </label>
+  <small>
+    "It was {words.amount(extra.amount)} from {words.date_and_year(extra.from)}, "
+    "to use by {words.date_and_year(extra.use_by)}."
+  </small>
 }

@@ -1,3 +1,4 @@
+import json
 import test_tabs { BrowserTab, css, open_tab }
 import ./allowance { Amount, Extra }
 import ./calendar { Brush }
@@ -107,18 +108,54 @@ test "a form that was left open doesn't undo another tab's rate, unless she save
   expect marked(other, 3, ".am-rest").starts_with("5 6 7 12 ")
 }
 
-test "she's warned that moving the start would bring back extra days that she has used" {
-  var plan = berlin()
-  plan.extras = [
-    Extra { name: "In lieu", amount: 8, from: day("2027-01-01"), use_by: day("2027-03-15") },
-  ]
-  plan.paint(days("2027-02-01", "2027-02-04"), Brush {})
-  tab = open_with(plan)
+fn lieu(halves: Amount, from: Str, use_by: Str) -> Extra {
+  Extra { name: "Lieu", amount: halves, from: day(from), use_by: day(use_by) }
+}
+
+// She has used two of her three days in lieu.
+fn with_lieu() -> Plan {
+  var plan = Plan { ..plain(), extras: [lieu(6, "2027-01-15", "2027-06-30")] }
+  plan.paint(days("2027-02-01", "2027-02-02"), Brush {})
+  plan
+}
+
+fn count_from_april(tab: BrowserTab) {
   tab.click("Week and allowance")
-  tab.type("Count from", "2027-03-01")
-  expect tab.texts(css(".recounted")) == [
-    "“In lieu” counts in full on Mar 1, as 4 days. If you've used any by then, replace it under Extra days with what's left.",
-  ]
+  tab.type("Count from", "2027-04-01")
+  tab.type("Days left from this year", "6")
+}
+
+test "extra days that she has used don't come back when she moves the start" {
+  tab = open_with(with_lieu())
+  expect month_ends(tab).starts_with("5 5 7 9 ")
+  count_from_april(tab)
+  expect tab.value("Days left of Lieu") == ""
+  tab.type("Days left of Lieu", "1")
+  tab.click("Save")
+  expect month_ends(tab).starts_with("9 11 12 ")
+  tab.click("Extra days")
+  expect tab.has_text(css(".extras li"), "Lieu: 1 day")
+  expect tab.texts(css(".extras small")) == ["From Apr 1, 2027, use by Jun 30, 2027"]
+  tab.click("Close")
+  tab.click("Undo")
+  expect saved_plan(tab) == with_lieu()
+}
+
+test "an answer that won't do is refused by name, and 0 removes the extra" {
+  tab = open_with(with_lieu())
+  count_from_april(tab)
+  tab.type("Friday", "Off")
+  for answer in ["", "3.5", "0.25", "-1", "0.125", "one"] {
+    tab.type("Days left of Lieu", answer)
+    tab.click("Save")
+    expect tab.texts(css("dialog .alert"))
+      == ["Enter what's left of “Lieu” in whole or half days, from 0 to 3."]
+    expect saved_plan(tab) == with_lieu()
+  }
+
+  tab.type("Days left of Lieu", "0")
+  tab.click("Save")
+  expect saved_plan(tab).extras == [] and month_ends(tab).starts_with("8 ")
 }
 
 test "the form names just the extras from before the start that add to her balance" {
@@ -141,51 +178,58 @@ test "the form names just the extras from before the start that add to her balan
   }
 }
 
-fn lieu(halves: Amount, from: Str, use_by: Str) -> Extra {
-  Extra { name: "Lieu", amount: halves, from: day(from), use_by: day(use_by) }
-}
-
-// She has used two of her three days in lieu.
-fn with_lieu() -> Plan {
-  var plan = Plan { ..plain(), extras: [lieu(6, "2027-01-15", "2027-06-30")] }
-  plan.paint(days("2027-02-01", "2027-02-02"), Brush {})
-  plan
-}
-
-fn count_from_april(tab: BrowserTab) {
-  tab.click("Week and allowance")
-  tab.type("Count from", "2027-04-01")
-  tab.type("Days left from this year", "6")
-}
-
-test "extra days that she has used don't come back when she moves the start" {
-  tab = open_with(with_lieu())
-  expect month_ends(tab).starts_with("5 5 7 9 ")
+test "extras that have ended or not begun are kept, and two that are alike get an answer each" {
+  (ended, later) = (lieu(6, "2027-01-15", "2027-03-31"), lieu(6, "2027-04-01", "2027-06-30"))
+  ending = lieu(6, "2027-01-15", "2027-04-01")
+  tab = open_with(Plan { ..plain(), extras: [ended, ending, later, ending] })
   count_from_april(tab)
-  if tab.is_visible("Days left of Lieu") { tab.type("Days left of Lieu", "1") }
+  expect tab.count(css(".recount input")) == 2
+  tab.type(css(".recount label:nth-of-type(1) input"), "3")
+  tab.type(css(".recount label:nth-of-type(2) input"), "0.5")
   tab.click("Save")
-  expect month_ends(tab).starts_with("9 11 12 ")
-  tab.click("Extra days")
-  expect tab.has_text(css(".extras li"), "Lieu: 1 day")
-  expect tab.texts(css(".extras small")) == ["From Apr 1, 2027, use by Jun 30, 2027"]
-  tab.click("Close")
-  tab.click("Undo")
-  expect saved_plan(tab) == with_lieu()
+  expect saved_plan(tab).extras
+    == [ended, lieu(6, "2027-04-01", "2027-04-01"), later, lieu(1, "2027-04-01", "2027-04-01")]
 }
 
-type Few = Int where 0 <= it <= 3
+test "nothing is asked or changed if the start stays or moves earlier" {
+  var plan = with_lieu()
+  plan.allowance.start = day("2027-03-01")
+  start = each("2027-03-01", "2027-02-28")
+  tab = open_with(plan)
+  count_from_april(tab)
+  tab.type("Days left of Lieu", "1")
+  tab.type("Count from", start)
+  expect not tab.is_visible("Days left of Lieu")
+  tab.click("Save")
+  expect saved_plan(tab).extras == plan.extras and saved_plan(tab).allowance.from_this_year == 12
+}
 
-test "after a later start she has just what's left of each extra, however its dates lie" (
-  given: [(Few, Few, Few, Few); 4],
-) {
+test "an extra that another tab has just put in the place of hers needs its own answer" {
+  tab = open_with(with_lieu())
+  count_from_april(tab)
+  tab.type("Days left of Lieu", "1")
+  var theirs = with_lieu()
+  theirs.extras[0].name = "Bonus"
+  tab.store(:local, "year-of-days-off", json.encode(theirs), is_heard: each(true, false))
+  tab.click("Save")
+  expect tab.has_text(css("dialog .alert"), "“Bonus”") and saved_plan(tab) == theirs
+  expect tab.value("Days left of Bonus") == ""
+  tab.type("Days left of Bonus", "2")
+  tab.click("Save")
+  expect month_ends(tab).starts_with("10 ")
+}
+
+test "after a later start she has just what's left of each extra, however its dates lie" {
   set_time_limit(120s)
+  (used, left) = (each(0, 1, 3), each(0, 1, 2))
   start = day("2027-03-10")
   var plan = plain(), remains = List<Extra>()
-  for i, (delay, length, used, left) in given {
-    from = start - 2 + delay
-    extra = Extra { name: "Extra {i}", amount: used + left, from, use_by: from + length }
-    plan.extras.push(extra)
-    remains.push(if from < start { Extra { ..extra, amount: left } } else { extra })
+  for from in start - 2..=start + 1 {
+    for use_by in from..=from + 3 {
+      extra = Extra { name: "{from} to {use_by}", amount: used + left, from, use_by }
+      plan.extras.push(extra)
+      remains.push(if from < start { Extra { ..extra, amount: left } } else { extra })
+    }
   }
 
   tab = open_with(plan)
