@@ -30,10 +30,10 @@ It's written in Stet, whose pages are experimental and have been tried mostly in
 - Proved: given each half day's deadline, every balance is the one that comes from spending the soonest first, and losing what's left of each on the night of its deadline. Nothing is lost on any other night (wallet.stet, ledger.stet).
 - Only tested: the deadlines themselves, whether they come from the carryover rules or from an extra day. Whole plans are compared, day by day for up to eight years, with a separate model that keeps the books as a payroll office would (payroll.tests).
 
-**A suggested bridge never overdraws the balance on any later date.**
-- Checked on every call: a bridge is painted on a copy and the balances are worked out again, both when it's suggested and when it's taken.
+**A bridge that's suggested or taken never puts you in debt, or deeper in debt, on any date.**
+- Checked on every call: a bridge is painted on a copy and the balances are worked out again, both when it's suggested and when it's taken. It passes just if it takes no balance below zero, and lowers none that's below zero already.
 - Proved: no bridge gets past that check. The copy takes all of the bridge's working time as vacation and keeps your other leave, and its balances reach your last leave, however many years ahead. A bridge that's found and passes the check is left out only if it overlaps one that's offered (bridges.stet, outlook.stet, plan.stet).
-- Only tested, against a search of every break: finding and ranking the bridges, the length and cost on their labels, and that one which is offered is accepted when you take it.
+- Only tested, against a search of every break: finding and ranking the bridges, the length and cost on their labels, that one which you can afford is accepted when you take it, and that the years after those worked out bring no new debt.
 
 **Spending expiring days never lowers what you carry over.**
 - Checked on every call: each bridge is tried on a copy first.

@@ -49,11 +49,11 @@ fn why_none() -> Text {
   }
 
   if bridges.any_exists(planner.outlook, suggestions.search) {
-    if planner.outlook.is_covered_from(ahead.first) {
-      return "No bridge of this size fits your balance."
+    if bridges.any_deepens_debt(planner.outlook, suggestions.search) {
+      return "Your plan is overdrawn. Erase some vacation to make room for a bridge."
     }
 
-    return "Your plan is overdrawn. Erase some vacation to make room for a bridge."
+    return "No bridge of this size fits your balance."
   }
 
   if planner.outlook.calendar.total(ahead, agenda => agenda.count(:holiday)) == 0 {

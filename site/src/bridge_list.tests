@@ -1,8 +1,9 @@
 import json
 import test_tabs { BrowserTab, css }
-import ./allowance { Allowance, Earning }
+import ./allowance { Allowance, Amount, Earning }
 import ./calendar { Brush, Part }
 import ./holidays { Holidays, OwnHoliday }
+import ./plan { Plan }
 import ./samples { berlin, day, days }
 import ./screens { cell, marked, month_ends, open_with, vacation }
 
@@ -164,4 +165,38 @@ test "an empty list blames her balance just when more days would bring a bridge"
 
     tab.close()
   }
+}
+
+fn overdrawn_in_june(from_last_year: Amount) -> Plan {
+  var plan = berlin()
+  plan.allowance.from_last_year = from_last_year
+  plan.paint(days("2027-06-07", "2027-06-25"), Brush {})
+  plan
+}
+
+test "a debt in June doesn't hide a bridge that uses only days which expire in March" {
+  tab = open_with(overdrawn_in_june(8))
+  overdraft = "Overdrawn from Jun 23 until Aug 1, by up to 3 days."
+  expect tab.texts(css(".notices .overdrawn")) == [overdraft]
+  expect tab.is_visible("4 days would expire unused after Mar 31.")
+  expect offers(tab) == ["10 days off for 4"] and tab.has_text(card(1), "Mar 20 – 29")
+  tab.click(each(card(1), "Spend my expiring days on bridges"))
+  expect vacation(tab, 3) == "22 23 24 25" and not tab.has_text(css(".notices"), "Mar 31")
+  expect tab.texts(css(".notices .overdrawn")) == [overdraft]
+}
+
+test "a bridge that would deepen June's debt by half a day isn't offered" {
+  tab = open_with(overdrawn_in_june(7))
+  expect offers(tab) == [] and tab.has_text(css(".empty"), "Your plan is overdrawn.")
+}
+
+test "an empty list doesn't blame a debt that's in no bridge's way" {
+  var plan = berlin()
+  (plan.allowance.from_last_year, plan.allowance.earning) = (0, Earning { rate: 0.1 })
+  plan.holidays = Holidays { own: [OwnHoliday { name: "Fair", day: day("2027-03-04") }] }
+  plan.paint(days("2029-06-01", "2029-06-30"), Brush {})
+  tab = open_with(plan)
+  tab.type("Most days to spend on a bridge", "1")
+  expect tab.count(css(".notices .overdrawn")) == 1
+  expect tab.texts(css(".empty")) == ["No bridge of this size fits your balance."]
 }

@@ -1,7 +1,7 @@
 // Finds the few days off that join weekends and holidays into a long break.
 import ./calendar { Halves }
 import ./dates { Day, PlanDay, Span, dates_are_in_order, last_plan_day, year_of }
-import ./outlook { Outlook, same_balances }
+import ./outlook { Outlook, balances_fall }
 import ./plan { Plan }
 
 // Taking off the working time in `leave`, for `cost`, frees all of `whole`. `booked` is the leave
@@ -52,6 +52,15 @@ pub fn any_exists(outlook: Outlook, search: Search) -> Bool {
   not candidates(outlook, search).is_empty()
 }
 
+// Whether a debt that she has already is in the way of any bridge.
+pub fn any_deepens_debt(outlook: Outlook, search: Search) -> Bool {
+  debts = outlook.entries.filter(entry => entry.balance < 0)
+  not debts.is_empty() and candidates(outlook, search).any(bridge => {
+    after = outlook.with_vacation(bridge.leave)
+    debts.any(debt => after.balance(debt.day) != debt.balance)
+  })
+}
+
 fn bridge_over(outlook: Outlook, leave: Span) -> Bridge {
   (calendar, whole) = (outlook.calendar, outlook.break_around(leave))
   Bridge {
@@ -74,13 +83,20 @@ fn Order.prefers(self, a: Bridge, b: Bridge) -> Bool {
   }
 }
 
+// Whether each date that wasn't in debt `before` still isn't, and each that was is no deeper in it.
+spec fn owes_no_more(after: Outlook, before: Outlook) -> Bool {
+  after.span == before.span and every i, was in before.entries {
+    after.entries[i].balance >= if was.balance < 0 { was.balance } else { 0 }
+  }
+}
+
 // The best bridges that she can afford, leaving out any that overlaps a better one. Each is judged
 // by itself, so the list has to be made again after she takes one.
 pub fn suggest(outlook: Outlook, search: Search) -> List<Bridge> {
-  // A suggested bridge never overdraws the balance, on its own days or on any later one.
+  // A suggested bridge never puts her in debt, or deeper in debt, on any date.
   claim every bridge in result {
-    every entry in outlook.with_vacation(bridge.leave).entries {
-      entry.day < bridge.leave.first or entry.balance >= 0
+    every i, entry in outlook.with_vacation(bridge.leave).entries {
+      entry.balance >= 0 or entry.balance >= outlook.entries[i].balance
     }
   }
 
@@ -93,7 +109,7 @@ pub fn suggest(outlook: Outlook, search: Search) -> List<Bridge> {
   }
 
   claim every bridge in candidates(outlook, search) {
-    if outlook.with_vacation(bridge.leave).is_covered_from(bridge.leave.first) {
+    if owes_no_more(outlook.with_vacation(bridge.leave), outlook) {
       result.any(offered => offered == bridge or offered.whole.overlaps(bridge.whole))
     }
   }
@@ -101,9 +117,7 @@ pub fn suggest(outlook: Outlook, search: Search) -> List<Bridge> {
   var chosen = List<Bridge>()
   for bridge in candidates(outlook, search) {
     if chosen.any(better => better.whole.overlaps(bridge.whole)) { continue }
-    if outlook.with_vacation(bridge.leave).is_covered_from(bridge.leave.first) {
-      chosen.push(bridge)
-    }
+    if not outlook.with_vacation(bridge.leave).adds_debt_to(outlook) { chosen.push(bridge) }
   }
 
   chosen
@@ -113,9 +127,7 @@ pub fn suggest(outlook: Outlook, search: Search) -> List<Bridge> {
 // longer afford it.
 pub fn book(edit plan: Plan, leave: Span) -> Bool {
   claim if result {
-    every entry in plan.outlook(year_of(leave.last)).entries {
-      entry.day < leave.first or entry.balance >= 0
-    }
+    owes_no_more(plan.outlook(year_of(leave.last)), (old plan).outlook(year_of(leave.last)))
   } else {
     identical(plan, old plan)
   }
@@ -131,7 +143,8 @@ pub fn book(edit plan: Plan, leave: Span) -> Bool {
   if leave.first < plan.allowance.start or leave.last > last_plan_day { return false }
   var booked = plan
   booked.fill(leave)
-  if not booked.outlook(year_of(leave.last)).is_covered_from(leave.first) { return false }
+  year = year_of(leave.last)
+  if booked.outlook(year).adds_debt_to(plan.outlook(year)) { return false }
   plan = booked
   true
 }
@@ -148,7 +161,7 @@ spec fn is_no_worse(after: Outlook, before: Outlook, end: Day) -> Bool {
 pub fn rescue(edit plan: Plan, search: Search) -> List<Bridge> {
   spec year = year_of(search.within.last)
 
-  // It leaves what she carries over as it was, and overdraws nothing.
+  // It leaves what she carries over as it was, and adds to no debt.
   claim is_no_worse(plan.outlook(year), (old plan).outlook(year), search.within.last)
 
   // It only adds vacation, and only on working time within the search.
@@ -185,7 +198,8 @@ pub fn rescue(edit plan: Plan, search: Search) -> List<Bridge> {
       if outlook.span.has(day) { outlook.calendar.agenda(day) == preview.calendar.agenda(day) }
     }
 
-    proof same_balances(outlook, preview, outlook.span.last + 1)
+    proof balances_fall(outlook, preview)
+    proof balances_fall(preview, outlook)
     booked.push(bridge)
   }
 
@@ -204,9 +218,8 @@ fn best_free_bridge(outlook: Outlook, search: Search) -> Bridge? {
   for bridge in candidates(outlook, search) {
     if bridge.leave.last > end { continue }
     after = outlook.with_vacation(bridge.leave)
-    if after.balance(end) == outlook.balance(end) and after.is_covered_from(bridge.leave.first) {
-      // Any debt from before the bridge is unchanged.
-      proof same_balances(after, outlook, bridge.leave.first)
+    if after.balance(end) == outlook.balance(end) and not after.adds_debt_to(outlook) {
+      proof balances_fall(outlook, after)
       return bridge
     }
   }

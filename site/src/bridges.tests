@@ -118,7 +118,9 @@ test "a bridge doesn't run into 2100, where it couldn't be painted or paid for" 
     == [(days("2099-12-28", "2099-12-31"), 8)]
 }
 
-test "a rescue changes no balance from the end of the year onward, in any plan" (seed: u64) {
+test "a rescue changes no debt, and no balance from the year's end onward, in any plan" (
+  seed: u64,
+) {
   set_time_limit(120s)
   var plan = random_plan(seed)
   year = plan.first_year() + Int(seed % 3)
@@ -128,7 +130,9 @@ test "a rescue changes no balance from the end of the year onward, in any plan" 
   after = plan.outlook(year + 3).entries
   expect after.sum(entry => entry.spent) == before.sum(entry => entry.spent) + cost
   for i, entry in after {
-    if entry.day >= search.within.last { expect entry.balance == before[i].balance }
+    if entry.day >= search.within.last or entry.balance < 0 {
+      expect entry.balance == before[i].balance
+    }
   }
 
   expect rescue(edit plan, search) == []
@@ -183,14 +187,21 @@ fn rank(bridge: Bridge, order: Order) -> (Int, Int) {
   if order == :value { (-value, -length) } else { (-length, -value) }
 }
 
-// A payroll office charges for all of a bridge's working time, whatever gets painted.
+// A payroll office charges for all of a bridge's working time, whatever gets painted. It looks two
+// years further ahead than the code does.
 fn payroll_allows(plan: Plan, outlook: Outlook, leave: Span) -> Bool {
-  calendar = outlook.calendar
-  entries = payroll.books(plan.allowance, plan.extras, outlook.span.last, on => {
+  (calendar, last) = (outlook.calendar, outlook.span.last + 2 * 365)
+  before = payroll.books(plan.allowance, plan.extras, last, on => calendar.cost(on))
+  after = payroll.books(plan.allowance, plan.extras, last, on => {
     calendar.cost(on) + if leave.has(on) { calendar.agenda(on).count(:work) } else { 0 }
   })
 
-  entries.all(entry => entry.day < leave.first or entry.balance >= 0)
+  for i, was in before {
+    if was.balance >= 0 and after[i].balance < 0 { return false }
+    if was.balance < 0 and after[i].balance < was.balance { return false }
+  }
+
+  true
 }
 
 test "the suggestions are the best bridges that a payroll office would allow" (
@@ -226,4 +237,31 @@ test "a debt that's just been paid off doesn't hold back a bridge" {
   plan.paint(days("2027-04-05", "2027-04-15"), Brush {})
   expect plan.outlook(2027).balance(day("2027-04-30")) == -2
   expect offers(plan, up_to(4)) == ["2027-05-07: 4 for 1"]
+}
+
+test "a debt years ahead holds back only the bridges that would deepen it" {
+  var plan = berlin()
+  plan.paint(days("2033-01-01", "2033-12-31"), Brush {})
+  expect offers(plan, up_to(4)) == offers(berlin(), up_to(4))
+
+  // If nothing expires, each day that she takes now is missed in 2033.
+  (plan.allowance.carryover_limit, plan.allowance.carryover_month) = (none, none)
+  expect offers(plan, up_to(4)) == []
+  expect not book(edit plan, days("2027-05-07", "2027-05-07"))
+}
+
+test "leave is booked just if a payroll office would allow it" (
+  seed: u64,
+  offset: Offset,
+  length: Few,
+) {
+  set_time_limit(120s)
+  var plan = random_plan(seed)
+  leave = Span {
+    first: plan.allowance.start + offset,
+    last: plan.allowance.start + offset + length,
+  }
+
+  is_allowed = payroll_allows(plan, plan.outlook(year_of(leave.last)), leave)
+  expect book(edit plan, leave) == is_allowed
 }

@@ -64,25 +64,32 @@ pub fn Outlook.balance(self, day: Day) -> Halves? {
   @entry(day)?.balance
 }
 
-// A balance depends only on the grants, and on what the days up to it cost.
-pub proof fn same_balances(a: Outlook, b: Outlook, before: Day) {
-  require a.span == b.span and identical(a.grants, b.grants)
+// With the same grants, days that cost as much or more leave no balance higher.
+pub proof fn balances_fall(less: Outlook, more: Outlook) {
+  require less.span == more.span and identical(less.grants, more.grants)
   require every day: PlanDay {
-    if a.span.has(day) and day < before { a.calendar.agenda(day) == b.calendar.agenda(day) }
+    if less.span.has(day) { less.calendar.cost(day) <= more.calendar.cost(day) }
   }
 
-  claim every i, entry in a.entries {
-    if entry.day < before { entry.balance == b.entries[i].balance }
-  } by {
-    ledger.spending_lowers(a.calendar, b.calendar, a.grants, a.span.first, entry.day, entry.day)
-    ledger.spending_lowers(b.calendar, a.calendar, a.grants, a.span.first, entry.day, entry.day)
+  claim every i, entry in more.entries { entry.balance <= less.entries[i].balance } by {
+    ledger.spending_lowers(
+      less.calendar, more.calendar, less.grants, less.span.first, entry.day, entry.day,
+    )
   }
 }
 
-pub fn Outlook.is_covered_from(self, day: Day) -> Bool {
-  claim result == not any entry in @entries { entry.day >= day and entry.balance < 0 }
+// Whether any balance has gone below zero since `before`, or further below it.
+pub fn Outlook.adds_debt_to(self, before: Outlook) -> Bool {
+  require @span == before.span
+  claim result == any i, entry in @entries {
+    entry.balance < 0 and entry.balance < before.entries[i].balance
+  }
 
-  @entries.all(entry => entry.day < day or entry.balance >= 0)
+  for i, entry in @entries {
+    if entry.balance < min(before.entries[i].balance, 0) { return true }
+  }
+
+  false
 }
 
 // A week with no work in it would make a break endless, so one is followed only this far each way.
