@@ -34,7 +34,7 @@ pub view Summary() {
       verb = if entry.day < planner.today { "expired" } else { "would expire" }
       <li class="expiring">
         <Icon name={icons.hourglass}/>
-        "{words.amount(entry.expired)} {verb} unused after {dated(entry.day)}."
+        "{words.amount(entry.expired)} {verb} unused after {words.short_date(entry.day)}."
       </li>
     }
     if @longest is some(span) {
@@ -46,12 +46,13 @@ pub view Summary() {
   </ul>
 }
 
+// If either date is outside the year on show, both are given their years.
 fn describe_overdraft(overdraft: Overdraft) -> Text {
   recovery = overdraft.span.last + 1
-  until = if planner.outlook.span.has(recovery) { " until {dated(recovery)}" } else { "" }
-  "Overdrawn from {dated(overdraft.span.first)}{until}, by up to {words.amount(overdraft.depth)}."
-}
-
-fn dated(day: Day) -> Text {
-  if planner.days.has(day) { words.short_date(day) } else { words.date_and_year(day) }
+  var days: List<Day> = [overdraft.span.first]
+  if planner.outlook.span.has(recovery) { days.push(recovery) }
+  needs_years = days.any(day => not planner.days.has(day))
+  written =
+    days.map(day => if needs_years { words.date_and_year(day) } else { words.short_date(day) })
+  "Overdrawn from {written.join(" until ")}, by up to {words.amount(overdraft.depth)}."
 }

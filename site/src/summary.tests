@@ -1,6 +1,7 @@
 import test_tabs { css }
+import ./allowance { Earning }
 import ./calendar { Brush }
-import ./samples { berlin, days }
+import ./samples { berlin, days, plain }
 import ./screens { open_with }
 
 with test_tabs
@@ -30,6 +31,26 @@ test "overdrafts are told with their dates, even next year's" {
   expect tab.texts(css(".figures dd")) == ["29", "8", "16", "5"]
   expect tab.texts(css(".notices .overdrawn"))
     == ["Overdrawn from Jan 12 until Feb 1, by up to 1 day."]
+}
+
+test "an overdraft that runs over New Year has both its years, whichever is on show" {
+  var plan = plain()
+  plan.allowance.earning = Earning { rate: 1 }
+  plan.paint(days("2027-12-06", "2027-12-24"), Brush {})
+  tab = open_with(plan)
+  if each(false, true) { tab.click("Next year") }
+  expect tab.texts(css(".notices .overdrawn"))
+    == ["Overdrawn from Dec 22, 2027 until Mar 1, 2028, by up to 3 days."]
+}
+
+test "an overdraft with no end has its year only when another is on show" {
+  var plan = plain()
+  plan.allowance.earning = Earning { rate: 0 }
+  plan.paint(days("2027-12-06", "2027-12-06"), Brush {})
+  tab = open_with(plan)
+  expect tab.is_visible("Overdrawn from Dec 6, by up to 1 day.")
+  tab.click("Next year")
+  expect tab.is_visible("Overdrawn from Dec 6, 2027, by up to 1 day.")
 }
 
 test "a loss that has already happened is told as one" {
