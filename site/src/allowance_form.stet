@@ -6,7 +6,7 @@ import ./dates { Day }
 import ./plan { Plan }
 import ./planner
 import ./recount { Answers, Question }
-import ./terms { Days, Mistake, Terms }
+import ./terms { Days, Mistake, Terms, Typed }
 import ./words
 
 pub view AllowanceForm(on.close) {
@@ -99,7 +99,7 @@ view WeekFields(edit week: Week) {
 view EarningFields(edit draft: Terms) {
   <fieldset class="fields">
     <legend>"What you earn"</legend>
-    <label>"Days earned" <input inputmode="decimal" value={edit @draft.rate}/></label>
+    <label>"Days earned" <DaysInput days={edit @draft.rate}/></label>
     <label>
       "In"
       <select value={edit @draft.period}>
@@ -126,7 +126,7 @@ view CarryoverFields(edit draft: Terms) {
     <legend>"What you can keep after December 31"</legend>
     <label>
       "Carryover limit, in days"
-      <input inputmode="decimal" placeholder="No limit" value={edit @draft.carryover_limit}/>
+      <DaysInput placeholder="No limit" days={edit @draft.carryover_limit}/>
     </label>
     <label>
       "Use them by"
@@ -146,11 +146,11 @@ view OpeningFields(edit draft: Terms) {
     <label>"Count from" <input type="date" value={edit @draft.start}/></label>
     <label>
       "Days left from last year"
-      <input inputmode="decimal" placeholder="0" value={edit @draft.from_last_year}/>
+      <DaysInput placeholder="0" days={edit @draft.from_last_year}/>
     </label>
     <label>
       "Days left from this year"
-      <input inputmode="decimal" placeholder="0" value={edit @draft.from_this_year}/>
+      <DaysInput placeholder="0" days={edit @draft.from_this_year}/>
     </label>
     <small>
       "Leave out anything that's credited on that date, and any extra days that you list."
@@ -192,4 +192,16 @@ view AnswerField(question: Question, edit answers: Answers, on.invalid) {
     "It was {words.amount(extra.amount)} from {words.date_and_year(extra.from)}, "
     "to use by {words.date_and_year(extra.use_by)}."
   </small>
+}
+
+// A field that's tied to a Decimal would show 5 as "5.00", so this one is tied to a float.
+view DaysInput<D: Decimal>(edit days: D?, ...input) {
+  var typed: Typed? = @days.map(amount => Typed(F64(amount)))
+
+  <input
+    inputmode="decimal"
+    value={edit @typed}
+    on.input={@days = @typed.map(number => terms.exactly<D>(number))}
+    ...
+  />
 }

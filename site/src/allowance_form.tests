@@ -1,6 +1,6 @@
 import json
-import test_tabs { BrowserTab, css, open_tab }
-import ./allowance { Amount, Extra }
+import test_tabs { BrowserTab, css, open_blank_tab, open_tab }
+import ./allowance { Amount, Earning, Extra }
 import ./calendar { Brush }
 import ./payroll
 import ./samples { berlin, day, days, plain }
@@ -58,7 +58,7 @@ test "a mistake is explained, and Cancel leaves the plan as it was" {
     (
       "Days left from this year",
       "1.2",
-      "In place of 1.20, enter whole or half days, from 0 to 366.",
+      "In place of 1.2, enter whole or half days, from 0 to 366.",
     ),
     ("Count from", "1999-12-31", "Enter a date from 2000 to 2099."),
     ("Count from", "2027-04-01", "Last year's days expire in March, so none can be left on Apr 1."),
@@ -70,6 +70,43 @@ test "a mistake is explained, and Cancel leaves the plan as it was" {
   expect tab.has_text(css("dialog"), message)
   tab.click("Cancel")
   expect tab.is_disabled("Undo")
+}
+
+test "amounts are shown with no trailing zeros, and are saved again unchanged" {
+  var plan = berlin()
+  (plan.allowance.from_last_year, plan.allowance.from_this_year) = (5, 20)
+  plan.allowance.earning = Earning { rate: 1.25 }
+  tab = open_with(plan)
+  tab.click("Week and allowance")
+  expect tab.value("Days earned") == "1.25" and tab.value("Carryover limit, in days") == "5"
+  expect tab.value("Days left from last year") == "2.5"
+  expect tab.value("Days left from this year") == "10"
+  tab.click("Save")
+  expect saved_plan(tab) == plan and not tab.is_visible("Save")
+}
+
+test "a limit that can't be read exactly is neither rounded nor taken for no limit" {
+  tab = open_with(berlin())
+  tab.click("Week and allowance")
+  for typed in ["4.999", "five", "NaN", "1e30"] {
+    tab.type("Carryover limit, in days", typed)
+    tab.click("Save")
+    expect tab.is_visible("Save") and saved_plan(tab) == berlin()
+  }
+
+  tab.type("Carryover limit, in days", "4.50")
+  tab.click("Save")
+  expect saved_plan(tab).allowance.carryover_limit == 9
+}
+
+test "she can type her own language's decimal mark" {
+  tab = open_blank_tab()
+  tab.set_language("de")
+  tab.visit("/")
+  tab.click("Make it mine")
+  tab.type("Days earned", "2,08")
+  tab.click("Save")
+  expect saved_plan(tab).allowance.earning.rate == 2.08
 }
 
 test "a week needs a working day" {

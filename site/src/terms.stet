@@ -10,13 +10,25 @@ pub data Mistake { message: Text }
 
 fn in_days(halves: Amount) -> Days { Days.units(halves * 50) }
 
+// A number in a field, which is refused there if it would have to be rounded.
+pub type Typed = F64 where is_exact(it), "Enter a number of days, with at most two decimals."
+
+fn is_exact(number: F64) -> Bool {
+  Days.from_float(number, :half_up) is some(days) and F64(days) == number
+}
+
+pub fn exactly<D: Decimal>(number: Typed) -> D {
+  D.from_float(number, :half_up) else panic("a typed number is too large")
+}
+
 pub fn in_halves(days: Days) -> Amount {
   // What she enters is taken exactly, or else refused. It's never rounded.
   claim succeeds == (days.units % 50 == 0 and 0 <= days.units <= 36_600)
   claim if succeeds { result * 50 == days.units }
 
   if days.units % 50 == 0 and Amount.of(days.units / 50) is some(halves) { return halves }
-  fail Mistake { message: "In place of {days}, enter whole or half days, from 0 to 366." }
+  typed = days.text().without_trailing_zeros()
+  fail Mistake { message: "In place of {typed}, enter whole or half days, from 0 to 366." }
 }
 
 pub fn plan_day(date: Date?) -> PlanDay {

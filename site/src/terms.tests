@@ -26,3 +26,10 @@ test "the form gives back an allowance unchanged, unless it starts with days tha
     expect Terms(allowance).allowance() fails Mistake { .. }
   }
 }
+
+test "every amount that the form allows comes back exactly from its field's float" {
+  for units in 0..=36_600 {
+    days = Days.units(units)
+    expect exactly<Days>(Typed(F64(days))) == days and days.text().to_float() == F64(days)
+  }
+}
