@@ -10,7 +10,7 @@ It's written in Stet, whose pages are experimental and have been tried mostly in
 
 ## How to use it
 
-1. Press **Make it mine**, and enter your working week, earning rate and carryover limit. Pick a country or add your own under **Holidays**, and list any time in lieu under **Extra days**.
+1. Press **Make it mine**, and enter your country, working week, earning rate and carryover limit. The example's days from last year aren't kept. Change the country or add your own days under **Holidays**, and list any time in lieu under **Extra days**.
 2. Choose a kind of leave, and whole or half days, and drag across the calendar. Drag over the same days again to erase them. With a keyboard, use the arrows, Shift and Enter.
 3. The arches are **bridges**: "9 for 4" means nine days off in a row for four of vacation, besides any that you've painted there already. Point at one to preview it, and press it to take it. One button spends the days that would expire on bridges.
 4. **Requests** has the letter to copy or email, and a calendar file. **Statement** has each month's figures. The ⋯ menu has backups and printing.
@@ -53,7 +53,7 @@ The proofs cover calls that return, so it's only tested that nothing panics or r
 - You may paint more than you have. The debt is paid from the next days to arrive, and blocks only the bridges that would add to it.
 - One week and one rate hold from the **Count from** date onward. If yours change, move that date and enter what you had then.
 - When you move **Count from** later, the form asks what's left of each extra that began before the new date and can still be used on it. The extra then has that amount from the new date, or is removed at 0. One Undo takes back the whole save.
-- If another tab changes your week or allowance while the form is open, Save asks before it replaces them.
+- If another tab changes your week, your allowance or the example's country while the form is open, Save asks before it replaces them.
 - A bridge begins after today, and takes in a holiday that frees working time. Suggestions don't overlap, and each is affordable by itself, so the list changes when you take one.
 - Public holidays follow today's national rules, with no regional or one-off days.
 - Where a country observes a weekend holiday on a weekday, you get one of the two days. It's the holiday's own date if you work on that weekday, and at least as much as on the observed one. Otherwise it's the observed day, which is the same for everyone in the country. Employers differ, so you can add the other day as your own, under **Holidays**.

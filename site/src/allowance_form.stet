@@ -3,21 +3,36 @@ import widgets/dialog
 import ./allowance { Allowance, Period, Timing }
 import ./calendar { Part, Week }
 import ./dates { Day }
+import ./holiday_dialog { RegionField }
 import ./plan { Plan }
 import ./planner
 import ./recount { Answers, Question }
+import ./regions { Region }
 import ./terms { Days, Mistake, Terms, Typed }
 import ./words
 
+// The example's days from last year are made up, and she could easily keep them by mistake.
+fn first_draft(plan: Plan) -> Terms {
+  var draft = Terms(plan.allowance)
+  if plan.is_example { draft.from_last_year = 0 }
+  draft
+}
+
+// The choices that saving replaces. The form has her country only while the plan is the example.
+fn choices(plan: Plan) -> (Week, Allowance, Region?) {
+  (plan.week, plan.allowance, if plan.is_example { plan.holidays.region } else { none })
+}
+
 pub view AllowanceForm(on.close) {
   var week = planner.plan.week
-  var draft = Terms(planner.plan.allowance)
+  var region = planner.plan.holidays.region
+  var draft = first_draft(planner.plan)
   var answers = Answers()
   var erases_leave = planner.plan.is_example
   var mistake = ""
 
   // What she knows that saving will replace.
-  var replaced = (planner.plan.week, planner.plan.allowance)
+  var replaced = choices(planner.plan)
 
   fn save() {
     if @week.all(part => part == :neither) {
@@ -36,14 +51,15 @@ pub view AllowanceForm(on.close) {
   }
 
   fn apply(edit plan: Plan, entered: Allowance) {
-    if (plan.week, plan.allowance) != @replaced {
-      @replaced = (plan.week, plan.allowance)
+    if choices(plan) != @replaced {
+      @replaced = choices(plan)
       fail Mistake {
         message: "These have been changed in another tab. Save again to replace them, or cancel to keep them.",
       }
     }
 
     recount.set_allowance(edit plan, entered, @answers)
+    if plan.is_example { plan.holidays.region = @region }
     if plan.is_example and @erases_leave { plan.bookings = Map() }
     plan.is_example = false
     plan.week = @week
@@ -56,6 +72,12 @@ pub view AllowanceForm(on.close) {
   >
     <form on.submit={save()} on.input={@mistake = ""}>
       <h2>"Your week and allowance"</h2>
+      if planner.plan.is_example {
+        <fieldset class="fields">
+          <legend>"Your country"</legend>
+          <RegionField region={@region} on.choose={@region = value}/>
+        </fieldset>
+      }
       <WeekFields week={edit @week}/>
       <EarningFields draft={edit @draft}/>
       <CarryoverFields draft={edit @draft}/>

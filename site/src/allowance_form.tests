@@ -4,7 +4,7 @@ import ./allowance { Amount, Earning, Extra }
 import ./calendar { Brush }
 import ./payroll
 import ./samples { berlin, day, days, plain }
-import ./screens { marked, month_ends, open_with, saved_plan, vacation }
+import ./screens { cell, marked, month_ends, open_with, saved_plan, vacation }
 import ./plan { Plan }
 
 with test_tabs
@@ -24,6 +24,36 @@ test "she replaces the example with her own terms" {
   tab.reload()
   expect month_ends(tab) == "3½ 5 6 5½ 6½ 8 9 10½ 11½ 7½"
   expect vacation(tab, 8) == "" and not tab.is_visible("Make it mine")
+}
+
+test "Make it mine drops the example's days from last year, and asks for her country" {
+  tab = open_tab("/")
+  tab.click("Make it mine")
+  expect tab.value("Days earned") == "2" and tab.value("Carryover limit, in days") == "5"
+  expect tab.value("Days left from last year") == "0"
+  expect tab.value("Public holidays of") == "united_states"
+  tab.type("Public holidays of", "Germany (nationwide)")
+  tab.click("Save")
+  expect tab.texts(css(".figures dd"))[0] == "24"
+  expect tab.attribute(cell("2027-05-06"), "aria-label")
+    == "Thursday, May 6 (Ascension Day): holiday"
+  tab.click("Week and allowance")
+  expect not tab.is_visible("Public holidays of")
+  tab.click("Cancel")
+  tab.click("Undo")
+  expect tab.texts(css(".figures dd"))[0] == "28" and marked(tab, 5, ".am-holiday") == "31"
+}
+
+test "Make it mine doesn't undo the country that she has just chosen in another tab" {
+  (tab, other) = (open_tab("/"), open_tab("/"))
+  tab.click("Make it mine")
+  other.click("Holidays")
+  other.type("Public holidays of", "France")
+  tab.click("Save")
+  expect tab.has_text(css("dialog .alert"), "changed in another tab")
+  tab.click("Cancel")
+  tab.click("Make it mine")
+  expect tab.value("Public holidays of") == "france"
 }
 
 test "she can keep what she painted on the example" {

@@ -17,13 +17,7 @@ pub view HolidayDialog(on.close) {
     <div class="stack">
       <h2>"Your holidays in {planner.year}"</h2>
       <div class="fields">
-        <label>
-          "Public holidays of"
-          <select value={@chosen.region} on.change={set_region(value)}>
-            <option value="">"Nowhere: I'll add my own"</option>
-            for region in Region.all { <option value={region.name}>{region.label}</option> }
-          </select>
-        </label>
+        <RegionField region={@chosen.region} on.choose={set_region(value)}/>
         if @chosen.region is not none {
           <small>"Untick any that you have to work. That holds for every year."</small>
         }
@@ -44,6 +38,16 @@ pub view HolidayDialog(on.close) {
 }
 
 fn set_region(region: Region?) { planner.update(plan => plan.holidays.region = region) }
+
+pub view RegionField(region: Region?, on.choose: Region?) {
+  <label>
+    "Public holidays of"
+    <select value={region} on.change={on.choose(value)}>
+      <option value="">"Nowhere: I'll add my own"</option>
+      for choice in Region.all { <option value={choice.name}>{choice.label}</option> }
+    </select>
+  </label>
+}
 
 view PublicRow(holiday: PublicHoliday) {
   fn set_given(is_given: Bool) {
