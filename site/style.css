@@ -33,7 +33,7 @@ html, body { background: var(--paper) }
 
 main { display: grid; grid-template-columns: minmax(0, 1fr) 360px; gap: 16px }
 
-.board, .panel {
+.board, .panel, .panel > div {
   container-type: inline-size;
   display: grid;
   grid-template-columns: minmax(0, 1fr);
@@ -43,6 +43,9 @@ main { display: grid; grid-template-columns: minmax(0, 1fr) 360px; gap: 16px }
   border-radius: 14px;
   background: var(--sheet);
 }
+
+.panel > div { display: contents }
+.overview > a { display: none; font-size: 0.85rem }
 
 .swatch { display: inline-block; flex: none; width: 12px; height: 12px; border-radius: 4px }
 .swatch.vacation { background: var(--vacation) }
@@ -90,9 +93,13 @@ main { display: grid; grid-template-columns: minmax(0, 1fr) 360px; gap: 16px }
   main { grid-template-columns: minmax(0, 1fr) }
 }
 
-/* Months that wrap into weeks are a long way to scroll, so the figures and the chart come first. */
+/* Months that wrap into weeks are a long way to scroll, so the panel comes apart. Its figures go
+   before the calendar, with a link to its lists, which stay after it. */
 @media screen and (width < 840px) {
-  .panel, .legend, .chart { order: -1 }
+  .panel { display: contents }
+  .panel > div { display: grid }
+  .overview { order: -1 }
+  .overview > a { display: block }
 }
 
 @media screen and (width < 600px) {
@@ -104,7 +111,7 @@ main { display: grid; grid-template-columns: minmax(0, 1fr) 360px; gap: 16px }
   .example, .legend h3 { width: 100%; margin-bottom: 4px }
   .legend { column-gap: 8px }
   .legend > span { font-size: 0.7rem }
-  .board, .panel { padding-inline: 12px }
+  .board, .panel > div { padding-inline: 12px }
 }
 
 @page { size: landscape }

@@ -57,22 +57,27 @@ view SidePanel() {
 
   // A card that's removed from under the pointer never hears it leave.
   <aside class="panel" aria-label="Your year" on.pointerleave={suggestions.consider(none)}>
-    <Summary/>
-    <tabs.Tabs
-      id="side"
-      aria-label="Details"
-      items={Tab.all}
-      selected={@tab}
-      on.select={@tab = value}
-    >
-      view label(item) { {item.label} }
-    </tabs.Tabs>
-    <tabs.Panel id="side" class="details">
-      match @tab {
-        :bridges => <BridgeList/>
-        :requests => <RequestList/>
-        :statement => <StatementTable/>
-      }
-    </tabs.Panel>
+    <div class="overview">
+      <Summary/>
+      <a href="#lists">"Bridges, requests and statement ↓"</a>
+    </div>
+    <div id="lists">
+      <tabs.Tabs
+        id="side"
+        aria-label="Details"
+        items={Tab.all}
+        selected={@tab}
+        on.select={@tab = value}
+      >
+        view label(item) { {item.label} }
+      </tabs.Tabs>
+      <tabs.Panel id="side" class="details">
+        match @tab {
+          :bridges => <BridgeList/>
+          :requests => <RequestList/>
+          :statement => <StatementTable/>
+        }
+      </tabs.Panel>
+    </div>
   </aside>
 }

@@ -1,6 +1,6 @@
 import clock { FakeClock }
 import json
-import test_tabs { css, open_tab }
+import test_tabs { css, open_tab, wait }
 import ./allowance { Extra }
 import ./calendar { Brush }
 import ./holidays { OwnHoliday }
@@ -19,6 +19,43 @@ test "the page fits a phone, where Down goes to the next week" {
 
   tab.press_in(cell("2027-03-01"), "down")
   expect tab.is_focused(cell("2027-03-08"))
+}
+
+test "a phone's first screen has the figures and days to paint, and a link to the bridges" {
+  tab = open_tab("/")
+  tab.resize(390, 800)
+  hint = tab.bounding_box(css("#readout"))
+  for target in [css(".figures"), cell("2027-01-04"), cell("2027-01-15")] {
+    box = tab.bounding_box(target)
+    expect 0.0 <= box.y <= 800.0 - box.height and not box.overlaps(hint)
+  }
+
+  tab.click("Bridges, requests and statement ↓")
+  expect 0.0 <= tab.bounding_box("Spend my expiring days on bridges").y < 800.0
+}
+
+test "on a phone, a bridge is previewed without moving its card" {
+  tab = open_with(berlin())
+  tab.resize(390, 800)
+  height = tab.bounding_box(css(".board")).height
+  tab.point_at(css(".bridges li:first-child button"), 20.0, 20.0)
+  wait(1s)
+  expect tab.bounding_box(css(".board")).height == height and vacation(tab, 5) == "7"
+  tab.hover(css(".legend"))
+  expect vacation(tab, 5) == ""
+}
+
+test "the hint never covers the chart, wherever any window is scrolled" {
+  set_time_limit(120s)
+  (width, height) = each((320, 480), (390, 800), (683, 380), (839, 600), (1280, 330))
+  tab = open_tab("/")
+  tab.resize(width, height)
+  for target in [
+    css("h1"), css(".figures"), cell("2027-01-04"), cell("2027-12-31"), css(".chart"),
+  ] {
+    tab.hover(target)
+    expect not tab.bounding_box(css("#readout")).overlaps(tab.bounding_box(css(".chart")))
+  }
 }
 
 test "she's told if her saved plan is damaged" {

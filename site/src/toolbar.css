@@ -24,6 +24,9 @@
   .toolbar { column-gap: 4px }
   .kinds { width: 100% }
   .segmented button { flex: auto; gap: 4px; padding-inline: 6px; font-size: 0.75rem }
+
+  /* The hint takes two lines, and a shorter text would move the chart or card that she points at. */
+  #readout { box-sizing: content-box; min-height: 2lh }
 }
 
 @media print {
