@@ -201,14 +201,9 @@ view AnswerField(question: Question, edit answers: Answers, on.invalid) {
 
   extra = question.extra
 
-  <label>
+  <label on.input={@answers[question] = @days}>
     "Days left of {extra.name}"
-    <input
-      inputmode="decimal"
-      value={edit @days}
-      on.input={@answers[question] = @days}
-      on.invalid={on.invalid()}
-    />
+    <DaysInput days={edit @days} on.invalid={on.invalid()}/>
   </label>
   <small>
     "It was {words.amount(extra.amount)} from {words.date_and_year(extra.from)}, "

@@ -271,6 +271,16 @@ test "nothing is asked or changed if the start stays or moves earlier" {
   expect saved_plan(tab).extras == plan.extras and saved_plan(tab).allowance.from_this_year == 12
 }
 
+test "an answer is kept, with no trailing zeros, while she retypes the date" {
+  tab = open_with(with_lieu())
+  count_from_april(tab)
+  tab.type("Days left of Lieu", "1")
+  for date in ["", "2027-04-01"] { tab.type("Count from", date) }
+  expect tab.value("Days left of Lieu") == "1"
+  tab.click("Save")
+  expect month_ends(tab).starts_with("9 ")
+}
+
 test "an extra that another tab has just put in the place of hers needs its own answer" {
   tab = open_with(with_lieu())
   count_from_april(tab)
