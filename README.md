@@ -13,18 +13,22 @@ It's written in Stet, whose pages are experimental and have been tried mostly in
 1. Press **Make it mine**, and enter your country, working week, earning rate and carryover limit. The example's days from last year aren't kept. Change the country or add your own days under **Holidays**, and list any time in lieu under **Extra days**.
 2. Choose a kind of leave, and whole or half days, and drag across the calendar. Drag over the same days again to erase them. With a keyboard, use the arrows, Shift and Enter.
 3. The arches are **bridges**: "9 for 4" means nine days off in a row for four of vacation, besides any that you've painted there already. Point at one to preview it, and press it to take it. One button spends the days that would expire on bridges.
-4. **Requests** has the letter to copy or email, and a calendar file. **Statement** has each month's figures. The ⋯ menu has backups and printing.
+4. **Requests** has the letter to copy or email, and a calendar file. **Statement** has each month's figures. The ⋯ menu has backups and printing. On a phone, the chart and these lists come after the calendar, and a link under the year's figures goes to them.
 
 ## The rules that it keeps
 
 **Holidays and nonworking days never use up leave.**
 - Proved: in every year that's counted, a half day is charged just if it's in your week, no holiday of yours frees it, and it's painted as vacation. That includes finding the weekday, repeating your own holidays, and leaving out the public ones that you work (plan.stet, calendar.stet, holidays.stet).
-- Only tested: which dates a country's holidays fall on.
+- Only tested: which dates a country's holidays fall on, and whether you get a holiday's own date or its observed day.
 
 **Balances are exact in half days.**
 - Proved: each day's balance is the day before's, plus what arrives, less that day's cost and what expires (ledger.stet, outlook.stet). What arrives is just what's due that day from your opening amounts, your rate and your extra days. After each payday, the total earned is never above the exact figure, nor a half day short of it (allowance.stet, plan.stet).
-- Proved: turning days into half days never rounds, and an allowance that the form accepts has just what its fields hold (terms.stet). The list of overdrafts covers every day in debt (ledger.stet).
-- Only tested: which entries the forms refuse, saving the others in the plan, and the totals for a month or a year.
+- Proved: turning days into half days never rounds, and an allowance that the form accepts has just the amounts that were read from its fields (terms.stet). The list of overdrafts covers every day in debt (ledger.stet).
+- Only tested: reading what you type into those fields, which entries the forms refuse, saving the others in the plan, and the totals for a month or a year.
+
+**Moving Count from later never gives you more of an extra than you said was left.**
+- Proved: the move is refused, and changes nothing, just if an extra that began earlier and can still be used lacks an answer in whole or half days, from 0 to its amount. Otherwise each of those has just its answer from the new date, or is removed at 0, and no other extra changes (recount.stet).
+- Only tested: which questions the form shows, and that it passes on what you typed.
 
 **The days that expire soonest are spent first.**
 - Proved: given each half day's deadline, every balance is the one that comes from spending the soonest first, and losing what's left of each on the night of its deadline. Nothing is lost on any other night (wallet.stet, ledger.stet).

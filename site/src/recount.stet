@@ -62,7 +62,7 @@ pub fn set_allowance(edit plan: Plan, allowance: Allowance, answers: Answers) {
       .flat_map(position => kept(before.extras, position, start, answers))
   }
 
-  // No extra that she can still use is from before a later start, unless it has just what she said.
+  // Each extra that she can still use either hadn't begun, or has just what she said was left.
   claim if succeeds and is_later {
     every extra in plan.extras {
       extra.use_by < start
