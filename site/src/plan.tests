@@ -38,9 +38,13 @@ fn plain_cost(plan: Plan, on: Day) -> Int {
   date = date_of(on)
   if plan.holidays.region is some(region) {
     for public in region.holidays(date.year) + region.holidays(date.year + 1) {
-      taken = [public.day, public.date].first_where(
-        other => plan.week[date_of(other).weekday() - 1] != :neither
-      )
+      observed = plan.week[date_of(public.day).weekday() - 1]
+      taken = match plan.week[date_of(public.date).weekday() - 1] {
+        :whole => public.date
+        :morning | :afternoon if observed != :whole => public.date
+        else => public.day
+      }
+
       if taken == on and not plan.holidays.worked.has(public.name) { return 0 }
     }
   }
