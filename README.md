@@ -10,7 +10,7 @@ It's written in Stet, whose pages are experimental and have been tried mostly in
 
 ## How to use it
 
-1. Press **Make it mine**, and enter your country, working week, earning rate and carryover limit. The example's days from last year aren't kept. Change the country or add your own days under **Holidays**, and list any time in lieu under **Extra days**.
+1. Press **Make it mine**, and enter your country, working week, leave year, earning rate and carryover limit. The example's days from last year aren't kept. Change the country or add your own days under **Holidays**, and list any time in lieu under **Extra days**.
 2. Choose a kind of leave, and whole or half days, and drag across the calendar. Drag over the same days again to erase them. With a keyboard, use the arrows, Shift and Enter.
 3. The arches are **bridges**: "9 for 4" means nine days off in a row for four of vacation, besides any that you've painted there already. Point at one to preview it, and press it to take it. One button spends the days that would expire on bridges.
 4. **Requests** has the letter to copy or email, and a calendar file. **Statement** has each month's figures. The ⋯ menu has backups and printing. On a phone, the chart and these lists come after the calendar, and a link under the year's figures goes to them.
@@ -42,18 +42,27 @@ It's written in Stet, whose pages are experimental and have been tried mostly in
 **Spending expiring days never lowers what you carry over.**
 - Checked on every call: each bridge is tried on a copy first.
 - Proved: the plan that results has the same balance at the end of the days searched, and no new or deeper debt. The only change is that some working time in those days becomes vacation (bridges.stet).
-- Only tested: that the page searches from tomorrow to December 31, that later years' balances stay the same too, and that it goes on until no bridge fits.
+- Only tested: that the page searches from tomorrow to the leave year's last day, that later years' balances stay the same too, and that it goes on until no bridge fits.
 
 It's also proved that a stroke paints or erases all the working time under it, and touches no other day (plan.stet). Which of the two a sweep does is only tested, and so are saving, Undo, the requests, and all that the page draws and writes.
 
 The proofs cover calls that return, so it's only tested that nothing panics or runs forever. The rules, the views and their tests are in site/src.
+
+## The leave year
+
+- It runs for twelve months from the first of the month that you choose. The example has January, and so does a plan or a backup from before there was a choice.
+- "All at once" credits the year's days on its first day. The carryover limit applies on its last night, and **Use them by** is the end of that month in the leave year that the days are carried into. Extra days have their own deadlines, and don't count toward the limit.
+- The form's "last year" and "this year" are leave years, as of **Count from**. It refuses to start you with last year's days that the limit or the deadline would have taken.
+- While the plan is the example, choosing a month sets **Count from** to the first day of today's leave year, unless you've edited that field. Otherwise the choice changes nothing else that you've entered or painted.
+- The page opens on the leave year that holds today, or **Count from** if that's later. It goes back there whenever the starting month changes, even by Undo, a backup or another tab.
+- The figures, warnings, chart, statement, requests and list of public holidays are for the year on show, and so is erasing a year's leave. An overdraft's dates have their years just if either is outside it.
+- A bridge's leave begins in the year on show, and may run past its end, unless it's taken to spend expiring days. Each day is charged to the year that it's in, and a request that spans two is listed whole in both.
 
 ## Where the brief was silent
 
 - Only vacation comes out of the balance. Sick, family and unpaid leave are just counted.
 - A rate such as 1.25 is credited in whole half days, and the remainder waits for later months.
 - Leave can be used on the day that it's credited, and on the day that it expires.
-- The leave year is the calendar year. The carryover limit applies on December 31, and what's carried can have a deadline. The form refuses to start you with last year's days that either would have taken. Extra days have their own deadlines, and don't count toward the limit.
 - You may paint more than you have. The debt is paid from the next days to arrive, and blocks only the bridges that would add to it.
 - One week and one rate hold from the **Count from** date onward. If yours change, move that date and enter what you had then.
 - When you move **Count from** later, the form asks what's left of each extra that began before the new date and can still be used on it. The extra then has that amount from the new date, or is removed at 0. One Undo takes back the whole save.
@@ -69,7 +78,8 @@ The proofs cover calls that return, so it's only tested that nothing panics or r
 - A bridge needs a whole free day on each side.
 - Spending expiring days takes the best bridge each time, which may not be the best combination.
 - A browser that's killed may lose the last minute of changes.
-- Dates run from 2000 to 2099, and no bridge asks for leave after that.
+- A leave year starts only on the first of a month. One starting month holds from **Count from** onward, with no short year in between.
+- Dates run from 2000 to 2099, and no bridge asks for leave after that. Days outside those years can't be painted, even where a leave year shows them.
 
 ## Stet's parts
 
