@@ -1,10 +1,9 @@
-// How leave is earned, and when each half day of it expires.
+// How leave is earned, and when each half day of it expires. A year here is a leave year.
 import json { Json }
 import time
 import ./calendar { Halves }
-import ./dates {
-  Day, PlanDay, date_of, dates_are_in_order, is_dated, month_span, year_of, year_span,
-}
+import ./dates { Day, PlanDay, date_of, dates_are_in_order, is_dated }
+import ./leave_years { LeaveYears, Place }
 import ./ledger { Grants }
 
 // An amount that she enters, in half days. It can be as much as a whole year.
@@ -42,8 +41,10 @@ pub data Allowance {
   from_this_year: Amount = 0,
   earning: Earning,
   carryover_limit: Amount? = none,
-  // Days that are carried over expire at the end of this month.
+  // Days that are carried over expire at the end of this month, in the year that they're carried
+  // into.
   carryover_month: time.Month? = none,
+  years: LeaveYears = LeaveYears {},
 }
 
 pub Period is Json
@@ -67,17 +68,17 @@ pub fn Earning.after_months(self, months: Size) -> Halves {
   months * @rate.units * @period.times_a_year / 600
 }
 
-fn Earning.payday(self, year: Int, month: time.Month) -> Day {
-  claim is_dated(result) and year_of(result) == year
+fn Allowance.payday(self, year: Int, place: Place) -> Day {
+  claim is_dated(result) and @years.year_of(result) == year
   claim every day: time.DayNumber {
-    (result < day) == (12 * year + month <= @months_before(day))
-      and (result <= day) == (12 * year + month <= @months_through(day))
+    (result < day) == (12 * year + place <= @months_before(day))
+      and (result <= day) == (12 * year + place <= @months_through(day))
   }
 
-  match @timing {
-    :month_start => month_span(year, month).first
-    :month_end => month_span(year, month).last
-    :year_start => year_span(year).first
+  match @earning.timing {
+    :month_start => @years.month_at(year, place).first
+    :month_end => @years.month_at(year, place).last
+    :year_start => @years.span(year).first
   }
 }
 
@@ -89,35 +90,33 @@ fn Allowance.earned(self, last_year: Int) -> List<Earned> {
   claim @is_credited(result, 12 * (last_year + 1))
   claim @is_oldest_first(result)
 
-  first_year = year_of(@start)
+  first_year = @years.year_of(@start)
   var earned = List.filled(@from_last_year, Earned { day: @start, year: first_year - 1 })
   earned.grow_by(@from_this_year, Earned { day: @start, year: first_year })
 
   prove every day: time.DayNumber {
-    if day >= @start {
-      @earning.months_before(day) >= @earning.months_before(@start)
-    }
+    if day >= @start { @months_before(day) >= @months_before(@start) }
   } by {
     dates_are_in_order(day, @start)
   }
 
   var months = 0
   for year in first_year..=last_year {
-    invariant months == max(12 * year - @earning.months_before(@start), 0)
+    invariant months == max(12 * year - @months_before(@start), 0)
     invariant @is_credited(earned, 12 * year)
     invariant @is_oldest_first(earned)
-    invariant every half in earned { year_of(half.day) <= year }
+    invariant every half in earned { @years.year_of(half.day) <= year }
 
-    for month in 1..=12 {
-      invariant months == max(12 * year + month - 1 - @earning.months_before(@start), 0)
-      invariant @is_credited(earned, 12 * year + month - 1)
+    for place in 1..=12 {
+      invariant months == max(12 * year + place - 1 - @months_before(@start), 0)
+      invariant @is_credited(earned, 12 * year + place - 1)
       invariant @is_oldest_first(earned)
-      invariant every half in earned { year_of(half.day) <= year }
+      invariant every half in earned { @years.year_of(half.day) <= year }
 
-      day = @earning.payday(year, month)
+      day = @payday(year, place)
       if day < @start { continue }
       halves = @earning.after_months(months + 1) - @earning.after_months(months)
-      prove halves == @earned_by(12 * year + month) - @earned_by(12 * year + month - 1)
+      prove halves == @earned_by(12 * year + place) - @earned_by(12 * year + place - 1)
       earned.grow_by(halves, Earned { day, year })
       months += 1
     }
@@ -136,10 +135,13 @@ fn Allowance.expiry(self, earned: [Earned], index: Int) -> Day {
   claim (result < earned[index].day) == (index < @from_last_year and @starts_after_deadline())
 
   var expiry = no_expiry
-  if @carryover_month is some(month) { expiry = month_span(earned[index].year + 1, month).last }
+  if @carryover_month is some(month) {
+    expiry = @years.month_at(earned[index].year + 1, @years.place(month)).last
+  }
+
   proof if @carryover_month is not none { dates_are_in_order(expiry, earned[index].day) }
   if @carryover_limit is some(limit) and earned.get(index + limit) is some(newer) {
-    expiry = min(expiry, year_span(year_of(newer.day)).last)
+    expiry = min(expiry, @years.span(@years.year_of(newer.day)).last)
   }
 
   expiry
@@ -148,7 +150,7 @@ fn Allowance.expiry(self, earned: [Earned], index: Int) -> Day {
 // All the leave that arrives from the start through `last_year`.
 pub fn Allowance.grants(self, extras: [Extra], last_year: Int) -> Grants {
   claim every day: time.DayNumber {
-    if day >= @start and year_of(day) <= last_year {
+    if day >= @start and @years.year_of(day) <= last_year {
       (result.get(day)?.size else 0) == @due_on(extras, day)
     }
   }
@@ -190,8 +192,8 @@ fn grant(edit grants: Grants, day: Day, halves: Size, expiry: Day) {
 pub spec fn Allowance.due_on(self, extras: [Extra], day: time.DayNumber) -> Halves {
   opening = @from_this_year + if @starts_after_deadline() { 0 } else { @from_last_year }
   (if day == @start { opening } else { 0 })
-    + @earned_by(@earning.months_through(day))
-    - @earned_by(@earning.months_before(day))
+    + @earned_by(@months_through(day))
+    - @earned_by(@months_before(day))
     + @extra_on(extras, day)
 }
 
@@ -200,24 +202,24 @@ spec fn Allowance.extra_on(self, extras: [Extra], day: Day) -> Halves {
 }
 
 // How many months, counting from the year 0, have been credited before `day`.
-spec fn Earning.months_before(self, day: time.DayNumber) -> Int {
-  date = date_of(day)
-  12 * date.year + match @timing {
-    :month_start => if date.day == 1 { date.month - 1 } else { date.month }
-    :month_end => date.month - 1
-    :year_start => if date.month == 1 and date.day == 1 { 0 } else { 12 }
+spec fn Allowance.months_before(self, day: time.DayNumber) -> Int {
+  (date, place) = (date_of(day), @years.place_of(day))
+  12 * @years.year_of(day) + match @earning.timing {
+    :month_start => if date.day == 1 { place - 1 } else { place }
+    :month_end => place - 1
+    :year_start => if place == 1 and date.day == 1 { 0 } else { 12 }
   }
 }
 
 // The same, once any that are due on `day` have been.
-spec fn Earning.months_through(self, day: time.DayNumber) -> Int {
-  date = date_of(day)
-  12 * date.year + match @timing {
-    :month_start => date.month
+spec fn Allowance.months_through(self, day: time.DayNumber) -> Int {
+  (date, place) = (date_of(day), @years.place_of(day))
+  12 * @years.year_of(day) + match @earning.timing {
+    :month_start => place
     :month_end => if date.day == time.days_in_month(date.year, date.month) {
-      date.month
+      place
     } else {
-      date.month - 1
+      place - 1
     }
     :year_start => 12
   }
@@ -227,12 +229,11 @@ spec fn Earning.months_through(self, day: time.DayNumber) -> Int {
 spec fn Allowance.earned_by(self, months: Int) -> Halves {
   opaque
 
-  (months - @earning.months_before(@start)) * @earning.rate.units * @earning.period.times_a_year
-    / 600
+  (months - @months_before(@start)) * @earning.rate.units * @earning.period.times_a_year / 600
 }
 
 spec fn Allowance.starts_after_deadline(self) -> Bool {
-  @carryover_month is some(month) and month < date_of(@start).month
+  @carryover_month is some(month) and @years.place(month) < @years.place_of(@start)
 }
 
 // Whether `earned` has her opening amounts and the first `months` credits, each on its own day.
@@ -241,8 +242,8 @@ spec fn Allowance.is_credited(self, earned: [Earned], months: Int) -> Bool {
     if day >= @start {
       earned.count(half => half.day == day)
         == (if day == @start { @from_last_year + @from_this_year } else { 0 })
-          + @earned_by(max(min(months, @earning.months_through(day)), @earning.months_before(day)))
-          - @earned_by(@earning.months_before(day))
+          + @earned_by(max(min(months, @months_through(day)), @months_before(day)))
+          - @earned_by(@months_before(day))
     }
   }
 }
@@ -252,12 +253,13 @@ spec fn Allowance.is_oldest_first(self, earned: [Earned]) -> Bool {
   earned.size >= @from_last_year and every i, half in earned {
     is_dated(half.day)
       and (if i < @from_last_year {
-        half.day == @start and half.year == year_of(@start) - 1
+        half.day == @start and half.year == @years.year_of(@start) - 1
       } else {
-        half.year == year_of(half.day)
+        half.year == @years.year_of(half.day)
       })
       and every older in 0..i {
-        is_dated(earned[older].day) and year_of(earned[older].day) <= year_of(half.day)
+        is_dated(earned[older].day)
+          and @years.year_of(earned[older].day) <= @years.year_of(half.day)
       }
   }
 }

@@ -41,6 +41,22 @@ test "the limit is applied on December 31, and the rest expires at the deadline"
   expect losses[..3] == ["2027-02-28 3", "2027-12-31 38", "2028-02-29 10"]
 }
 
+test "an April year is credited on April 1, limited on March 31, and has its deadline in between" {
+  (month, deadline) = each((4, "2028-04-30 10"), (12, "2028-12-31 10"), (1, "2029-01-31 10"))
+  entries = through_2029(Allowance {
+    start: day_of(2027, 1, 1),
+    earning: Earning { rate: 25, period: :year, timing: :year_start },
+    carryover_limit: 10,
+    carryover_month: month,
+    years: LeaveYears { first_month: 4 },
+  })
+
+  expect nonzero(entries, entry => entry.earned)
+    == ["2027-04-01 50", "2028-04-01 50", "2029-04-01 50"]
+  expect nonzero(entries, entry => entry.expired)[..3]
+    == ["2028-03-31 40", deadline, "2029-03-31 40"]
+}
+
 test "a start in the summer leaves out what was earned or expired before it" {
   allowance = Allowance {
     ..two_a_month(),
@@ -102,13 +118,13 @@ type Few = Int where 0 <= it <= 40
 type Fortnight = Int where 0 <= it <= 77
 
 test "balances agree with a payroll office's" (
-  terms: (Few, Period, Timing, Few?, time.Month?),
+  terms: (Few, Period, Timing, Few?, time.Month?, LeaveYears),
   opening: (time.Month, Few, Few, Few),
   given: [(Few, Fortnight, Fortnight); 2],
   vacations: List<(Fortnight, Few)>,
 ) {
   set_time_limit(120s)
-  (rate, period, timing, limit, carryover_month) = terms
+  (rate, period, timing, limit, carryover_month, years) = terms
   (month, delay, from_last_year, from_this_year) = opening
   start = day_of(2027, month, 1) + delay % 31
   allowance = Allowance {
@@ -116,6 +132,7 @@ test "balances agree with a payroll office's" (
     from_last_year,
     from_this_year,
     carryover_month,
+    years,
     earning: Earning {
       rate: Rate.units(rate * if period == :month { 13 } else { 97 }),
       period,

@@ -1,6 +1,6 @@
 // Finds the few days off that join weekends and holidays into a long break.
 import ./calendar { Halves }
-import ./dates { Day, PlanDay, Span, dates_are_in_order, last_plan_day, year_of }
+import ./dates { Day, PlanDay, Span, dates_are_in_order, last_plan_day }
 import ./outlook { Outlook, balances_fall }
 import ./plan { Plan }
 
@@ -127,7 +127,10 @@ pub fn suggest(outlook: Outlook, search: Search) -> List<Bridge> {
 // longer afford it.
 pub fn book(edit plan: Plan, leave: Span) -> Bool {
   claim if result {
-    owes_no_more(plan.outlook(year_of(leave.last)), (old plan).outlook(year_of(leave.last)))
+    owes_no_more(
+      plan.outlook(plan.year_of(leave.last)),
+      (old plan).outlook(plan.year_of(leave.last)),
+    )
   } else {
     identical(plan, old plan)
   }
@@ -143,7 +146,7 @@ pub fn book(edit plan: Plan, leave: Span) -> Bool {
   if leave.first < plan.allowance.start or leave.last > last_plan_day { return false }
   var booked = plan
   booked.fill(leave)
-  year = year_of(leave.last)
+  year = plan.year_of(leave.last)
   if booked.outlook(year).adds_debt_to(plan.outlook(year)) { return false }
   plan = booked
   true
@@ -159,7 +162,7 @@ spec fn is_no_worse(after: Outlook, before: Outlook, end: Day) -> Bool {
 // Books the best bridge that only uses days which would expire by the end of the search, and goes
 // on until there's none. Returns those that it booked.
 pub fn rescue(edit plan: Plan, search: Search) -> List<Bridge> {
-  spec year = year_of(search.within.last)
+  spec year = (old plan).year_of(search.within.last)
 
   // It leaves what she carries over as it was, and adds to no debt.
   claim is_no_worse(plan.outlook(year), (old plan).outlook(year), search.within.last)
@@ -171,7 +174,7 @@ pub fn rescue(edit plan: Plan, search: Search) -> List<Bridge> {
       or plan.agenda(day) == (old plan).agenda(day).taken_off()
   }
 
-  var booked = List<Bridge>(), outlook = plan.outlook(year_of(search.within.last))
+  var booked = List<Bridge>(), outlook = plan.outlook(plan.year_of(search.within.last))
   spec at_first = outlook
   while best_free_bridge(outlook, search) is some(bridge) {
     invariant plan.outlook(year) returns _ and identical(plan.outlook(year), outlook)
@@ -184,7 +187,7 @@ pub fn rescue(edit plan: Plan, search: Search) -> List<Bridge> {
 
     spec preview = outlook.with_vacation(bridge.leave)
     if not book(edit plan, bridge.leave) { panic("a bridge that was just checked was refused") }
-    outlook = plan.outlook(year_of(search.within.last))
+    outlook = plan.outlook(plan.year_of(search.within.last))
 
     // The booked plan has the same days, grants and costs as the preview that was checked.
     prove outlook.span == preview.span by {

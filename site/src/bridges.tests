@@ -124,7 +124,7 @@ test "a rescue changes no debt, and no balance from the year's end onward, in an
   set_time_limit(120s)
   var plan = random_plan(seed)
   year = plan.first_year() + Int(seed % 3)
-  search = Search { within: year_span(year), max_cost: 8 }
+  search = Search { within: plan.allowance.years.span(year), max_cost: 8 }
   before = plan.outlook(year + 3).entries
   cost = rescue(edit plan, search).sum(bridge => bridge.cost)
   after = plan.outlook(year + 3).entries
@@ -212,8 +212,10 @@ test "the suggestions are the best bridges that a payroll office would allow" (
   set_time_limit(120s)
   plan = random_plan(seed)
   year = plan.first_year() + Int(seed % 3)
-  (outlook, search) =
-    (plan.outlook(year), Search { within: year_span(year), max_cost: 2 * days_spent, order })
+  (outlook, search) = (
+    plan.outlook(year),
+    Search { within: plan.allowance.years.span(year), max_cost: 2 * days_spent, order },
+  )
   var expected = List<Bridge>()
   for bridge in every_bridge(outlook.calendar, search).sorted_by(bridge => rank(bridge, order)) {
     is_clear = bridge.whole.days().all(free => not expected.any(better => better.whole.has(free)))
@@ -262,6 +264,6 @@ test "leave is booked just if a payroll office would allow it" (
     last: plan.allowance.start + offset + length,
   }
 
-  is_allowed = payroll_allows(plan, plan.outlook(year_of(leave.last)), leave)
+  is_allowed = payroll_allows(plan, plan.outlook(plan.year_of(leave.last)), leave)
   expect book(edit plan, leave) == is_allowed
 }

@@ -12,13 +12,17 @@ fn Pots.total(self) -> Int { @carried + @current }
 
 fn is_month_end(day: Day) -> Bool { date_of(day + 1).day == 1 }
 
+fn is_new_year(allowance: Allowance, day: Day) -> Bool {
+  date_of(day).day == 1 and date_of(day).month == allowance.years.first_month
+}
+
 fn Pots.open(edit self, allowance: Allowance, day: Day) {
   earning = allowance.earning
   monthly = if earning.period == :month { 12 * earning.rate.units } else { earning.rate.units }
   @fraction += monthly * match earning.timing {
     :month_start if date_of(day).day == 1 => 1
     :month_end if is_month_end(day) => 1
-    :year_start if date_of(day).day_of_year() == 1 => 12
+    :year_start if is_new_year(allowance, day) => 12
     else => 0
   }
 
@@ -31,7 +35,7 @@ fn Pots.close(edit self, allowance: Allowance, day: Day) -> Int {
   if not is_month_end(day) { return 0 }
   before = @total()
   if allowance.carryover_month == date_of(day).month { @carried = 0 }
-  if date_of(day).month == 12 {
+  if is_new_year(allowance, day + 1) {
     (@carried, @current) = (@total(), 0)
     if allowance.carryover_limit is some(limit) { @carried = min(@carried, limit) }
   }
@@ -71,8 +75,12 @@ pub fn books(allowance: Allowance, given: [Extra], last: Day, cost: fn(Day) -> I
   var extras =
     given.filter(extra => extra.use_by >= allowance.start).sorted_by(extra => extra.use_by)
   var pots = Pots { carried: allowance.from_last_year, current: allowance.from_this_year }
-  if allowance.carryover_month is some(month) and month < date_of(allowance.start).month {
-    pots.carried = 0
+
+  // Last year's days are gone if their deadline came between the new year and the start.
+  var earlier: Day = allowance.start
+  while not is_new_year(allowance, earlier) {
+    earlier -= 1
+    if is_month_end(earlier) and allowance.carryover_month == date_of(earlier).month { pots.carried = 0 }
   }
 
   var owed = 0, balance = 0, entries = List<Entry>()

@@ -3,9 +3,7 @@ import json { Json }
 import time
 import ./allowance { Allowance, Earning, Extra }
 import ./calendar { Agenda, Booking, Brush, Calendar, Kind, Use, Week, five_day_week }
-import ./dates {
-  PlanDay, Span, dates_are_in_order, is_dated, is_on, weekday_of, year_of, year_span,
-}
+import ./dates { Day, PlanDay, Span, dates_are_in_order, is_dated, weekday_of, year_of }
 import ./holidays { Half, Holidays, covers, is_free }
 import ./outlook { Outlook }
 
@@ -20,7 +18,10 @@ pub data Plan {
 
 pub Plan is Json
 
-pub fn Plan.first_year(self) -> Int { year_of(@allowance.start) }
+// The leave year that has `day`.
+pub fn Plan.year_of(self, day: Day) -> Int { @allowance.years.year_of(day) }
+
+pub fn Plan.first_year(self) -> Int { @year_of(@allowance.start) }
 
 // A break can run over New Year, so the calendar has a spare year of holidays at each end.
 fn Plan.calendar(self, span: Span) -> Calendar {
@@ -40,20 +41,20 @@ fn Plan.calendar(self, span: Span) -> Calendar {
   Calendar { week: @week, holidays, bookings: @bookings }
 }
 
-// The balances from the start until at least a year after `year`.
+// The balances from the start until at least a year after the leave year `year`.
 pub fn Plan.outlook(self, year: Int) -> Outlook {
   // No leave is so far ahead that it's overlooked.
   claim every day, _ in @bookings { day <= result.span.last }
   claim result.span.first == @allowance.start and identical(result.calendar.bookings, @bookings)
 
   // It ends with the year after `year`, unless she has leave that's later still.
-  claim is_on(result.span.last, year + 1, 12, 31)
-    or (year_of(result.span.last) > year + 1
+  claim @allowance.years.ends_on(result.span.last, year + 1)
+    or (@year_of(result.span.last) > year + 1
       and any day, _ in @bookings { day == result.span.last })
 
   // It has her week, her holidays and her grants, right through to its last day.
   claim @is_shown_by(result.calendar, result.span)
-  claim identical(result.grants, @allowance.grants(@extras, year_of(result.span.last)))
+  claim identical(result.grants, @allowance.grants(@extras, @year_of(result.span.last)))
   claim every day: PlanDay {
     if result.span.has(day) { result.calendar.agenda(day) == @agenda(day) }
   }
@@ -66,10 +67,10 @@ pub fn Plan.outlook(self, year: Int) -> Outlook {
     entry.spent <= Int(@works(entry.day, :morning)) + Int(@works(entry.day, :afternoon))
   }
 
-  var span = Span { first: @allowance.start, last: year_span(year + 1).last }
+  var span = Span { first: @allowance.start, last: @allowance.years.span(year + 1).last }
   for day, _ in @bookings { span.last = max(span.last, day) }
 
-  Outlook(@calendar(span), @allowance.grants(@extras, year_of(span.last)), span)
+  Outlook(@calendar(span), @allowance.grants(@extras, @year_of(span.last)), span)
 }
 
 pub fn Plan.paint(edit self, span: Span, brush: Brush) {

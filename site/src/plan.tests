@@ -1,5 +1,5 @@
 import ./calendar { Part }
-import ./dates { Day, date_of }
+import ./dates { date_of, year_span }
 import ./ledger { Statement }
 import ./payroll
 import ./samples { berlin, day, days, random_plan }
@@ -64,10 +64,13 @@ fn plain_cost(plan: Plan, on: Day) -> Int {
 test "a whole plan agrees with a payroll office, whichever year is on show" (seed: u64) {
   set_time_limit(120s)
   plan = random_plan(seed)
-  last = year_span(plan.first_year() + 9).last
+  last = plan.allowance.years.span(plan.first_year() + 9).last
   expected = payroll.books(plan.allowance, plan.extras, last, on => plain_cost(plan, on))
   for year in [plan.first_year(), plan.first_year() + 4] {
-    end = max(year_span(year + 1).last, plan.bookings.keys().max() else day("2000-01-01"))
+    end = max(
+      plan.allowance.years.span(year + 1).last,
+      plan.bookings.keys().max() else day("2000-01-01"),
+    )
     payroll.expect_same(plan.outlook(year).entries, expected.filter(entry => entry.day <= end))
   }
 }
@@ -76,12 +79,35 @@ test "each month's statement adds up, and opens where the last one closed" (seed
   plan = random_plan(seed)
   entries = plan.outlook(plan.first_year()).entries
   var balance = 0
-  for index in date_of(plan.allowance.start).month - 1..24 {
-    month = dates.month_span(plan.first_year() + index / 12, index % 12 + 1)
+  for index in plan.allowance.years.place_of(plan.allowance.start) - 1..24 {
+    month = plan.allowance.years.month_at(plan.first_year() + index / 12, index % 12 + 1)
     totals = ledger.statement(entries, month) else panic("a month is missing")
     expect totals.opening == balance
     balance += totals.earned - totals.spent - totals.expired
     expect totals.closing == balance
+  }
+}
+
+test "each leave year opens with just what the one before carried over" (seed: u64) {
+  plan = random_plan(seed)
+  entries = plan.outlook(plan.first_year() + 3).entries
+  var carried = 0
+  for year in plan.first_year()..=plan.first_year() + 4 {
+    totals =
+      ledger.statement(entries, plan.allowance.years.span(year)) else panic("a year is missing")
+    expect totals.opening == carried
+    carried = totals.closing
+  }
+}
+
+test "the limit takes just what's over it, and only on the eve of a leave year" (seed: u64) {
+  var plan = Plan { ..random_plan(seed), extras: [] }
+  limit = plan.allowance.carryover_limit else 0
+  (plan.allowance.carryover_limit, plan.allowance.carryover_month) = (limit, none)
+  for entry in plan.outlook(plan.first_year()).entries {
+    next = date_of(entry.day + 1)
+    is_eve = next.day == 1 and next.month == plan.allowance.years.first_month
+    expect entry.expired == if is_eve { max(entry.balance + entry.expired - limit, 0) } else { 0 }
   }
 }
 

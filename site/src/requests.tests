@@ -1,4 +1,3 @@
-import ./dates { year_span }
 import ./samples { random_plan }
 
 // Goes through every half day in turn, where the code goes through the bookings.
@@ -36,7 +35,7 @@ test "a year's requests ask for each half day of its leave, and for no free time
   expected =
     plain_requests(outlook.calendar, Span { ..outlook.span, first: outlook.span.first - 30 })
   for year in plan.first_year()..plan.first_year() + 9 {
-    span = year_span(year)
+    span = plan.allowance.years.span(year)
     expect during(outlook.calendar, span) == expected.filter(
       request => request.first.day <= span.last and request.last.day >= span.first
     )

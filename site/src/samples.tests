@@ -5,6 +5,7 @@ import ./allowance { Allowance, Amount, Earning, Extra, Period, Rate, Timing }
 import ./calendar { Booking, Kind, Part }
 import ./dates { Day, Span }
 import ./holidays { Holidays, OwnHoliday }
+import ./leave_years { LeaveYears }
 import ./plan { Plan }
 import ./regions { Region }
 
@@ -43,6 +44,7 @@ pub fn random_plan(seed: u64) -> Plan {
     earning: Earning { rate, period, timing: Timing.all[rng.below(3)] },
     carryover_limit: Amount.of(rng.below(80) - 20),
     carryover_month: time.Month.of(rng.below(24)),
+    years: LeaveYears { first_month: 1 + rng.below(12) },
   }
 
   var plan = Plan { allowance, holidays: Holidays { region: Region.all.get(rng.below(8)) } }

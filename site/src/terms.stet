@@ -2,6 +2,7 @@
 import time { Date }
 import ./allowance { Allowance, Amount, Earning, Extra, Period, Rate, Timing, is_possible }
 import ./dates { PlanDay, date_of }
+import ./leave_years { LeaveYears }
 import ./words
 
 pub type Days = Decimal(2)
@@ -61,6 +62,7 @@ pub data Terms {
   timing: Timing,
   carryover_limit: Days?,
   carryover_month: time.Month?,
+  years: LeaveYears,
 }
 
 pub fn Terms.new(allowance: Allowance) -> Terms {
@@ -73,6 +75,7 @@ pub fn Terms.new(allowance: Allowance) -> Terms {
     timing: allowance.earning.timing,
     carryover_limit: allowance.carryover_limit.map(in_days),
     carryover_month: allowance.carryover_month,
+    years: allowance.years,
   }
 }
 
@@ -93,11 +96,14 @@ pub fn Terms.allowance(self) -> Allowance fails Mistake {
       and @timing == result.earning.timing
       and result.carryover_limit.map(limit => limit * 50) == @carryover_limit?.units
       and result.carryover_month == @carryover_month
+      and result.years == @years
   }
 
   start = plan_day(@start)
   from_last_year = in_halves(@from_last_year else 0)
-  if from_last_year > 0 and @carryover_month is some(month) and month < date_of(start).month {
+  if from_last_year > 0
+      and @carryover_month is some(month)
+      and @years.place(month) < @years.place_of(start) {
     fail Mistake {
       message: "Last year's days expire in {words.month_name(month)}, so none can be left on {words.short_date(start)}.",
     }
@@ -118,5 +124,6 @@ pub fn Terms.allowance(self) -> Allowance fails Mistake {
       else fail Mistake { message: "Enter the days that you earn, up to 366 a year." },
     carryover_limit,
     carryover_month: @carryover_month,
+    years: @years,
   }
 }

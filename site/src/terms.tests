@@ -2,12 +2,14 @@ import ./dates { day_of }
 import ./payroll
 
 // Whether a payroll office that had kept her books since last year would still have all of last
-// year's days on the date that she starts. 2028 has every date, since it's a leap year.
+// year's days on the date that she starts.
 fn could_have_kept(allowance: Allowance) -> Bool {
-  start = date_of(allowance.start)
+  // 2028 has every date, since it's a leap year.
+  (start, first_month) = (date_of(allowance.start), allowance.years.first_month)
+  new_year = day_of(if first_month <= start.month { 2028 } else { 2027 }, first_month, 1)
   earlier = Allowance {
     ..allowance,
-    start: day_of(2027, 12, 31),
+    start: new_year - 1,
     from_last_year: 0,
     from_this_year: allowance.from_last_year,
     earning: Earning { rate: 0 },
