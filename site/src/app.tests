@@ -4,8 +4,8 @@ import test_tabs { css, open_tab, wait }
 import ./allowance { Extra }
 import ./calendar { Brush }
 import ./holidays { OwnHoliday }
-import ./samples { berlin, day, days }
-import ./screens { cell, month_ends, open_with, saved_plan, vacation }
+import ./samples { berlin, day, days, london, starting_in }
+import ./screens { cell, month_ends, open_with, saved_plan, vacation, year_on_show }
 
 with test_tabs
 
@@ -126,4 +126,31 @@ test "whatever the clock says, the page shows a year that she can paint" {
     tab.reload()
     expect vacation(tab, 6) == "1"
   }
+}
+
+test "the page opens on the leave year of today, or of a later start" {
+  for (first_month, start, title) in [
+    (3, "2020-01-01", "2027–28"), (4, "2020-01-01", "2026–27"), (4, "2029-03-31", "2028–29"),
+  ] {
+    expect year_on_show(open_with(starting_in(first_month, start))) == title
+  }
+}
+
+test "another tab's change brings back today's year just if it's to the starting month" {
+  tab = open_with(london())
+  tab.click("Next year")
+  for (first_month, title) in [(4, "2027–28"), (5, "2026–27"), (4, "2026–27"), (1, "2027")] {
+    tab.store(:local, "year-of-days-off", json.encode(starting_in(first_month, "2025-01-01")))
+    expect year_on_show(tab) == title
+  }
+}
+
+test "a sweep is abandoned if a new starting month takes its year away" {
+  tab = open_with(berlin())
+  tab.click("Next year")
+  tab.press_in(cell("2028-06-01"), "shift+right")
+  expect vacation(tab, 6) == "1 2"
+  tab.store(:local, "year-of-days-off", json.encode(london()))
+  tab.press_in(cell("2027-03-02"), "enter")
+  expect saved_plan(tab).bookings.keys() == [day("2027-03-02")]
 }

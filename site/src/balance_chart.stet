@@ -1,6 +1,6 @@
 // The running balance through the year, with what expires and what's overdrawn.
 import ./chart_layout { Scale }
-import ./dates { month_span }
+import ./dates { date_of }
 import ./ledger { Entry }
 import ./painter
 import ./planner
@@ -16,16 +16,16 @@ pub view BalanceChart() {
   <div
     class="chart"
     role="img"
-    aria-label="The vacation balance through {planner.year}"
+    aria-label="The vacation balance through {planner.title}"
     on.pointermove={painter.point_at(@scale.day_at(event.x / event.width))}
     on.pointerleave={painter.point_at(none)}
   >
     for tick in @scale.ticks() {
       <div class="tick" style.top="{@scale.y(tick)}%"><span>{words.number(tick)}</span></div>
     }
-    for month in 1..=12 {
-      <span class="month-label" style.left="{@scale.x(month_span(planner.year, month).first)}%">
-        {words.short_month(month)}
+    for month in planner.months key month.first {
+      <span class="month-label" style.left="{@scale.x(month.first)}%">
+        {words.short_month(date_of(month.first).month)}
       </span>
     }
     <Areas/>

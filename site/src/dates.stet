@@ -15,6 +15,8 @@ pub const last_plan_day: PlanDay = 47_481
 // The days from `first` through `last`.
 pub data Span { first: Day, last: Day }
 
+pub const plan_days = Span { first: 10_957, last: last_plan_day }
+
 pub fn Span.between(a: Day, b: Day) -> Span { Span { first: min(a, b), last: max(a, b) } }
 pub fn Span.length(self) -> Int { @last - @first + 1 }
 pub fn Span.days(self) -> List<Day> { List.filled_by(max(@length(), 0), i => @first + i) }
@@ -93,6 +95,7 @@ pub fn weekday_of(day: Day) -> Weekday {
 expect PlanDay.of(day_of(first_year, 1, 1)) is not none and PlanDay.of(day_of(1999, 12, 31)) is none
 expect PlanDay.of(day_of(last_year, 12, 31)) is not none and PlanDay.of(day_of(2100, 1, 1)) is none
 expect last_plan_day == day_of(last_year, 12, 31)
+expect plan_days.first == day_of(first_year, 1, 1)
 expect month_span(2028, 2).length() == 29 and year_span(2027).length() == 365
 
 test "weekdays agree with the standard library's" (day: PlanDay) {

@@ -11,11 +11,12 @@ import ./terms
 import ./words
 
 live chosen = planner.plan.holidays
+live public = @chosen.public_during(planner.plan.week, planner.days)
 
 pub view HolidayDialog(on.close) {
   <dialog.Dialog class="wide-dialog" aria-label="Your holidays" on.close={on.close()}>
     <div class="stack">
-      <h2>"Your holidays in {planner.year}"</h2>
+      <h2>"Your holidays in {planner.title}"</h2>
       <div class="fields">
         <RegionField region={@chosen.region} on.choose={set_region(value)}/>
         if @chosen.region is not none {
@@ -23,8 +24,7 @@ pub view HolidayDialog(on.close) {
         }
       </div>
       <div class="public">
-        for holiday in @chosen.public(planner.plan.week, planner.year)
-            key "{holiday.name} {holiday.day}" {
+        for holiday in @public key "{holiday.name} {holiday.day}" {
           <PublicRow holiday={holiday}/>
         }
       </div>

@@ -1,6 +1,6 @@
 import test_tabs { css }
 import ./calendar { Brush }
-import ./samples { berlin, days, plain }
+import ./samples { berlin, days, london, plain }
 import ./screens { marked, open_with, saved_plan }
 
 with test_tabs
@@ -83,4 +83,19 @@ test "Christmas on a Saturday is free if she works all that day, and observed if
   expect tab.texts(css(".figures dd"))[1] == cost and marked(tab, 12, ".am-holiday") == free
   tab.click("Holidays")
   expect tab.is_checked(listed) and tab.is_checked("Boxing Day (observed) Dec 28")
+}
+
+test "a leave year lists its own holidays, with two Easters or none" {
+  tab = open_with(london())
+  tab.click("Holidays")
+  listed = tab.texts(css(".public label"))
+  expect listed.size == 10
+    and listed[0] == "Good Friday Apr 3"
+    and listed[9] == "Easter Monday Mar 29"
+  tab.click(each("Good Friday Apr 3", "Good Friday Mar 26"))
+  expect not tab.is_checked("Good Friday Apr 3") and not tab.is_checked("Good Friday Mar 26")
+  for button in ["Close", "Next year", "Holidays"] { tab.click(button) }
+  expect tab.is_visible("Your holidays in 2027–28")
+  expect tab.texts(css(".public small"))
+    == ["May 3", "May 31", "Aug 30", "Dec 27", "Dec 28", "Jan 3"]
 }

@@ -2,7 +2,7 @@
 import json { Json }
 import time { Date }
 import ./calendar { Holiday, Part, Week }
-import ./dates { Day, PlanDay, date_of, is_dated, year_of, year_span }
+import ./dates { Day, PlanDay, Span, date_of, is_dated, year_of, year_span }
 import ./regions { PublicHoliday, Region }
 
 pub data OwnHoliday { name: Text, day: PlanDay, part: Part = :whole, is_yearly: Bool = false }
@@ -33,6 +33,14 @@ pub fn Holidays.public(self, week: Week, year: Int) -> List<PublicHoliday> {
   region = @region else return []
   near = (region.holidays(year) + region.holidays(year + 1)).map(holiday => holiday.in_week(week))
   near.filter(holiday => year_span(year).has(holiday.day)).sorted_by(holiday => holiday.day)
+}
+
+// A leave year can have two Easters, or none.
+pub fn Holidays.public_during(self, week: Week, span: Span) -> List<PublicHoliday> {
+  var near = List<PublicHoliday>()
+  for year in year_of(span.first)..=year_of(span.last) { near += @public(week, year) }
+
+  near.filter(holiday => span.has(holiday.day))
 }
 
 pub type Half = morning | afternoon

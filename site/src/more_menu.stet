@@ -21,7 +21,7 @@ pub view MoreMenu() {
     <menus.MenuItem on.click={Window.print()}>"Print the year"</menus.MenuItem>
     <menus.MenuItem on.click={@shows_backup = true}>"Back up or restore"</menus.MenuItem>
     <menus.MenuItem on.click={@shows_keys = true}>"Keyboard shortcuts"</menus.MenuItem>
-    <menus.MenuItem on.click={erase_year()}>"Erase all leave in {planner.year}"</menus.MenuItem>
+    <menus.MenuItem on.click={erase_year()}>"Erase all leave in {planner.title}"</menus.MenuItem>
   </menus.Menu>
   if @shows_backup { <BackupDialog on.close={@shows_backup = false}/> }
   if @shows_keys { <KeysDialog on.close={@shows_keys = false}/> }
@@ -30,7 +30,7 @@ pub view MoreMenu() {
 fn erase_year() {
   days = planner.days
   planner.update(plan => plan.paint(days, Brush { kind: none }))
-  toasts.show("{planner.year} has no leave now.")
+  toasts.show("{planner.title} has no leave now.")
 }
 
 view BackupDialog(on.close) {

@@ -50,3 +50,10 @@ task cancel_on_leaving {
     cancel()
   }
 }
+
+// Undo can change the year on show in the middle of a sweep.
+task cancel_on_another_year {
+  restart on planner.days
+
+  cancel()
+}

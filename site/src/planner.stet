@@ -2,18 +2,17 @@
 import locale
 import storage
 import extra/undo
-import ./dates { Day, Span, year_of, year_span }
+import ./dates { Day, Span, plan_days, year_of }
 import ./example { example_plan }
 import ./plan { Plan }
+import ./words
 
 fn local_today() -> Day {
   (locale.local_date(Clock.now()) else panic("the clock has no date")).day_number()
 }
 
 // A clock can be far out, as when its battery has run down.
-fn opening_year() -> Int {
-  year_of(local_today()).clamp(dates.first_year, dates.last_year)
-}
+pub fn nearest_to_today() -> Day { plan_days.nearest(local_today()) }
 
 pub var today = local_today()
 
@@ -25,7 +24,7 @@ task follow_the_date {
   }
 }
 
-var example = example_plan(opening_year(), locale.zone_name() else "")
+var example = example_plan(year_of(nearest_to_today()), locale.zone_name() else "")
 live saved = storage.slot("year-of-days-off", @example, on.outside_change: @history.clear())
 pub live plan = @saved.value
 pub live is_unreadable = @saved.is_unreadable
@@ -52,13 +51,23 @@ fn save(change: fn(edit Plan)) {
   if changed != @plan { @saved.set(changed) }
 }
 
-var chosen_year = opening_year()
+live years = @plan.allowance.years
+var chosen_year = @years.year_of(nearest_to_today())
 pub live year = max(@chosen_year, @plan.first_year())
-pub live days = year_span(@year)
+pub live days = @years.span(@year)
+pub live months = List.filled_by(12, i => @years.month_at(@year, i + 1))
+pub live title = words.years(@days)
 
 // The days of this year on which the balance is counted, which are the ones that she can paint.
-pub live counted = Span { first: max(@days.first, @plan.allowance.start), last: @days.last }
+pub live counted = Span { first: max(@days.first, @plan.allowance.start), last: min(@days.last, plan_days.last) }
 
 pub live outlook = @plan.outlook(@year)
 
 pub fn show_year(year: Int) { @chosen_year = year }
+
+// The form, Undo, a backup and another tab can all change the starting month.
+task return_to_today {
+  restart on @years
+
+  show_year(@years.year_of(nearest_to_today()))
+}

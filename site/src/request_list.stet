@@ -28,9 +28,8 @@ action copy_message() {
 }
 
 fn download() {
-  Files.download(
-    File([letter.calendar_file(@ticked, planner.today)], "days-off-{planner.year}.ics")
-  )
+  name = "days-off-{planner.title.replace("–", "-")}.ics"
+  Files.download(File([letter.calendar_file(@ticked, planner.today)], name))
 }
 
 pub view RequestList() {

@@ -51,7 +51,7 @@ fn all_requests(calendar: Calendar) -> List<Request> {
   found
 }
 
-// The requests that touch `span`. One that runs over New Year is given whole.
+// The requests that touch `span`. One that runs into another year is given whole.
 pub fn during(calendar: Calendar, span: Span) -> List<Request> {
   all_requests(calendar).filter(request => request.span().overlaps(span)).map(request => Request {
     ..request,

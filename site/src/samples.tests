@@ -30,6 +30,22 @@ pub fn berlin() -> Plan {
   Plan { allowance, holidays: Holidays { region: :germany } }
 }
 
+// The plain plan, with a leave year of its own.
+pub fn starting_in(first_month: time.Month, count_from: Str) -> Plan {
+  var plan = plain()
+  (plan.allowance.years, plan.allowance.start) = (LeaveYears { first_month }, day(count_from))
+  plan
+}
+
+// 25 days each April 1, from 2026. Five can be kept until June.
+pub fn london() -> Plan {
+  var plan = starting_in(4, "2026-04-01")
+  plan.allowance.earning = Earning { rate: 25, period: :year, timing: :year_start }
+  (plan.allowance.carryover_limit, plan.allowance.carryover_month) = (10, 6)
+  plan.holidays.region = :england
+  plan
+}
+
 // A busy plan that runs for up to eight years, from any day of the century.
 pub fn random_plan(seed: u64) -> Plan {
   var rng = random.new(seed)

@@ -28,3 +28,8 @@ pub fn vacation(tab: BrowserTab, month: Int) -> Text {
 }
 
 pub fn month_ends(tab: BrowserTab) -> Text { tab.texts(css("[role=group] .left")).join(" ") }
+
+pub fn year_on_show(tab: BrowserTab) -> Text { tab.texts(css(".year-picker h2"))[0] }
+
+// Days to spend, Planned, Would expire and Carried over.
+pub fn figures(tab: BrowserTab) -> Text { tab.texts(css(".figures dd")).join(" ") }

@@ -2,7 +2,7 @@
 import fields
 import extra/data_table { column }
 import ./calendar { Kind }
-import ./dates { month_span }
+import ./dates { date_of }
 import ./ledger
 import ./planner
 import ./words
@@ -10,10 +10,10 @@ import ./words
 data MonthRow { month: Text, earned: Text, spent: Text, expired: Text, left: Text }
 MonthRow is fields.Fields
 
-live rows = List.filled_by(12, i => i + 1).filter_map(month => {
-  totals = try ledger.statement(planner.outlook.entries, month_span(planner.year, month))
+live rows = planner.months.filter_map(month => {
+  totals = try ledger.statement(planner.outlook.entries, month)
   MonthRow {
-    month: words.short_month(month),
+    month: words.short_month(date_of(month.first).month),
     earned: figure(totals.earned),
     spent: figure(totals.spent),
     expired: figure(totals.expired),

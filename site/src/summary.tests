@@ -1,8 +1,8 @@
 import test_tabs { css }
 import ./allowance { Earning }
 import ./calendar { Brush }
-import ./samples { berlin, days, plain }
-import ./screens { open_with }
+import ./samples { berlin, days, london, plain }
+import ./screens { figures, open_with }
 
 with test_tabs
 
@@ -75,4 +75,13 @@ test "a Friday morning off isn't a break, since she's back after lunch" {
   plan.paint(days("2027-06-04", "2027-06-04"), Brush { part: :morning })
   tab = open_with(plan)
   expect not tab.has_text(css(".notices"), "Longest break") and tab.count(css(".day.in-break")) == 0
+}
+
+test "an April year loses days in June and March, and none in December" {
+  tab = open_with(london())
+  expect figures(tab) == "25 0 20 5"
+  tab.click("Next year")
+  expect figures(tab) == "30 0 25 5"
+  expect tab.texts(css(".notices li"))
+    == ["5 days would expire unused after Jun 30.", "20 days would expire unused after Mar 31."]
 }

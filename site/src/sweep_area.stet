@@ -1,6 +1,6 @@
 // Turns the pointer and the keys into sweeps over the days that are drawn inside it.
 import page
-import ./dates { Day, date_of, month_span, weekday_of }
+import ./dates { Day, date_of, weekday_of }
 import ./painter
 import ./planner
 
@@ -50,9 +50,9 @@ fn release(event: PointerEvent) -> Bool {
 
 // A pointer that's held down sends no events to the days that it crosses, so they're measured.
 fn day_under(event: PointerEvent) -> Day? {
-  for month in 1..=12 {
-    if is_over(event, "#month-{month}") {
-      return month_span(planner.year, month).days().first_where(day => is_over(event, "#day-{day}"))
+  for month in planner.months {
+    if is_over(event, "#month-{date_of(month.first).month}") {
+      return month.days().first_where(day => is_over(event, "#day-{day}"))
     }
   }
 
@@ -84,9 +84,9 @@ fn move_cursor(event: KeyEvent) {
 // A row is a month on a wide screen, where the weekdays head the whole year, and otherwise a week.
 fn in_next_row(day: Day, direction: Int) -> Day {
   if (page.rect("#weekdays")?.width else 0.0) == 0.0 { return day + 7 * direction }
-  date = date_of(day)
-  if not (1 <= date.month + direction <= 12) { return day }
-  (from, to) = (month_span(date.year, date.month), month_span(date.year, date.month + direction))
+  row = planner.plan.allowance.years.place_of(day) - 1
+  from = planner.months[row]
+  to = planner.months.get(row + direction) else return day
   column = weekday_of(from.first) + day - from.first
   to.nearest(to.first - weekday_of(to.first) + column)
 }

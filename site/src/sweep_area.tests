@@ -1,6 +1,8 @@
 import test_tabs { BrowserTab, css, open_tab }
-import ./samples { berlin, day }
-import ./screens { cell, marked, month_ends, open_with, vacation }
+import ./samples { berlin, day, starting_in }
+import ./screens {
+  cell, figures, marked, month_ends, open_with, saved_plan, vacation, year_on_show,
+}
 
 with test_tabs
 
@@ -141,4 +143,51 @@ test "the cursor stays in sight, going either way in any window that scrolls" {
       expect not tab.bounding_boxes(css(".toolbar, #readout")).any(bar => bar.overlaps(box))
     }
   }
+}
+
+test "a drag runs on into January, and its overdraft and its erasing go by the leave year" {
+  set_time_limit(120s)
+  var plan = starting_in(4, "2027-04-01")
+  plan.allowance.earning.rate = 1
+  tab = open_with(plan)
+  expect year_on_show(tab) == "2027–28"
+  tab.drag(cell("2027-12-27"), cell("2028-01-11"))
+  expect figures(tab) == "12 12 0 0"
+  expect tab.is_visible("Overdrawn from Jan 10 until Mar 1, by up to 2 days.")
+  tab.click(cell("2028-01-12"))
+  expect tab.is_visible("Overdrawn from Jan 10, 2028 until Apr 1, 2028, by up to 3 days.")
+  expect figures(tab) == "12 13 0 −1"
+  tab.click("Next year")
+  expect figures(tab) == "11 0 0 11"
+  tab.click(cell("2028-04-03"))
+  tab.click("Previous year")
+  tab.click(cell("2028-03-31"))
+  expect vacation(tab, 3) == "31"
+  tab.click("More")
+  tab.click("Erase all leave in 2027–28")
+  expect tab.is_visible("2027–28 has no leave now.")
+  expect saved_plan(tab).bookings.keys() == [day("2028-04-03")]
+}
+
+test "the arrows run between December and January, and stop at the leave year's ends" {
+  tab = open_with(starting_in(4, "2027-04-01"))
+  tab.resize(1440, 900)
+  for (from, key, to) in [
+    ("2027-12-31", "right", "2028-01-01"),
+    ("2027-12-15", "down", "2028-01-12"),
+    ("2028-01-12", "up", "2027-12-15"),
+    ("2027-04-14", "up", "2027-04-14"),
+    ("2028-03-15", "down", "2028-03-15"),
+    ("2028-03-31", "right", "2028-03-31"),
+  ] {
+    tab.press_in(cell(from), key)
+    expect tab.is_focused(cell(to))
+  }
+}
+
+test "a sweep stops at the end of 2099" {
+  tab = open_with(starting_in(3, "2099-03-01"))
+  tab.focus(cell("2099-12-30"))
+  for _ in 0..3 { tab.press("shift+right") }
+  expect readout(tab) == "Dec 30 – 31 costs 2 days, for 2 off in a row"
 }

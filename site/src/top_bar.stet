@@ -53,7 +53,7 @@ view YearPicker() {
     >
       <Icon name={icons.chevron_left}/>
     </button>
-    <h2>"{planner.year}"</h2>
+    <h2>{planner.title}</h2>
     <button
       class="ghost icon"
       aria-label="Next year"

@@ -1,7 +1,7 @@
 // Amounts and dates as the page writes them.
 import time
 import ./calendar { Agenda, Calendar, Halves, Use }
-import ./dates { Day, Span, date_of, weekday_of }
+import ./dates { Day, Span, date_of, weekday_of, year_of }
 
 pub const weekday_names = [
   "Monday", "Tuesday", "Wednesday", "Thursday", "Friday", "Saturday", "Sunday",
@@ -30,6 +30,13 @@ pub fn range(span: Span) -> Text {
   if first == last { return short_date(span.first) }
   if first.year_month() == last.year_month() { return "{short_date(span.first)} – {last.day}" }
   "{short_date(span.first)} – {short_date(span.last)}"
+}
+
+// A leave year's title, such as "2027", "2027–28" or "2099–2100".
+pub fn years(span: Span) -> Text {
+  (first, last) = (year_of(span.first), year_of(span.last))
+  if first == last { return "{first}" }
+  if last % 100 == 0 { "{first}–{last}" } else { "{first}–{(last % 100).zero_pad(2)}" }
 }
 
 pub fn long_date(day: Day) -> Text {

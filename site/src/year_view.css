@@ -2,6 +2,7 @@
 
 .month { display: grid; grid-template-columns: 2.4rem minmax(0, 1fr) 2.7rem; align-items: center }
 .month h3 { margin: 0; font-size: 0.95rem }
+.month h3 small { display: block; height: 0; color: var(--muted-foreground); font-size: 0.68rem; font-weight: 400; line-height: 1 }
 .heading { margin-bottom: -2px; color: var(--muted-foreground); font-size: 0.7rem; text-align: center }
 
 .days { position: relative; grid-column: 2; display: grid; grid-template-columns: repeat(37, minmax(0, 1fr)) }
@@ -100,6 +101,7 @@
   .year { grid-template-columns: repeat(auto-fill, minmax(210px, 1fr)); gap: 20px }
   .heading, .arch { display: none }
   .month:not(.heading) { grid-template-columns: 1fr auto; align-content: start }
+  .month h3 small { display: inline; font-size: 0.85rem }
   .days { grid-area: 2 / 1 / auto / -1; grid-template-columns: repeat(7, minmax(0, 1fr)) }
   .weekday { display: block; color: var(--muted-foreground); font-size: 0.7rem; text-align: center }
   .left::after { content: " left"; color: var(--muted-foreground); font-weight: 400 }

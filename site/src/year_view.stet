@@ -2,7 +2,7 @@
 import ./bridge_list { BridgeButton }
 import ./bridges { Bridge }
 import ./calendar { Use }
-import ./dates { Day, Span, date_of, month_span, weekday_of }
+import ./dates { Day, Span, date_of, weekday_of, year_of }
 import ./painter
 import ./planner
 import ./suggestions
@@ -24,26 +24,33 @@ pub view YearView() {
       </div>
       <span class="left">"Left"</span>
     </div>
-    for month in 1..=12 { <Month month={month}/> }
+    for row, span in planner.months key row { <Month span={span}/> }
   </SweepArea>
 }
 
-view Month(month: Int) {
-  live span = month_span(planner.year, month)
+// A leave year that spans two calendar years says where each begins.
+fn shows_year(month: Span) -> Bool {
+  year_of(planner.days.first) != year_of(planner.days.last)
+    and (month.first == planner.days.first or date_of(month.first).month == 1)
+}
 
-  <div class="month" role="group" aria-label={words.month_name(month)}>
-    <h3>{words.short_month(month)}</h3>
+view Month(span: Span) {
+  month = date_of(span.first).month
+  year = if shows_year(span) { " {year_of(span.first)}" } else { "" }
+
+  <div class="month" role="group" aria-label="{words.month_name(month)}{year}">
+    <h3>{words.short_month(month)}<small>{year}</small></h3>
     <div class="days" id="month-{month}">
       for name in words.weekday_names {
         <span class="weekday" aria-hidden="true">{name.first_bytes(1)}</span>
       }
-      for _blank in 0..weekday_of(@span.first) { <span></span> }
-      for day in @span.first..=@span.last { <DayCell day={day}/> }
+      for _blank in 0..weekday_of(span.first) { <span></span> }
+      for day in span.first..=span.last { <DayCell day={day}/> }
       for bridge in suggestions.offered key bridge.leave.first {
-        if bridge.whole.overlaps(@span) { <Arch bridge={bridge} month={@span}/> }
+        if bridge.whole.overlaps(span) { <Arch bridge={bridge} month={span}/> }
       }
     </div>
-    if painter.preview.balance(@span.last) is some(balance) {
+    if painter.preview.balance(span.last) is some(balance) {
       <span class="left" class.overdrawn={balance < 0}>{words.number(balance)}</span>
     }
   </div>
@@ -100,7 +107,7 @@ view DayCell(day: Day) {
     class.expiry={(@entry?.expired else 0) > 0}
     aria-label={words.describe_day(painter.preview.calendar, day)}
     aria-current={if day == planner.today { "date" } else { "false" }}
-    disabled={@entry is none}
+    disabled={not planner.counted.has(day)}
     tabindex={if day == sweep_area.cursor { 0 } else { -1 }}
     on.click={if event.click_count == 0 { sweep_area.activate(day) }}
     on.focus={sweep_area.focus(day)}

@@ -1,7 +1,7 @@
 import test_tabs { css, open_blank_tab }
 import ./calendar { Brush }
-import ./samples { berlin, days }
-import ./screens { cell, marked, month_ends, open_with, vacation }
+import ./samples { berlin, days, london, starting_in }
+import ./screens { cell, marked, month_ends, open_with, vacation, year_on_show }
 
 with test_tabs
 
@@ -43,4 +43,25 @@ test "weekdays line up from month to month" {
   for date in ["2027-01-01", "2027-03-05", "2027-12-03"] {
     expect tab.bounding_box(cell(date)).x == first_friday.x
   }
+}
+
+test "a leave year has its months in order, and shows their years if it spans two" {
+  tab = open_with(london())
+  expect year_on_show(tab) == "2026–27" and tab.is_disabled("Previous year")
+  expect tab.texts(css(".month h3")).join(" ")
+    == "Apr 2026 May Jun Jul Aug Sep Oct Nov Dec Jan 2027 Feb Mar"
+  expect open_with(berlin()).texts(css(".month h3")).join(" ")
+    == "Jan Feb Mar Apr May Jun Jul Aug Sep Oct Nov Dec"
+}
+
+test "a leave year can show days outside 2000 to 2099, which can't be painted" {
+  set_time_limit(120s)
+  last = open_with(starting_in(3, "2099-03-01"))
+  expect year_on_show(last) == "2099–2100" and last.is_disabled("Next year")
+  expect last.is_enabled(cell("2099-12-31")) and last.count(css(".day:disabled")) == 31 + 28
+
+  first = open_with(starting_in(12, "2000-01-01"))
+  for _ in 1999..2026 { first.click("Previous year") }
+  expect year_on_show(first) == "1999–2000" and first.is_disabled("Previous year")
+  expect first.is_enabled(cell("2000-01-01")) and first.count(css(".day:disabled")) == 31
 }
