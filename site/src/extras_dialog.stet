@@ -53,7 +53,7 @@ view ExtraForm() {
   var name = ""
   var days: Days? = none
   var from: Date? = date_of(planner.counted.nearest(planner.today))
-  var use_by: Date? = date_of(planner.days.last)
+  var use_by: Date? = date_of(planner.counted.last)
   var mistake = ""
 
   fn add() {

@@ -1,7 +1,7 @@
 import test_tabs { css }
 import ./calendar { Brush }
-import ./samples { berlin, days }
-import ./screens { month_ends, open_with }
+import ./samples { berlin, days, starting_in }
+import ./screens { figures, month_ends, open_with }
 
 with test_tabs
 
@@ -27,4 +27,27 @@ test "extra days that expire sooner are spent first, and are added only once" {
   tab.click("Remove Trade fair")
   tab.click("Close")
   expect month_ends(tab).starts_with("5 7 6 8 9 11 ")
+}
+
+test "the deadline first offered is the leave year's last day, and a later one escapes the limit" {
+  var plan = starting_in(3, "2027-03-01")
+  plan.allowance.carryover_limit = 0
+  tab = open_with(plan)
+  tab.click("Extra days")
+  expect tab.value("Use by") == "2028-02-29"
+  tab.type("Days", "3")
+  tab.type("Yours from", "2028-02-01")
+  tab.type("Use by", "2028-04-30")
+  tab.click("Add days")
+  tab.click("Close")
+  expect figures(tab) == "27 0 24 3"
+  expect tab.texts(css(".notices li")) == ["24 days would expire unused after Feb 29."]
+}
+
+test "in a leave year that runs into 2100, the deadline first offered is one that's accepted" {
+  tab = open_with(starting_in(3, "2099-03-01"))
+  tab.click("Extra days")
+  tab.type("Days", "1")
+  tab.click("Add days")
+  expect tab.texts(css(".extras small")) == ["From Mar 1, 2099, use by Dec 31, 2099"]
 }
