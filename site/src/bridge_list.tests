@@ -4,8 +4,8 @@ import ./allowance { Allowance, Amount, Earning }
 import ./calendar { Brush, Part }
 import ./holidays { Holidays, OwnHoliday }
 import ./plan { Plan }
-import ./samples { berlin, day, days }
-import ./screens { cell, marked, month_ends, open_with, vacation }
+import ./samples { berlin, day, days, london, starting_in }
+import ./screens { cell, figures, marked, month_ends, open_with, vacation }
 
 with test_tabs
 
@@ -199,4 +199,38 @@ test "an empty list doesn't blame a debt that's in no bridge's way" {
   tab.type("Most days to spend on a bridge", "1")
   expect tab.count(css(".notices .overdrawn")) == 1
   expect tab.texts(css(".empty")) == ["No bridge of this size fits your balance."]
+}
+
+test "a rescue stops at the leave year's end, and a bridge over it is charged to both years" {
+  tab = open_with(london())
+  tab.click("Spend my expiring days on bridges")
+  expect vacation(tab, 3) == "22 23 24 25" and figures(tab) == "25 4 16 5"
+  expect offers(tab) == ["16 days off for 4 more"] and tab.has_text(card(1), "Mar 20 – Apr 4")
+  tab.click(card(1))
+  tab.click("Requests")
+  for expected in ["25 6 14 5", "30 2 23 5"] {
+    expect figures(tab) == expected and tab.is_visible("Longest break: 16 days, Mar 20 – Apr 4.")
+    expect tab.texts(css(".requests label")) == ["Mar 22 – Apr 2 8 days of vacation"]
+    tab.click("Calendar file")
+    tab.click("Next year")
+  }
+
+  files = tab.downloads()
+  expect files.map(file => file.name) == ["days-off-2026-27.ics", "days-off-2027-28.ics"]
+  expect files.all(file => file.text().contains(":20270322\r\nDTEND;VALUE=DATE:20270403"))
+}
+
+test "a bridge isn't offered if it would overdraw the next leave year" {
+  (left, expected) = each((14, "10 days off for 4"), (13, ""))
+  var plan = starting_in(4, "2027-03-01")
+  plan.holidays.region = :england
+  (plan.allowance.from_this_year, plan.allowance.carryover_limit) = (left, 10)
+  plan.paint(days("2027-04-12", "2027-04-20"), Brush {})
+  tab = open_with(plan)
+  expect offers(tab).join(", ") == expected
+  if left == 14 {
+    expect tab.has_text(card(1), "Mar 20 – 29")
+  } else {
+    expect tab.is_visible("No bridge of this size fits your balance.")
+  }
 }
