@@ -16,11 +16,7 @@ pub table Period | label: Str | times_a_year: Int {
   year           | "a year"   | 1
 }
 
-pub table Timing | label: Str {
-  month_start    | "On the first of each month"
-  month_end      | "On the last day of each month"
-  year_start     | "All at once, on January 1"
-}
+pub type Timing = month_start | month_end | year_start
 
 pub data Earning { rate: Rate, period: Period = :month, timing: Timing = :month_start }
   where is_possible(@rate, @period)

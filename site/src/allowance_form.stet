@@ -2,8 +2,9 @@
 import widgets/dialog
 import ./allowance { Allowance, Period, Timing }
 import ./calendar { Part, Week }
-import ./dates { Day }
+import ./dates { Day, date_of, plan_days }
 import ./holiday_dialog { RegionField }
+import ./leave_years { LeaveYears }
 import ./plan { Plan }
 import ./planner
 import ./recount { Answers, Question }
@@ -29,10 +30,18 @@ pub view AllowanceForm(on.close) {
   var draft = first_draft(planner.plan)
   var answers = Answers()
   var erases_leave = planner.plan.is_example
+  var has_edited_start = false
   var mistake = ""
 
   // What she knows that saving will replace.
   var replaced = choices(planner.plan)
+
+  // The example's start is made up, so it follows her leave year until she enters her own.
+  fn suggest_start() {
+    if not planner.plan.is_example or @has_edited_start { return }
+    year = @draft.years.year_of(planner.nearest_to_today())
+    @draft.start = date_of(plan_days.nearest(@draft.years.span(year).first))
+  }
 
   fn save() {
     if @week.all(part => part == :neither) {
@@ -79,9 +88,10 @@ pub view AllowanceForm(on.close) {
         </fieldset>
       }
       <WeekFields week={edit @week}/>
+      <LeaveYearFields years={edit @draft.years} on.choose={suggest_start()}/>
       <EarningFields draft={edit @draft}/>
       <CarryoverFields draft={edit @draft}/>
-      <OpeningFields draft={edit @draft}/>
+      <OpeningFields draft={edit @draft} on.edit_start={@has_edited_start = true}/>
       if @draft.start is some(start) {
         <RecountFields
           start={start.day_number()}
@@ -118,6 +128,26 @@ view WeekFields(edit week: Week) {
   </fieldset>
 }
 
+view LeaveYearFields(edit years: LeaveYears, on.choose) {
+  <fieldset class="fields">
+    <legend>"Your leave year"</legend>
+    <label>
+      "Leave year starts in"
+      <select value={edit @years.first_month} on.change={on.choose()}>
+        for month in 1..=12 { <option value="{month}">{words.month_name(month)}</option> }
+      </select>
+    </label>
+  </fieldset>
+}
+
+fn describe_timing(timing: Timing, years: LeaveYears) -> Text {
+  match timing {
+    :month_start => "On the first of each month"
+    :month_end => "On the last day of each month"
+    :year_start => "All at once, on {words.month_name(years.first_month)} 1"
+  }
+}
+
 view EarningFields(edit draft: Terms) {
   <fieldset class="fields">
     <legend>"What you earn"</legend>
@@ -131,7 +161,9 @@ view EarningFields(edit draft: Terms) {
     <label class="double">
       "Credited"
       <select value={edit @draft.timing}>
-        for timing in Timing.all { <option value={timing.name}>{timing.label}</option> }
+        for timing in Timing.all {
+          <option value={timing.name}>{describe_timing(timing, @draft.years)}</option>
+        }
       </select>
     </label>
     <small>
@@ -143,9 +175,15 @@ view EarningFields(edit draft: Terms) {
   </fieldset>
 }
 
+// This is true of every year, so it gives February's last day no number.
+fn describe_last_day(years: LeaveYears) -> Text {
+  last = date_of(years.span(dates.first_year).last)
+  if last.month == 2 { "the end of February" } else { "{words.month_name(last.month)} {last.day}" }
+}
+
 view CarryoverFields(edit draft: Terms) {
   <fieldset class="fields">
-    <legend>"What you can keep after December 31"</legend>
+    <legend>"What you can keep after {describe_last_day(@draft.years)}"</legend>
     <label>
       "Carryover limit, in days"
       <DaysInput placeholder="No limit" days={edit @draft.carryover_limit}/>
@@ -162,10 +200,12 @@ view CarryoverFields(edit draft: Terms) {
   </fieldset>
 }
 
-view OpeningFields(edit draft: Terms) {
+view OpeningFields(edit draft: Terms, on.edit_start) {
   <fieldset class="fields">
     <legend>"What you start with"</legend>
-    <label>"Count from" <input type="date" value={edit @draft.start}/></label>
+    <label>
+      "Count from" <input type="date" value={edit @draft.start} on.input={on.edit_start()}/>
+    </label>
     <label>
       "Days left from last year"
       <DaysInput placeholder="0" days={edit @draft.from_last_year}/>
@@ -175,6 +215,7 @@ view OpeningFields(edit draft: Terms) {
       <DaysInput placeholder="0" days={edit @draft.from_this_year}/>
     </label>
     <small>
+      "These are leave years, as of the date that you count from. "
       "Leave out anything that's credited on that date, and any extra days that you list."
     </small>
   </fieldset>

@@ -1,10 +1,13 @@
+import clock { FakeClock }
 import json
 import test_tabs { BrowserTab, css, open_blank_tab, open_tab }
 import ./allowance { Amount, Earning, Extra }
 import ./calendar { Brush }
 import ./payroll
-import ./samples { berlin, day, days, plain }
-import ./screens { cell, marked, month_ends, open_with, saved_plan, vacation }
+import ./samples { berlin, day, days, london, plain }
+import ./screens {
+  cell, figures, marked, month_ends, open_with, saved_plan, vacation, year_on_show,
+}
 import ./plan { Plan }
 
 with test_tabs
@@ -323,4 +326,97 @@ test "after a later start she has just what's left of each extra, however its da
     saved_plan(tab).outlook(2027).entries,
     payroll.books(plan.allowance, remains, day("2028-12-31"), _ => 0),
   )
+}
+
+test "she makes the example hers with an April year, and one Undo brings it back" {
+  tab = open_tab("/")
+  tab.click("Make it mine")
+  expect tab.is_visible("What you can keep after December 31")
+  tab.type("Leave year starts in", "April")
+  expect tab.value("Count from") == "2026-04-01"
+    and tab.is_visible("What you can keep after March 31")
+  tab.type("Public holidays of", "England and Wales")
+  tab.type("Days earned", "25")
+  tab.type("In", "a year")
+  tab.type("Credited", "All at once, on April 1")
+  tab.type("Use them by", "The end of June")
+  tab.click("Save")
+  expect saved_plan(tab) == london()
+  expect year_on_show(tab) == "2026–27" and figures(tab) == "25 0 20 5"
+  for button in ["Next year", "Next year", "Undo"] { tab.click(button) }
+  expect year_on_show(tab) == "2027" and tab.is_visible("Make it mine")
+  tab.click("Redo")
+  expect year_on_show(tab) == "2026–27"
+}
+
+test "the example's Count from follows each month that she chooses, until she edits it" {
+  tab = open_tab("/")
+  tab.click("Make it mine")
+  for (month, start) in [
+    ("December", "2026-12-01"), ("January", "2027-01-01"), ("March", "2027-03-01"),
+  ] {
+    tab.type("Leave year starts in", month)
+    expect tab.value("Count from") == start
+  }
+
+  expect tab.is_visible("What you can keep after the end of February")
+  for date in ["2027-02-10", "2027-03-01"] { tab.type("Count from", date) }
+  tab.type("Leave year starts in", "June")
+  expect tab.value("Count from") == "2027-03-01"
+}
+
+test "whatever the clock says, a month gives the example a Count from that's accepted" {
+  (today, start) = each(("1970-01-01", "2000-01-01"), ("2250-06-01", "2099-04-01"))
+  var device = FakeClock { ms: day(today) * 24h.ms() }
+  with Clock = edit device {
+    tab = open_tab("/")
+    tab.click("Make it mine")
+    tab.type("Leave year starts in", "April")
+    tab.click("Save")
+    expect saved_plan(tab).allowance.start == day(start)
+  }
+}
+
+test "in a plan of her own, choosing a month changes nothing else" {
+  var plan = with_lieu()
+  tab = open_with(plan)
+  tab.click("Week and allowance")
+  tab.type("Leave year starts in", "February")
+  tab.click("Save")
+  plan.allowance.years.first_month = 2
+  expect saved_plan(tab) == plan
+  tab.click("Week and allowance")
+  expect tab.value("Leave year starts in") == "2"
+}
+
+test "in a June year, last year's days are refused only once their deadline has come" {
+  set_time_limit(120s)
+  tab = open_with(plain())
+  tab.click("Week and allowance")
+  tab.type("Leave year starts in", "June")
+  tab.type("Count from", "2026-06-01")
+  tab.type("Days left from last year", "4")
+  tab.type("Credited", "On the last day of each month")
+  tab.type("Carryover limit, in days", "5")
+  tab.type("Use them by", "The end of March")
+  tab.click("Save")
+  expect figures(tab) == "28 0 23 5"
+  expect tab.texts(css(".notices li"))
+    == ["4 days would expire unused after Mar 31.", "19 days would expire unused after May 31."]
+
+  tab.click("Week and allowance")
+  tab.type("Count from", "2027-03-31")
+  tab.click("Save")
+  expect saved_plan(tab).allowance.start == day("2027-03-31") and figures(tab) == "10 0 5 5"
+
+  tab.click("Week and allowance")
+  for (deadline, start, date) in [
+    ("March", "2027-04-01", "Apr 1"), ("September", "2027-02-01", "Feb 1"),
+  ] {
+    tab.type("Use them by", "The end of {deadline}")
+    tab.type("Count from", start)
+    tab.click("Save")
+    expect tab.texts(css("dialog .alert"))
+      == ["Last year's days expire in {deadline}, so none can be left on {date}."]
+  }
 }

@@ -79,9 +79,10 @@ test "no form that's left open takes back any part of what another tab has saved
   )
 
   var theirs = berlin()
-  match each("week", "allowance", "the rest") {
+  match each("week", "allowance", "leave year", "the rest") {
     "week" => theirs.week[0] = :morning
     "allowance" => theirs.allowance.carryover_month = 6
+    "leave year" => theirs.allowance.years.first_month = 4
     else => {
       fair = day("2027-09-01")
       theirs.holidays.own.push(OwnHoliday { name: "Theirs", day: fair })

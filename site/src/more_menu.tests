@@ -1,7 +1,7 @@
-import test_tabs { BrowserTab, css }
+import test_tabs { BrowserTab, css, open_tab }
 import ./calendar { Brush }
 import ./samples { berlin, days }
-import ./screens { open_with, vacation }
+import ./screens { cell, figures, open_with, vacation, year_on_show }
 
 with test_tabs
 
@@ -38,4 +38,48 @@ test "the shortcuts are listed" {
   tab = open_with(berlin())
   choose(tab, "Keyboard shortcuts")
   expect tab.is_visible("Paint unpaid leave")
+}
+
+// As the page wrote it before there were leave years, with vacation from August 2 to 13.
+fn old_plan() -> Text {
+  bookings = [21032, 21033, 21034, 21035, 21036, 21039, 21040, 21041, 21042, 21043].map(
+    day => "[{day}," + `{"morning":"vacation","afternoon":"vacation"}]`
+  )
+  `{"week":["whole","whole","whole","whole","whole","neither","neither"],`
+    + `"holidays":{"worked":[],"own":[]},"allowance":{"start":20819,"from_last_year":8,`
+    + `"from_this_year":0,"earning":{"rate":2.00,"period":"month","timing":"month_start"},`
+    + `"carryover_limit":10,"carryover_month":3},"extras":[],"bookings":[`
+    + bookings.join(",")
+    + `],"is_example":false}`
+}
+
+fn expect_july_year(tab: BrowserTab) {
+  expect year_on_show(tab) == "2026–27" and figures(tab) == "16 0 11 5"
+  expect tab.is_visible("Overdrawn from Aug 13, 2027 until Sep 1, 2027, by up to 1 day.")
+  expect tab.count(css(".day:disabled")) == 184 and tab.is_enabled(cell("2027-01-01"))
+}
+
+test "an old plan or backup has a January year, and a new one keeps the month that she chose" {
+  set_time_limit(120s)
+  tab = open_tab("/")
+  tab.store(:local, "year-of-days-off", old_plan())
+  tab.reload()
+  expect year_on_show(tab) == "2027" and figures(tab) == "28 10 13 5"
+  tab.click("Week and allowance")
+  tab.type("Leave year starts in", "July")
+  expect tab.value("Count from") == "2027-01-01"
+  tab.click("Save")
+  expect_july_year(tab)
+  tab.reload()
+  expect_july_year(tab)
+
+  choose(tab, "Back up or restore")
+  tab.click("Save a backup")
+  tab.add_file("new.json", "application/json", tab.downloads()[0].body)
+  tab.add_file("old.json", "application/json", old_plan().bytes)
+  tab.type(css("input[type=file]"), "old.json")
+  expect year_on_show(tab) == "2027" and figures(tab) == "28 10 13 5"
+  choose(tab, "Back up or restore")
+  tab.type(css("input[type=file]"), "new.json")
+  expect_july_year(tab)
 }
