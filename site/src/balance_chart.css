@@ -1,12 +1,12 @@
 .chart {
   position: relative;
   height: 132px;
-  margin: 14px 6px 20px 2.4rem;
+  margin: var(--wide-room) 6px 20px 2.4rem;
   color: var(--muted-foreground);
   font-size: 0.72rem;
 }
 
-.chart > *, .tick span, .loss span { position: absolute }
+.chart > *, .tick span { position: absolute }
 
 svg { inset: 0; width: 100%; height: 100%; overflow: visible }
 path { stroke-width: 1.5; stroke-linejoin: round; vector-effect: non-scaling-stroke }
@@ -19,9 +19,27 @@ path { stroke-width: 1.5; stroke-linejoin: round; vector-effect: non-scaling-str
 .month-label { top: 100%; padding: 3px 0 0 5px; border-left: 1px solid var(--border) }
 .crosshair { inset-block: 0; width: 2px; background: var(--foreground); opacity: 0.5 }
 
-.loss { width: 5px; border-radius: 3px; background: var(--expiring); translate: -50% }
-.loss span { bottom: calc(100% + 2px); padding-inline: 3px; border-radius: 4px; background: var(--sheet); color: var(--expiring); font-weight: 700; white-space: nowrap; translate: -50% }
-.loss.late span { right: 0; translate: none }
+.marker { width: 5px; border-radius: 3px; background: var(--expiring); translate: -50% }
+
+/* loss_labels.stet knows the sizes of the chart, the markers and these labels. */
+.loss {
+  top: var(--wide-top);
+  margin-left: var(--wide-shift);
+  padding-inline: 3px;
+  border-radius: 4px;
+  background: var(--sheet);
+  color: var(--expiring);
+  font-size: 11.5px;
+  font-weight: 700;
+  line-height: 14px;
+  white-space: nowrap;
+  translate: -50%;
+}
+
+@container (width < 760px) {
+  .chart { margin-top: var(--narrow-room) }
+  .loss { top: var(--narrow-top); margin-left: var(--narrow-shift) }
+}
 
 @container (width < 480px) {
   .chart { margin-left: 1.5rem }

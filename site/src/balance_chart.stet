@@ -2,6 +2,7 @@
 import ./chart_layout { Scale }
 import ./dates { date_of }
 import ./ledger { Entry }
+import ./loss_labels { Spot, headroom, narrow_chart, wide_chart }
 import ./painter
 import ./planner
 import ./words
@@ -12,9 +13,26 @@ live entries = ledger.within(painter.preview.entries, planner.days)
 live saved_entries = ledger.within(planner.outlook.entries, planner.days)
 live scale = Scale(planner.days, @entries + @saved_entries)
 
+fn losses(shown: [Entry]) -> List<Entry> { shown.filter(entry => entry.expired > 0) }
+
+live narrow_labels = loss_labels.place(losses(@entries), @scale, narrow_chart)
+live wide_labels = loss_labels.place(losses(@entries), @scale, wide_chart)
+
+// This leaves out any preview, which mustn't move the card that she's pointing at.
+fn room_above(chart_width: F64) -> F64 {
+  headroom(
+    loss_labels.place(losses(@saved_entries), Scale(planner.days, @saved_entries), chart_width)
+  )
+}
+
 pub view BalanceChart() {
+  live narrow_room = room_above(narrow_chart)
+  live wide_room = room_above(wide_chart)
+
   <div
     class="chart"
+    style.--narrow-room="{@narrow_room}px"
+    style.--wide-room="{@wide_room}px"
     role="img"
     aria-label="The vacation balance through {planner.title}"
     on.pointermove={painter.point_at(@scale.day_at(event.x / event.width))}
@@ -29,7 +47,9 @@ pub view BalanceChart() {
       </span>
     }
     <Areas/>
-    for entry in @entries.filter(entry => entry.expired > 0) { <Loss entry={entry}/> }
+    for i, entry in losses(@entries) {
+      <Loss entry={entry} narrow={@narrow_labels[i]} wide={@wide_labels[i]}/>
+    }
     if painter.pointed is some(day) and planner.days.has(day) {
       <div class="crosshair" style.left="{@scale.x(day)}%"></div>
     }
@@ -50,14 +70,22 @@ view Areas() {
   </svg>
 }
 
-view Loss(entry: Entry) {
+// The style sheet chooses between the label's two spots, so that it's right on paper too.
+view Loss(entry: Entry, narrow: Spot, wide: Spot) {
   <div
-    class="loss"
-    class.late={@scale.x(entry.day) > 85.0}
+    class="marker"
     style.left="{@scale.x(entry.day + 1)}%"
     style.top="{@scale.y(entry.balance + entry.expired)}%"
     style.bottom="{100.0 - @scale.y(entry.balance)}%"
+  ></div>
+  <span
+    class="loss"
+    style.left="{@scale.x(entry.day + 1)}%"
+    style.--narrow-shift="{narrow.shift}px"
+    style.--narrow-top="{narrow.top}px"
+    style.--wide-shift="{wide.shift}px"
+    style.--wide-top="{wide.top}px"
   >
-    <span>"{words.number(entry.expired)} lost"</span>
-  </div>
+    {loss_labels.text(entry)}
+  </span>
 }

@@ -1,7 +1,7 @@
 import test_tabs { css }
-import ./allowance { Earning }
+import ./allowance { Earning, Extra }
 import ./calendar { Brush }
-import ./samples { berlin, days }
+import ./samples { berlin, day, days }
 import ./screens { open_with }
 
 with test_tabs
@@ -28,7 +28,7 @@ test "pointing at the chart tells that day's balance" {
 
 test "a loss is drawn from the balance before it to the balance after" {
   tab = open_with(berlin())
-  (chart, loss) = (tab.bounding_box(css(".chart")), tab.bounding_box(css(".loss.late")))
+  (chart, loss) = (tab.bounding_box(css(".chart")), tab.bounding_boxes(css(".marker"))[1])
 
   expect tab.texts(css(".tick")) == ["0", "10", "20", "30"]
 
@@ -36,4 +36,33 @@ test "a loss is drawn from the balance before it to the balance after" {
   pixels_a_day = chart.height / 30.0
   expect (loss.y - chart.y - 6.0 * pixels_a_day).abs() < 0.5
   expect (loss.height - 19.0 * pixels_a_day).abs() < 0.5
+}
+
+test "no marker or other text crosses a label, however close together the losses are" {
+  set_time_limit(120s)
+  (deadlines, losses) = each(
+    (days("2027-04-01", "2027-04-01"), 3),
+    (days("2027-01-01", "2027-01-03"), 5),
+    (days("2027-12-19", "2027-12-30"), 14),
+  )
+
+  var plan = berlin()
+  for use_by in deadlines.days() {
+    plan.extras.push(Extra { name: "Lieu", amount: 3, from: day("2027-01-01"), use_by })
+  }
+
+  tab = open_with(plan)
+  for (width, is_printing) in [
+    (320, false), (820, false), (840, false), (1640, false), (980, true),
+  ] {
+    tab.resize(width, 800)
+    tab.set_printing(is_printing)
+    labels = tab.bounding_boxes(css(".loss"))
+    others = tab.bounding_boxes(css(".marker, .tick span, .month-label, .legend"))
+    expect labels.size == losses
+    for i, label in labels {
+      expect 0.0 <= label.x <= F64(width) - label.width
+      expect not (others + labels[..i]).any(other => other.overlaps(label))
+    }
+  }
 }
