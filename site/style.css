@@ -114,6 +114,11 @@ main { display: grid; grid-template-columns: minmax(0, 1fr) 360px; gap: 16px }
   .board, .panel > div { padding-inline: 12px }
 }
 
+/* A title such as "2027–28" has to fit beside the page's name. */
+@media screen and (width < 360px) {
+  .top h1, .year-picker h2 { font-size: 1.1rem }
+}
+
 @page { size: landscape }
 
 @media print {

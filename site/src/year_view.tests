@@ -1,3 +1,4 @@
+import json
 import test_tabs { css, open_blank_tab }
 import ./calendar { Brush }
 import ./samples { berlin, days, london, starting_in }
@@ -64,4 +65,20 @@ test "a leave year can show days outside 2000 to 2099, which can't be painted" {
   for _ in 1999..2026 { first.click("Previous year") }
   expect year_on_show(first) == "1999–2000" and first.is_disabled("Previous year")
   expect first.is_enabled(cell("2000-01-01")) and first.count(css(".day:disabled")) == 31
+}
+
+test "a year that spans two has its title beside the page's name on the narrowest phone" {
+  tab = open_with(london())
+  tab.resize(320, 800)
+  (name, picker) = (tab.bounding_box(css("h1")), tab.bounding_box(css(".year-picker")))
+  expect name.x + name.width <= picker.x <= 320.0 - picker.width
+}
+
+test "a year that spans two takes no more room on paper" {
+  tab = open_with(berlin())
+  tab.resize(980, 740)
+  tab.set_printing(true)
+  sheet = tab.bounding_box(css(".app"))
+  tab.store(:local, "year-of-days-off", json.encode(london()))
+  expect year_on_show(tab) == "2026–27" and tab.bounding_box(css(".app")) == sheet
 }
