@@ -8,7 +8,8 @@ const chart_height = 132.0
 const label_height = 14.0
 const marker_width = 6.0
 
-// The narrowest that the chart can be on a phone, and under a calendar that has a row for each month.
+// The narrowest that the chart can be on a phone, and under a calendar that has a row for each
+// month.
 pub const narrow_chart = 248.0
 pub const wide_chart = 715.0
 
@@ -56,7 +57,8 @@ fn nearest_free(marker: Spot, width: F64, taken: [Spot], chart_width: F64) -> Sp
   var beside = Spot { ..marker, width, height: label_height }
   var above = Spot {
     ..beside,
-    shift: marker.anchor.clamp(width / 2.0, chart_width + marker_width - width / 2.0) - marker.anchor,
+    shift: marker.anchor.clamp(width / 2.0, chart_width + marker_width - width / 2.0)
+      - marker.anchor,
   }
 
   loop {
@@ -65,7 +67,8 @@ fn nearest_free(marker: Spot, width: F64, taken: [Spot], chart_width: F64) -> Sp
 
     for side in [1.0, -1.0] {
       beside.shift = side * ((marker_width + width) / 2.0 + 1.0)
-      is_inside = beside.left() >= 0.0 and beside.right() <= chart_width and beside.bottom() <= chart_height
+      is_inside =
+        beside.left() >= 0.0 and beside.right() <= chart_width and beside.bottom() <= chart_height
       if is_inside and beside.is_clear_of(taken) { return beside }
     }
 

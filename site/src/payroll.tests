@@ -80,7 +80,9 @@ pub fn books(allowance: Allowance, given: [Extra], last: Day, cost: fn(Day) -> I
   var earlier: Day = allowance.start
   while not is_new_year(allowance, earlier) {
     earlier -= 1
-    if is_month_end(earlier) and allowance.carryover_month == date_of(earlier).month { pots.carried = 0 }
+    if is_month_end(earlier) and allowance.carryover_month == date_of(earlier).month {
+      pots.carried = 0
+    }
   }
 
   var owed = 0, balance = 0, entries = List<Entry>()

@@ -59,7 +59,10 @@ pub live months = List.filled_by(12, i => @years.month_at(@year, i + 1))
 pub live title = words.years(@days)
 
 // The days of this year on which the balance is counted, which are the ones that she can paint.
-pub live counted = Span { first: max(@days.first, @plan.allowance.start), last: min(@days.last, plan_days.last) }
+pub live counted = Span {
+  first: max(@days.first, @plan.allowance.start),
+  last: min(@days.last, plan_days.last),
+}
 
 pub live outlook = @plan.outlook(@year)
 
