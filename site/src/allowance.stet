@@ -130,6 +130,14 @@ fn Allowance.expiry(self, earned: [Earned], index: Int) -> Day {
   // Only last year's days can have expired by the time that they're counted.
   claim (result < earned[index].day) == (index < @from_last_year and @starts_after_deadline())
 
+  // It's never lost on a night that isn't the deadline or, with a limit, the end of a year.
+  claim result == no_expiry or @may_lose_on(result)
+
+  // It doesn't outlast the year in which a limit's worth of newer ones has arrived.
+  claim if @carryover_limit is some(limit) and earned.get(index + limit) is some(newer) {
+    is_dated(result) and @years.year_of(result) <= @years.year_of(newer.day)
+  }
+
   var expiry = no_expiry
   if @carryover_month is some(month) {
     expiry = @years.month_at(earned[index].year + 1, @years.place(month)).last
@@ -151,10 +159,13 @@ pub fn Allowance.grants(self, extras: [Extra], last_year: Int) -> Grants {
     }
   }
 
+  claim @has_her_deadlines(result, extras)
+
   var grants = Grants()
   earned = @earned(last_year)
   spec lapsed = if @starts_after_deadline() { @from_last_year } else { 0 }
   for index, half in earned {
+    invariant @has_her_deadlines(grants, extras)
     invariant every day: Day {
       (grants.get(day)?.size else 0)
         == earned[..index].count(other => other.day == day)
@@ -166,6 +177,7 @@ pub fn Allowance.grants(self, extras: [Extra], last_year: Int) -> Grants {
 
   spec regular = grants
   for at, extra in extras {
+    invariant @has_her_deadlines(grants, extras)
     invariant every day: Day {
       (grants.get(day)?.size else 0)
         == (regular.get(day)?.size else 0) + @extra_on(extras[..at], day)
@@ -228,6 +240,14 @@ spec fn Allowance.earned_by(self, months: Int) -> Halves {
   (months - @months_before(@start)) * @earning.rate.units * @earning.period.times_a_year / 600
 }
 
+// Whether `day` is the last of her deadline's month, or of a leave year that has a limit.
+pub spec fn Allowance.may_lose_on(self, day: Day) -> Bool {
+  is_dated(day)
+    and date_of(day).day == time.days_in_month(date_of(day).year, date_of(day).month)
+    and (@carryover_month == date_of(day).month
+      or (@carryover_limit is not none and date_of(day).month % 12 + 1 == @years.first_month))
+}
+
 spec fn Allowance.starts_after_deadline(self) -> Bool {
   @carryover_month is some(month) and @years.place(month) < @years.place_of(@start)
 }
@@ -257,5 +277,16 @@ spec fn Allowance.is_oldest_first(self, earned: [Earned]) -> Bool {
         is_dated(earned[older].day)
           and @years.year_of(earned[older].day) <= @years.year_of(half.day)
       }
+  }
+}
+
+spec fn Allowance.has_her_deadlines(self, grants: Grants, extras: [Extra]) -> Bool {
+  every arrival, expiries in grants {
+    every expiry in expiries {
+      arrival <= expiry
+        and (expiry == no_expiry
+          or @may_lose_on(expiry)
+          or extras.any(extra => extra.use_by == expiry))
+    }
   }
 }

@@ -45,7 +45,7 @@ pub proof fn spending_lowers(
   }
 }
 
-spec fn is_deadline(grants: Grants, day: Day) -> Bool {
+pub spec fn is_deadline(grants: Grants, day: Day) -> Bool {
   any arrival, expiries in grants {
     any expiry in expiries { day == max(arrival, expiry) }
   }

@@ -27,6 +27,7 @@ pub type Outlook {
         - entry.spent
         - entry.balance
   }
+  claim every entry in @entries { entry.expired == 0 or ledger.is_deadline(@grants, entry.day) }
 
 pub fn Outlook.new(take calendar: Calendar, take grants: Grants, span: Span) -> Outlook {
   entries = ledger.entries(calendar, grants, span)

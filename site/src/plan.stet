@@ -62,6 +62,13 @@ pub fn Plan.outlook(self, year: Int) -> Outlook {
   // She's credited with just what's due to her, on every day.
   claim every entry in result.entries { entry.earned == @allowance.due_on(@extras, entry.day) }
 
+  // She loses days only at a deadline, or to the limit on the last night of a leave year.
+  claim every entry in result.entries {
+    entry.expired == 0
+      or @allowance.may_lose_on(entry.day)
+      or @extras.any(extra => extra.use_by == entry.day)
+  }
+
   // She never pays for time that's outside her week, or that a holiday frees.
   claim every entry in result.entries {
     entry.spent <= Int(@works(entry.day, :morning)) + Int(@works(entry.day, :afternoon))
