@@ -4,7 +4,7 @@ import time
 import ./calendar { Halves }
 import ./dates { Day, PlanDay, date_of, dates_are_in_order, is_dated }
 import ./leave_years { LeaveYears, Place }
-import ./ledger { Grants }
+import ./ledger { Grants, granted, granted_adds_up }
 
 // An amount that she enters, in half days. It can be as much as a whole year.
 pub type Amount = Int where 0 <= it <= 2 * 366
@@ -161,6 +161,13 @@ pub fn Allowance.grants(self, extras: [Extra], last_year: Int) -> Grants {
 
   claim @has_her_deadlines(result, extras)
 
+  // Apart from extra days, no more than the limit outlasts a year.
+  claim every night: time.DayNumber {
+    if @carryover_limit is some(limit) and @years.is_last_day(night) {
+      granted(result, @start, night, night) <= limit + extras_after(extras, night)
+    }
+  }
+
   var grants = Grants()
   earned = @earned(last_year)
   spec lapsed = if @starts_after_deadline() { @from_last_year } else { 0 }
@@ -170,6 +177,17 @@ pub fn Allowance.grants(self, extras: [Extra], last_year: Int) -> Grants {
       (grants.get(day)?.size else 0)
         == earned[..index].count(other => other.day == day)
           - if day == @start { min(index, lapsed) } else { 0 }
+    }
+
+    // Once one outlasts a year, fewer than a limit's worth come after it in that year.
+    invariant every night: time.DayNumber {
+      if @carryover_limit is some(limit) and @years.is_last_day(night) {
+        kept = granted(grants, @start, night, night)
+        kept <= min(index, limit)
+          and (kept == 0 or every later in index - kept + limit..earned.size {
+            @years.year_of(earned[later].day) > @years.year_of(night)
+          })
+      }
     }
 
     grant(edit grants, half.day, 1, @expiry(earned, index))
@@ -183,6 +201,11 @@ pub fn Allowance.grants(self, extras: [Extra], last_year: Int) -> Grants {
         == (regular.get(day)?.size else 0) + @extra_on(extras[..at], day)
     }
 
+    invariant every night: time.DayNumber {
+      granted(grants, @start, night, night)
+        <= granted(regular, @start, night, night) + extras_after(extras[..at], night)
+    }
+
     grant(edit grants, max(extra.from, @start), extra.amount, extra.use_by)
   }
 
@@ -191,6 +214,16 @@ pub fn Allowance.grants(self, extras: [Extra], last_year: Int) -> Grants {
 
 // Leave that expired before the start was never part of the balance.
 fn grant(edit grants: Grants, day: Day, halves: Size, expiry: Day) {
+  claim every start: PlanDay {
+    every night: time.DayNumber {
+      granted(grants, start, night, night)
+        == granted(old grants, start, night, night)
+          + if start <= day <= night < expiry { halves } else { 0 }
+    }
+  } by {
+    granted_adds_up(old grants, grants, day, start, night, night)
+  }
+
   if day <= expiry { grants.get_or_insert(day, []).grow_by(halves, expiry) }
 }
 
@@ -207,6 +240,11 @@ pub spec fn Allowance.due_on(self, extras: [Extra], day: time.DayNumber) -> Halv
 
 spec fn Allowance.extra_on(self, extras: [Extra], day: Day) -> Halves {
   extras.sum(extra => if day == max(extra.from, @start) <= extra.use_by { extra.amount } else { 0 })
+}
+
+// The extra days that are hers by `night`, and can still be used after it.
+pub spec fn extras_after(extras: [Extra], night: Day) -> Halves {
+  extras.sum(extra => if extra.from <= night < extra.use_by { extra.amount } else { 0 })
 }
 
 // How many months, counting from the year 0, have been credited before `day`.
@@ -245,7 +283,7 @@ pub spec fn Allowance.may_lose_on(self, day: Day) -> Bool {
   is_dated(day)
     and date_of(day).day == time.days_in_month(date_of(day).year, date_of(day).month)
     and (@carryover_month == date_of(day).month
-      or (@carryover_limit is not none and date_of(day).month % 12 + 1 == @years.first_month))
+      or (@carryover_limit is not none and @years.is_last_day(day)))
 }
 
 spec fn Allowance.starts_after_deadline(self) -> Bool {

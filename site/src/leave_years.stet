@@ -39,8 +39,11 @@ pub fn LeaveYears.span(self, year: Int) -> Span {
 
 // Whether `day` is the last of the leave year `year`.
 pub spec fn LeaveYears.ends_on(self, day: Day, year: Int) -> Bool {
+  @is_last_day(day) and @year_of(day) == year
+}
+
+pub spec fn LeaveYears.is_last_day(self, day: Day) -> Bool {
   is_dated(day)
-    and @year_of(day) == year
     and date_of(day).month % 12 + 1 == @first_month
     and date_of(day).day == time.days_in_month(date_of(day).year, date_of(day).month)
 }

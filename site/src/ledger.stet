@@ -45,6 +45,49 @@ pub proof fn spending_lowers(
   }
 }
 
+// How many of the half days that arrive from `start` through `day` last past `date`.
+pub spec fn granted(grants: Grants, start: Day, day: Day, date: Day) -> Halves {
+  require Int.min_value() <= start and day <= Int.max_value()
+  decreases day - start + 1
+  claim result >= 0
+
+  if day < start { return 0 }
+  granted(grants, start, day - 1, date) + lasting(grants.get(day) else [], date)
+}
+
+pub proof fn left_was_granted(calendar: Calendar, grants: Grants, start: Day, day: Day, date: Day) {
+  require Int.min_value() <= start and day <= Int.max_value()
+  decreases day - start + 1
+  claim left(calendar, grants, start, day, date) <= granted(grants, start, day, date)
+
+  if day >= start { left_was_granted(calendar, grants, start, day - 1, date) }
+}
+
+// Changing what arrives on one day changes the count by just that much.
+pub proof fn granted_adds_up(
+  before: Grants,
+  after: Grants,
+  arrival: Day,
+  start: Day,
+  day: Day,
+  date: Day,
+) {
+  require Int.min_value() <= start and day <= Int.max_value()
+  require Int.min_value() <= arrival <= Int.max_value()
+  require every other: Day { other == arrival or after.get(other) == before.get(other) }
+  decreases day - start + 1
+  claim granted(after, start, day, date) - granted(before, start, day, date)
+    == if start <= arrival <= day {
+      lasting(after.get(arrival) else [], date) - lasting(before.get(arrival) else [], date)
+    } else {
+      0
+    }
+
+  if day >= start {
+    granted_adds_up(before, after, arrival, start, day - 1, date)
+  }
+}
+
 pub spec fn is_deadline(grants: Grants, day: Day) -> Bool {
   any arrival, expiries in grants {
     any expiry in expiries { day == max(arrival, expiry) }

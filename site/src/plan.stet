@@ -1,10 +1,11 @@
 // All that she has entered. It's the one value that's saved, and that Undo goes back through.
 import json { Json }
 import time
-import ./allowance { Allowance, Earning, Extra }
+import ./allowance { Allowance, Earning, Extra, extras_after }
 import ./calendar { Agenda, Booking, Brush, Calendar, Kind, Use, Week, five_day_week }
 import ./dates { Day, PlanDay, Span, dates_are_in_order, is_dated, weekday_of, year_of }
 import ./holidays { Half, Holidays, covers, is_free }
+import ./ledger
 import ./outlook { Outlook }
 
 pub data Plan {
@@ -67,6 +68,15 @@ pub fn Plan.outlook(self, year: Int) -> Outlook {
     entry.expired == 0
       or @allowance.may_lose_on(entry.day)
       or @extras.any(extra => extra.use_by == entry.day)
+  }
+
+  // Apart from extra days, she never carries more than her limit into a new leave year.
+  claim every entry in result.entries {
+    if @allowance.carryover_limit is some(limit) and @allowance.years.is_last_day(entry.day) {
+      entry.balance <= limit + extras_after(@extras, entry.day)
+    }
+  } by {
+    ledger.left_was_granted(result.calendar, result.grants, result.span.first, entry.day, entry.day)
   }
 
   // She never pays for time that's outside her week, or that a holiday frees.
