@@ -1,6 +1,7 @@
 // Finds the few days off that join weekends and holidays into a long break.
 import ./calendar { Halves }
 import ./dates { Day, PlanDay, Span, dates_are_in_order, last_plan_day }
+import ./leave_years { ends_the_year }
 import ./outlook { Outlook, balances_fall }
 import ./plan { Plan }
 
@@ -191,10 +192,11 @@ pub fn rescue(edit plan: Plan, search: Search) -> List<Bridge> {
 
     // The booked plan has the same days, grants and costs as the preview that was checked.
     prove outlook.span == preview.span by {
-      dates_are_in_order(outlook.span.last, preview.span.last)
-      dates_are_in_order(preview.span.last, outlook.span.last)
-      dates_are_in_order(search.within.last, outlook.span.last)
-      dates_are_in_order(search.within.last, preview.span.last)
+      ends_the_year(plan.allowance.years, outlook.span.last, preview.span.last)
+      ends_the_year(plan.allowance.years, preview.span.last, outlook.span.last)
+      prove search.within.last < preview.span.last by {
+        dates_are_in_order(search.within.last, preview.span.last)
+      }
     }
 
     prove every day: PlanDay {

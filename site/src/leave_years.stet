@@ -48,6 +48,13 @@ pub spec fn LeaveYears.is_last_day(self, day: Day) -> Bool {
     and date_of(day).day == time.days_in_month(date_of(day).year, date_of(day).month)
 }
 
+pub proof fn ends_the_year(years: LeaveYears, last: Day, day: Day) {
+  require is_dated(last) and is_dated(day)
+  claim if years.is_last_day(last) { (day > last) == (years.year_of(day) > years.year_of(last)) }
+
+  dates_are_in_order(last, day)
+}
+
 expect LeaveYears {}.span(2027) == dates.year_span(2027)
 
 expect LeaveYears { first_month: 3 }.span(2027)
