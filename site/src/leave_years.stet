@@ -51,8 +51,6 @@ pub spec fn LeaveYears.is_last_day(self, day: Day) -> Bool {
 pub proof fn ends_the_year(years: LeaveYears, last: Day, day: Day) {
   require is_dated(last) and is_dated(day)
   claim if years.is_last_day(last) { (day > last) == (years.year_of(day) > years.year_of(last)) }
-
-  dates_are_in_order(last, day)
 }
 
 expect LeaveYears {}.span(2027) == dates.year_span(2027)
