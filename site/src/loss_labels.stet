@@ -6,6 +6,7 @@ import ./words
 
 const chart_height = 132.0
 const label_height = 14.0
+const row_height = label_height + 1.0
 const marker_width = 6.0
 
 // The narrowest that the chart can be on a phone, and under a calendar that has a row for each
@@ -23,12 +24,12 @@ fn Spot.right(self) -> F64 { @left() + @width }
 fn Spot.bottom(self) -> F64 { @top + @height }
 
 // A wider chart moves anchors apart, so side by side, the earlier one has to be on the left.
-fn Spot.is_before(self, other: Spot) -> Bool {
-  @bottom() <= other.top or (@anchor <= other.anchor and @right() <= other.left())
+fn Spot.is_left_of(self, other: Spot) -> Bool {
+  @anchor <= other.anchor and @right() <= other.left()
 }
 
-fn Spot.is_clear_of(self, taken: [Spot]) -> Bool {
-  taken.all(other => @is_before(other) or other.is_before(self))
+fn Spot.is_clear_of(self, other: Spot) -> Bool {
+  @bottom() <= other.top or other.bottom() <= @top or @is_left_of(other) or other.is_left_of(self)
 }
 
 fn marker_for(loss: Entry, scale: Scale, chart_width: F64) -> Spot {
@@ -52,28 +53,35 @@ pub fn place(losses: [Entry], scale: Scale, chart_width: F64) -> List<Spot> {
   taken[losses.size..]
 }
 
-// Tries above the marker and then beside it, a row further off each time.
+// The first free spot, going straight up from this one.
+fn Spot.lifted(take self, taken: [Spot]) -> Spot {
+  var in_line = taken.filter(other => not @is_left_of(other) and not other.is_left_of(self))
+  in_line.sort_with((a, b) => a.top > b.top)
+  for other in in_line {
+    if not @is_clear_of(other) { @top = other.top - row_height }
+  }
+
+  self
+}
+
+// A label goes above its marker, unless there's a nearer spot beside it.
 fn nearest_free(marker: Spot, width: F64, taken: [Spot], chart_width: F64) -> Spot {
   var beside = Spot { ..marker, width, height: label_height }
-  var above = Spot {
-    ..beside,
-    shift: marker.anchor.clamp(width / 2.0, chart_width + marker_width - width / 2.0)
-      - marker.anchor,
-  }
+  middle = marker.anchor.clamp(width / 2.0, chart_width + marker_width - width / 2.0)
+  best = Spot { ..beside, shift: middle - marker.anchor, top: marker.top - row_height }
+  above = best.lifted(taken)
 
-  loop {
-    above.top -= label_height + 1.0
-    if above.is_clear_of(taken) { return above }
-
+  while beside.top - marker.top < best.top - above.top and beside.bottom() <= chart_height {
     for side in [1.0, -1.0] {
       beside.shift = side * ((marker_width + width) / 2.0 + 1.0)
-      is_inside =
-        beside.left() >= 0.0 and beside.right() <= chart_width and beside.bottom() <= chart_height
-      if is_inside and beside.is_clear_of(taken) { return beside }
+      is_inside = beside.left() >= 0.0 and beside.right() <= chart_width
+      if is_inside and taken.all(other => beside.is_clear_of(other)) { return beside }
     }
 
-    beside.top += label_height + 1.0
+    beside.top += row_height
   }
+
+  above
 }
 
 // The room that the labels need above the chart, which is never less than one row.
