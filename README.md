@@ -17,6 +17,8 @@ It's written in Stet, whose pages are experimental and have been tried mostly in
 
 ## The rules that it keeps
 
+The proofs cover all twelve starting months, and the tests' random plans draw from them.
+
 **Holidays and nonworking days never use up leave.**
 - Proved: in every year that's counted, a half day is charged just if it's in your week, no holiday of yours frees it, and it's painted as vacation. That includes finding the weekday, repeating your own holidays, and leaving out the public ones that you work (plan.stet, calendar.stet, holidays.stet).
 - Only tested: which dates a country's holidays fall on, and whether you get a holiday's own date or its observed day.
@@ -26,13 +28,21 @@ It's written in Stet, whose pages are experimental and have been tried mostly in
 - Proved: turning days into half days never rounds, and an allowance that the form accepts has just the amounts that were read from its fields (terms.stet). The list of overdrafts covers every day in debt (ledger.stet).
 - Only tested: reading what you type into those fields, which entries the forms refuse, saving the others in the plan, and the totals for a month or a year.
 
+**Apart from extra days, you never carry more than your limit into a new leave year, and the limit takes days on no other night.**
+- Proved: on a leave year's last night, the balance is at most your limit, plus the full amounts of the extras that have begun and can still be used. Days are lost only on such a night if you have a limit, at the end of your **Use them by** month, or on an extra's deadline (allowance.stet, plan.stet).
+- Only tested: that the limit takes no more than what's over it, and that the part of an extra that you've spent makes no room for other days.
+
+**Every date is in just one leave year, and each year opens with what the one before carried over.**
+- Proved: each date is in just one leave year (leave_years.stet), and the daily balance above runs on from one into the next.
+- Only tested: the opening and closing figures that are worked out from it, and which year the page shows.
+
 **Moving Count from later never gives you more of an extra than you said was left.**
 - Proved: the move is refused, and changes nothing, just if an extra that began earlier and can still be used lacks an answer in whole or half days, from 0 to its amount. Otherwise each of those has just its answer from the new date, or is removed at 0, and no other extra changes (recount.stet).
 - Only tested: which questions the form shows, and that it passes on what you typed.
 
 **The days that expire soonest are spent first.**
 - Proved: given each half day's deadline, every balance is the one that comes from spending the soonest first, and losing what's left of each on the night of its deadline. Nothing is lost on any other night (wallet.stet, ledger.stet).
-- Only tested: the deadlines themselves, whether they come from the carryover rules or from an extra day. Whole plans are compared, day by day for up to eight years, with a separate model that keeps the books as a payroll office would (payroll.tests).
+- Only tested: just which deadline each half day gets, whether it comes from the carryover rules or from an extra day. Whole plans are compared, day by day for up to eight years, with a separate model that keeps the books as a payroll office would (payroll.tests).
 
 **A bridge that's suggested or taken never puts you in debt, or deeper in debt, on any date.**
 - Checked on every call: a bridge is painted on a copy and the balances are worked out again, both when it's suggested and when it's taken. It passes just if it takes no balance below zero, and lowers none that's below zero already.
@@ -54,6 +64,7 @@ The proofs cover calls that return, so it's only tested that nothing panics or r
 - "All at once" credits the year's days on its first day. The carryover limit applies on its last night, and **Use them by** is the end of that month in the leave year that the days are carried into. Extra days have their own deadlines, and don't count toward the limit.
 - The form's "last year" and "this year" are leave years, as of **Count from**. It refuses to start you with last year's days that the limit or the deadline would have taken.
 - While the plan is the example, choosing a month sets **Count from** to the first day of today's leave year, unless you've edited that field. Otherwise the choice changes nothing else that you've entered or painted.
+- If that first day would be before 2000, **Count from** is January 1, 2000. In the same way, the deadline first offered for an extra is the last day of the year on show, or December 31, 2099.
 - The page opens on the leave year that holds today, or **Count from** if that's later. It goes back there whenever the starting month changes, even by Undo, a backup or another tab.
 - The figures, warnings, chart, statement, requests and list of public holidays are for the year on show, and so is erasing a year's leave. An overdraft's dates have their years just if either is outside it.
 - A bridge's leave begins in the year on show, and may run past its end, unless it's taken to spend expiring days. Each day is charged to the year that it's in, and a request that spans two is listed whole in both.
