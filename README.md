@@ -12,7 +12,7 @@ It's written in Stet, whose pages are experimental and have been tried mostly in
 
 1. Press **Make it mine**, and enter your country, working week, leave year, earning rate and carryover limit. The example's days from last year aren't kept. Change the country or add your own days under **Holidays**, and list any time in lieu under **Extra days**.
 2. Choose a kind of leave, and whole or half days, and drag across the calendar. Drag over the same days again to erase them. With a keyboard, use the arrows, Shift and Enter.
-3. The arches are **bridges**: "9 for 4" means nine days off in a row for four of vacation, besides any that you've painted there already. Point at one to preview it, and press it to take it. One button spends the days that would expire on bridges.
+3. The arches are **bridges**: "9 for 4" means nine days off in a row for four of vacation, besides any that you've painted there already. Point at one to preview it, and press it to take it. **Take all** takes the whole list, and another button spends the days that would expire on bridges.
 4. **Requests** has the letter to copy or email, and a calendar file. **Statement** has each month's figures. The ⋯ menu has backups and printing. On a phone, the chart and these lists come after the calendar, and a link under the year's figures goes to them.
 
 ## The rules that it keeps
@@ -62,12 +62,20 @@ The proofs cover calls that return, so it's only tested that nothing panics or r
 
 - It runs for twelve months from the first of the month that you choose. The example has January, and so does a plan or a backup from before there was a choice.
 - "All at once" credits the year's days on its first day. The carryover limit applies on its last night, and **Use them by** is the end of that month in the leave year that the days are carried into. Extra days have their own deadlines, and don't count toward the limit.
+- With "All at once" and a **Count from** in the middle of the leave year, nothing is credited until the next one begins. Enter what you have under **Days left from this year**.
 - The form's "last year" and "this year" are leave years, as of **Count from**. It refuses to start you with last year's days that the limit or the deadline would have taken.
 - While the plan is the example, choosing a month sets **Count from** to the first day of today's leave year, unless you've edited that field. Otherwise the choice changes nothing else that you've entered or painted.
 - If that first day would be before 2000, **Count from** is January 1, 2000. In the same way, the deadline first offered for an extra is the last day of the year on show, or December 31, 2099.
 - The page opens on the leave year that holds today, or **Count from** if that's later. It goes back there whenever the starting month changes, even by Undo, a backup or another tab.
 - The figures, warnings, chart, statement, requests and list of public holidays are for the year on show, and so is erasing a year's leave. An overdraft's dates have their years just if either is outside it.
 - A bridge's leave begins in the year on show, and may run past its end, unless it's taken to spend expiring days. Each day is charged to the year that it's in, and a request that spans two is listed whole in both.
+
+## Take all
+
+- The button is there whenever two or more bridges are on offer. It goes down the list that was on show when you pressed it, from the top, and leaves you any bridge that comes on offer afterward. A double click is one press, and one Undo takes it all back.
+- Each bridge is affordable by itself, but they may not be together. One that would put you in debt, or deeper in debt, after those above it is passed over, and the ones below it are still tried.
+- The message counts just the bridges that were taken, and the vacation that they added, in whichever leave year. If another tab has just painted all of a bridge, that one isn't counted. If none can be taken, it says that your plan has changed.
+- After a press from the keyboard, the focus is on the list, and Tab goes to its first bridge.
 
 ## Where the brief was silent
 
