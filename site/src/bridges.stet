@@ -144,13 +144,38 @@ pub fn book(edit plan: Plan, leave: Span) -> Bool {
   // It takes off just the bridge's working time.
   claim if result { plan.is_filled(old plan, leave) }
 
+  book_as_of(edit plan, leave, plan.year_of(leave.last))
+}
+
+// Judges by the outlook for `year`, which has to reach the end of `leave`.
+fn book_as_of(edit plan: Plan, leave: Span, year: Int) -> Bool {
   if leave.first < plan.allowance.start or leave.last > last_plan_day { return false }
   var booked = plan
   booked.fill(leave)
-  year = plan.year_of(leave.last)
   if booked.outlook(year).adds_debt_to(plan.outlook(year)) { return false }
   plan = booked
   true
+}
+
+// The leave of each bridge that was booked, and the vacation that they added between them.
+pub data Taken { leaves: List<Span> = [], cost: Halves = 0 }
+
+// Goes down a list of suggestions. She could afford each by itself, so this passes over any that
+// she can't after those above it.
+pub fn book_all(edit plan: Plan, listed: [Bridge]) -> Taken {
+  var taken = Taken {}
+  last = listed.map(bridge => bridge.leave.last).max() else return taken
+  year = plan.year_of(last)
+  for bridge in listed {
+    // Another tab may have painted some of it since it was priced, or all of it.
+    cost = plan.work_in(bridge.leave)
+    if cost > 0 and book_as_of(edit plan, bridge.leave, year) {
+      taken.leaves.push(bridge.leave)
+      taken.cost += cost
+    }
+  }
+
+  taken
 }
 
 // Whether she has as much on the night of `end` as she had `before`, and no new or deeper debt.

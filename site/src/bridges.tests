@@ -1,5 +1,5 @@
 import ./allowance { Allowance, Earning, Extra, Rate, Timing }
-import ./calendar { Brush, Calendar, Part }
+import ./calendar { Booking, Brush, Calendar, Part }
 import ./dates { date_of, year_span }
 import ./payroll
 import ./regions { Region }
@@ -266,4 +266,65 @@ test "leave is booked just if a payroll office would allow it" (
 
   is_allowed = payroll_allows(plan, plan.outlook(plan.year_of(leave.last)), leave)
   expect book(edit plan, leave) == is_allowed
+}
+
+test "a list is booked from the top, past any bridge that she can no longer afford" {
+  var plan = berlin()
+  plan.allowance = Allowance {
+    start: day("2027-01-01"),
+    from_this_year: 10,
+    earning: Earning { rate: 0 },
+  }
+
+  listed = suggest(plan.outlook(2027), up_to(4)).reversed()
+  (easter, whitsun, ascension) = (
+    days("2027-03-22", "2027-03-25"),
+    days("2027-05-18", "2027-05-21"),
+    days("2027-05-07", "2027-05-07"),
+  )
+
+  expect listed.map(bridge => bridge.leave) == [whitsun, easter, ascension]
+  expect book_all(edit plan, listed) == Taken { leaves: [whitsun, ascension], cost: 10 }
+  expect book_all(edit plan, listed) == Taken {} and book_all(edit plan, []) == Taken {}
+}
+
+// Paints a half day at a time, straight into the plan, whatever a payroll office would allow.
+fn take_by_hand(edit plan: Plan, listed: [Bridge], year: Int) -> List<Span> {
+  var taken = List<Span>()
+  for bridge in listed {
+    outlook = plan.outlook(year)
+    working = bridge.leave.days().filter(on => not outlook.calendar.agenda(on).is_off())
+    if working.is_empty() or not payroll_allows(plan, outlook, bridge.leave) { continue }
+    taken.push(bridge.leave)
+    for on in working {
+      edit booking = plan.bookings.get_or_insert(on, Booking {})
+      if outlook.calendar.agenda(on).morning == :work { booking.morning = :vacation }
+      if outlook.calendar.agenda(on).afternoon == :work { booking.afternoon = :vacation }
+    }
+  }
+
+  taken
+}
+
+test "booking a list takes what a payroll office would allow, and says what that cost" (
+  seed: u64,
+  days_spent: Few,
+  order: Order,
+  meanwhile: Brush?,
+) {
+  set_time_limit(120s)
+  var plan = random_plan(seed)
+  year = plan.first_year() + Int(seed % 3)
+  search = Search { within: plan.allowance.years.span(year), max_cost: 2 * days_spent, order }
+  listed = suggest(plan.outlook(year), search)
+  if meanwhile is some(brush) and listed.first() is some(best) { plan.paint(best.leave, brush) }
+
+  var by_hand = copy plan
+  before = plan.outlook(year + 3).entries
+  taken = book_all(edit plan, listed)
+  expect taken.leaves == take_by_hand(edit by_hand, listed, year) and plan == by_hand
+
+  after = plan.outlook(year + 3).entries
+  expect taken.cost == after.sum(entry => entry.spent) - before.sum(entry => entry.spent)
+  for i, entry in after { expect entry.balance >= min(before[i].balance, 0) }
 }

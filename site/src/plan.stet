@@ -2,7 +2,7 @@
 import json { Json }
 import time
 import ./allowance { Allowance, Earning, Extra, extras_after }
-import ./calendar { Agenda, Booking, Brush, Calendar, Kind, Use, Week, five_day_week }
+import ./calendar { Agenda, Booking, Brush, Calendar, Halves, Kind, Use, Week, five_day_week }
 import ./dates { Day, PlanDay, Span, dates_are_in_order, is_dated, weekday_of, year_of }
 import ./holidays { Half, Holidays, covers, is_free }
 import ./ledger
@@ -88,6 +88,11 @@ pub fn Plan.outlook(self, year: Int) -> Outlook {
   for day, _ in @bookings { span.last = max(span.last, day) }
 
   Outlook(@calendar(span), @allowance.grants(@extras, @year_of(span.last)), span)
+}
+
+// The working time in `span` that has no leave on it.
+pub fn Plan.work_in(self, span: Span) -> Halves {
+  @calendar(span).total(span, agenda => agenda.count(:work))
 }
 
 pub fn Plan.paint(edit self, span: Span, brush: Brush) {
