@@ -36,10 +36,20 @@ pub view BridgeList() {
       <Icon name={icons.wand_sparkles}/>"Spend my expiring days on bridges"
     </button>
   }
-  <ul class="bridges" tabindex="-1">
+  if suggestions.may_accept_all { <button on.click={take_all(event)}>"Take all"</button> }
+  <ul id="bridges" class="bridges" tabindex="-1">
     for bridge in suggestions.offered key bridge.leave.first { <Card bridge={bridge}/> }
   </ul>
   if suggestions.offered.is_empty() { <p class="empty">{why_none()}</p> }
+}
+
+fn take_all(event: PointerEvent) {
+  // The second click of a double click would take the bridges that the first brought on offer.
+  if event.click_count > 1 { return }
+
+  // The button may be about to go. The focus isn't put on a card, which would preview its bridge.
+  if event.click_count == 0 { Window.focus("bridges") }
+  suggestions.accept_all()
 }
 
 fn why_none() -> Text {

@@ -2,10 +2,12 @@ import json
 import test_tabs { BrowserTab, css }
 import ./allowance { Allowance, Amount, Earning }
 import ./calendar { Brush, Part }
+import ./dates { Span }
 import ./holidays { Holidays, OwnHoliday }
 import ./plan { Plan }
-import ./samples { berlin, day, days, london, starting_in }
-import ./screens { cell, figures, marked, month_ends, open_with, vacation }
+import ./regions { Region }
+import ./samples { berlin, day, days, london, plain, starting_in }
+import ./screens { cell, figures, marked, month_ends, open_with, saved_plan, vacation }
 
 with test_tabs
 
@@ -233,4 +235,189 @@ test "a bridge isn't offered if it would overdraw the next leave year" {
   } else {
     expect tab.is_visible("No bridge of this size fits your balance.")
   }
+}
+
+// Thirty days at the start of each leave year, with no limit.
+fn thirty_a_year(region: Region) -> Plan {
+  var plan = plain()
+  plan.allowance.earning = Earning { rate: 30, period: :year, timing: :year_start }
+  plan.holidays.region = region
+  plan
+}
+
+// The toasts, without their dismiss buttons.
+fn messages(tab: BrowserTab) -> List<Text> {
+  tab.texts(css("[data-kind]")).map(toast => toast.replace(" ×", ""))
+}
+
+// Each run of days that has any leave saved on it.
+fn painted(tab: BrowserTab) -> Text {
+  var runs = List<Span>()
+  for on in saved_plan(tab).bookings.keys().sorted() {
+    if edit runs.last() is some(run) and run.last == on - 1 {
+      run.last = on
+    } else {
+      runs.push(Span.between(on, on))
+    }
+  }
+
+  runs.map(run => words.range(run)).join(", ")
+}
+
+test "Take all takes the bridges on show, in one step that Undo and Redo go over" {
+  tab = open_with(london())
+  expect offers(tab).size == 1 and not tab.is_visible("Take all")
+  tab.click("Next year")
+  listed = tab.texts(css(".bridge"))
+  expect listed.size == 4
+  tab.click("Take all")
+  expect messages(tab) == ["Took 4 bridges for 15 days."] and figures(tab) == "30 15 10 5"
+  expect painted(tab) == "May 4 – 7, Jun 1 – 4, Aug 31 – Sep 3, Dec 29 – 31"
+  expect offers(tab) == ["16 days off for 4 more"] and tab.has_text(card(1), "Dec 25 – Jan 9")
+  expect vacation(tab, 12) == "29 30 31" and vacation(tab, 1) == ""
+  expect not tab.is_visible("Take all")
+
+  tab.click("Undo")
+  expect tab.texts(css(".bridge")) == listed and figures(tab) == "30 0 25 5"
+  expect saved_plan(tab) == london() and tab.is_disabled("Undo")
+  tab.click("Redo")
+  expect figures(tab) == "30 15 10 5"
+  tab.reload()
+  tab.click("Next year")
+  expect figures(tab) == "30 15 10 5"
+}
+
+test "Take all keeps the leave that she has painted, and doesn't count it" {
+  var plan = london()
+  plan.paint(days("2027-05-04", "2027-05-04"), Brush { kind: :family, part: :morning })
+  plan.paint(days("2027-12-29", "2027-12-29"), Brush {})
+  tab = open_with(plan)
+  tab.click("Next year")
+  tab.click("Take all")
+  expect messages(tab) == ["Took 4 bridges for 13½ days."] and figures(tab) == "30 14½ 10½ 5"
+  expect marked(tab, 5, ".am-family.pm-vacation") == "4"
+}
+
+test "a double click on Take all leaves the bridges that it brings on offer" {
+  tab = open_with(thirty_a_year(:germany))
+  tab.double_click("Take all")
+  expect messages(tab) == ["Took 3 bridges for 9 days."] and figures(tab) == "30 9 0 21"
+  expect painted(tab) == "Mar 22 – 25, May 7, May 18 – 21"
+  expect offers(tab).size == 2 and tab.is_visible("Take all")
+  expect tab.has_text(card(1), "May 1 – 9") and tab.has_text(card(2), "Mar 20 – Apr 4")
+}
+
+test "Take all goes by the order on show" {
+  tab = open_with(thirty_a_year(:germany))
+  tab.click("Longest")
+  tab.click("Take all")
+  expect messages(tab) == ["Took 3 bridges for 12 days."]
+  expect painted(tab) == "Mar 22 – 25, May 3 – 5, May 7, May 18 – 21"
+}
+
+test "Take all goes by the size on show, and the list that it empties says why" {
+  tab = open_with(thirty_a_year(:united_states))
+  tab.type("Most days to spend on a bridge", "1")
+  tab.click("Take all")
+  expect messages(tab) == ["Took 2 bridges for 2 days."] and painted(tab) == "Nov 12, Nov 26"
+  expect offers(tab) == [] and not tab.is_visible("Take all")
+  expect tab.texts(css(".empty")) == ["The rest of this year has no bridge for as little as 1 day."]
+}
+
+test "Take all counts the days that fall in the next leave year" {
+  var plan = thirty_a_year(:england)
+  (plan.allowance.years.first_month, plan.allowance.start) = (6, day("2026-06-01"))
+  plan.allowance.carryover_limit = 10
+  tab = open_with(plan)
+  tab.type("Most days to spend on a bridge", "9")
+  tab.click("Longest")
+  tab.click("Take all")
+  expect messages(tab) == ["Took 3 bridges for 27 days."] and figures(tab) == "30 23 2 5"
+  tab.click("Requests")
+  expect tab.texts(css(".requests label"))
+    == ["Mar 15 – 25", "Apr 26 – May 7", "May 24 – Jun 4"].map(
+      dates => "{dates} 9 days of vacation"
+    )
+  tab.click("Next year")
+  expect figures(tab) == "35 4 26 5"
+}
+
+test "Take all stops short of an overdraft, and reports only what it took" {
+  (left, message, leave, totals) = each(
+    (8, "Took 1 bridge for 1 day.", "May 7", "4 1 0 3"),
+    (17, "Took 2 bridges for 5 days.", "Mar 22 – 25, May 7", "8½ 5 0 3½"),
+    (18, "Took 3 bridges for 9 days.", "Mar 22 – 25, May 7, May 18 – 21", "9 9 0 0"),
+  )
+
+  var plan = thirty_a_year(:germany)
+  (plan.allowance.earning, plan.allowance.from_this_year) = (Earning { rate: 0 }, left)
+  tab = open_with(plan)
+  expect offers(tab).size == 3
+  tab.click("Take all")
+  expect messages(tab) == [message] and painted(tab) == leave and figures(tab) == totals
+}
+
+test "Take all keeps what another tab has just painted, and doesn't count it" {
+  var plan = thirty_a_year(:germany)
+  tab = open_with(plan)
+  plan.paint(days("2027-05-07", "2027-05-07"), Brush {})
+  plan.paint(days("2027-03-22", "2027-03-22"), Brush { kind: :sick })
+  tab.store(:local, "year-of-days-off", json.encode(plan), is_heard: false)
+  tab.click("Take all")
+  expect messages(tab) == ["Took 2 bridges for 7 days."] and figures(tab) == "30 8 0 22"
+  expect painted(tab) == "Mar 22 – 25, May 7, May 18 – 21" and vacation(tab, 3) == "23 24 25"
+  tab.click("Undo")
+  expect saved_plan(tab) == plan
+}
+
+test "Take all says so if another tab has just left it nothing to take" {
+  var plan = berlin()
+  tab = open_with(plan)
+  match each("spent", "moved") {
+    "spent" => plan.paint(days("2027-07-01", "2027-08-31"), Brush {})
+    else => plan.allowance.start = day("2030-06-01")
+  }
+
+  tab.store(:local, "year-of-days-off", json.encode(plan), is_heard: false)
+  tab.click("Take all")
+  expect messages(tab) == ["Your plan has changed, so no bridge was taken."]
+  expect saved_plan(tab) == plan and tab.is_disabled("Undo")
+}
+
+test "after Take all from the keyboard, the focus is on the list, and nothing is previewed" {
+  (region, size, planned) =
+    each((Region.germany, "4", "9"), (Region.england, "4", "19"), (Region.united_states, "1", "2"))
+
+  tab = open_with(thirty_a_year(region))
+  tab.type("Most days to spend on a bridge", size)
+  key = each("enter", "space")
+  tab.press_in("Take all", key)
+  expect tab.is_focused(css(".bridges")) and not tab.has_text(css("#readout"), "Preview")
+  tab.press(key)
+  expect tab.texts(css(".figures dd"))[1] == planned
+  if not offers(tab).is_empty() {
+    tab.press("tab")
+    expect tab.is_focused(card(1)) and tab.has_text(css("#readout"), "Preview")
+  }
+}
+
+test "the second click on Take all presses nothing that has moved into its place" {
+  set_time_limit(120s)
+  tab = open_with(london())
+  (width, height) = each((1440, 900), (390, 800))
+  tab.resize(width, height)
+  tab.click("Next year")
+  tab.point_at("Take all", 40.0, each(2.0, 28.0))
+  tab.double_click("Take all")
+  expect messages(tab) == ["Took 4 bridges for 15 days."] and figures(tab) == "30 15 10 5"
+  expect tab.is_visible("Spend up to 4 days")
+}
+
+test "on a phone, Take all lines up under the other button, and above the list" {
+  tab = open_with(berlin())
+  tab.resize(360, 800)
+  rescue = tab.bounding_box("Spend my expiring days on bridges")
+  all = tab.bounding_box("Take all")
+  expect (all.x, all.width, all.height) == (rescue.x, rescue.width, rescue.height)
+  expect rescue.y + rescue.height < all.y and all.y + all.height < tab.bounding_box(card(1)).y
 }

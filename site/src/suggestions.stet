@@ -1,6 +1,6 @@
 // The bridges on offer, and the one that she's thinking about.
 import widgets/toasts
-import ./bridges { Bridge, Order, Search }
+import ./bridges { Bridge, Order, Search, Taken }
 import ./dates { Span }
 import ./ledger
 import ./planner
@@ -38,6 +38,23 @@ pub fn accept(bridge: Bridge) {
       kind: :warning,
     )
   }
+}
+
+pub live may_accept_all = @offered.size >= 2
+
+pub fn accept_all() {
+  listed = @offered
+  var taken = Taken {}
+  planner.update(plan => taken = bridges.book_all(edit plan, listed))
+  @pointed = none
+  if taken.leaves.is_empty() {
+    return toasts.show("Your plan has changed, so no bridge was taken.", kind: :warning)
+  }
+
+  toasts.show(
+    "Took {taken.leaves.size.with_noun("bridge", "bridges")} for {words.amount(taken.cost)}.",
+    kind: :success,
+  )
 }
 
 live at_risk = ledger.within(planner.outlook.entries, @search.within).sum(entry => entry.expired)
