@@ -72,7 +72,7 @@ The proofs cover calls that return, so it's only tested that nothing panics or r
 
 ## Take all
 
-- The button is there whenever two or more bridges are on offer. It goes down the list that was on show when you pressed it, from the top, and leaves you any bridge that comes on offer afterward. A double click is one press, and one Undo takes it all back.
+- The button is there whenever two or more bridges are on offer. It goes down the list that was on show when you pressed it, from the top, and leaves you any bridge that comes on offer afterward. A double click or a double tap is one press, and one Undo takes it all back.
 - Each bridge is affordable by itself, but they may not be together. One that would put you in debt, or deeper in debt, after those above it is passed over, and the ones below it are still tried.
 - The message counts just the bridges that were taken, and the vacation that they added, in whichever leave year. If another tab has just painted all of a bridge, that one isn't counted. If none can be taken, it says that your plan has changed.
 - After a press from the keyboard, the focus is on the list, and Tab goes to its first bridge.

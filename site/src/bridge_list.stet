@@ -36,20 +36,33 @@ pub view BridgeList() {
       <Icon name={icons.wand_sparkles}/>"Spend my expiring days on bridges"
     </button>
   }
-  if suggestions.may_accept_all { <button on.click={take_all(event)}>"Take all"</button> }
+  if suggestions.may_accept_all { <TakeAll/> }
   <ul id="bridges" class="bridges" tabindex="-1">
     for bridge in suggestions.offered key bridge.leave.first { <Card bridge={bridge}/> }
   </ul>
   if suggestions.offered.is_empty() { <p class="empty">{why_none()}</p> }
 }
 
-fn take_all(event: PointerEvent) {
-  // The second click of a double click would take the bridges that the first brought on offer.
-  if event.click_count > 1 { return }
+const double_tap_ms = 500.0
 
-  // The button may be about to go. The focus isn't put on a card, which would preview its bridge.
-  if event.click_count == 0 { Window.focus("bridges") }
-  suggestions.accept_all()
+view TakeAll() {
+  var tapped_at: F64? = none
+
+  fn press(event: PointerEvent) {
+    // The second half of a double click would take the bridges that the first brought on offer. A
+    // browser may not count taps, so those are timed.
+    if event.click_count > 1 { return }
+    if event.touch {
+      if @tapped_at is some(first) and event.time_stamp - first < double_tap_ms { return }
+      @tapped_at = event.time_stamp
+    }
+
+    // This button may be about to go. The focus isn't put on a card, which would preview a bridge.
+    if event.click_count == 0 { Window.focus("bridges") }
+    suggestions.accept_all()
+  }
+
+  <button on.click={press(event)}>"Take all"</button>
 }
 
 fn why_none() -> Text {

@@ -1,5 +1,5 @@
 import json
-import test_tabs { BrowserTab, css }
+import test_tabs { BrowserTab, css, open_blank_tab, wait }
 import ./allowance { Allowance, Amount, Earning }
 import ./calendar { Brush, Part }
 import ./dates { Span }
@@ -305,6 +305,20 @@ test "a double click on Take all leaves the bridges that it brings on offer" {
   expect painted(tab) == "Mar 22 – 25, May 7, May 18 – 21"
   expect offers(tab).size == 2 and tab.is_visible("Take all")
   expect tab.has_text(card(1), "May 1 – 9") and tab.has_text(card(2), "Mar 20 – Apr 4")
+}
+
+test "a double tap on Take all is one press too, and a later tap is another" {
+  set_time_limit(120s)
+  tab = open_blank_tab()
+  tab.add_touch_screen()
+  tab.resize(390, 800)
+  tab.visit("/")
+  tab.store(:local, "year-of-days-off", json.encode(thirty_a_year(:germany)))
+  for _ in 0..2 { tab.tap("Take all") }
+  expect messages(tab) == ["Took 3 bridges for 9 days."] and figures(tab) == "30 9 0 21"
+  wait(1s)
+  tab.tap("Take all")
+  expect tab.is_visible("Took 2 bridges for 7 days.") and figures(tab) == "30 16 0 14"
 }
 
 test "Take all goes by the order on show" {
