@@ -49,6 +49,11 @@ The proofs cover all twelve starting months, and the tests' random plans draw fr
 - Proved: no bridge gets past that check. The copy takes all of the bridge's working time as vacation and keeps your other leave, and its balances reach your last leave, however many years ahead. A bridge that's found and passes the check is left out only if it overlaps one that's offered (bridges.stet, outlook.stet, plan.stet).
 - Only tested, against a search of every break: finding and ranking the bridges, the length and cost on their labels, that one which you can afford is accepted when you take it, and that the years after those worked out bring no new debt.
 
+**Take all only turns working time in the listed bridges into vacation, adds to no debt, and says what it cost.**
+- Checked on every call: each bridge is tried on a copy that has the ones taken before it.
+- Proved: the press as a whole brings no new or deeper debt. Each bridge that it takes is from the list that it was given, and all of its working time becomes vacation. Your other leave on the calendar, and the rest of your plan, stay as they were. The cost that it reports is just the vacation that your calendar gained, over all years (bridges.stet, plan.stet).
+- Only tested: that it goes from the top and takes every bridge that you can still afford, that it counts none with nothing left to take, and that it keeps leave which a holiday or a day off hides. So is the page's part: passing it the list on show, writing the message, the double click and the focus.
+
 **Spending expiring days never lowers what you carry over.**
 - Checked on every call: each bridge is tried on a copy first.
 - Proved: the plan that results has the same balance at the end of the days searched, and no new or deeper debt. The only change is that some working time in those days becomes vacation (bridges.stet).

@@ -3,7 +3,7 @@ import ./calendar { Halves }
 import ./dates { Day, PlanDay, Span, dates_are_in_order, last_plan_day }
 import ./leave_years { ends_the_year }
 import ./outlook { Outlook, balances_fall }
-import ./plan { Plan }
+import ./plan { Plan, filling_adds_vacation }
 
 // Taking off the working time in `leave`, for `cost`, frees all of `whole`. `booked` is the leave
 // that's in that break already, and `holidays` are the days in it that a holiday frees.
@@ -149,6 +149,17 @@ pub fn book(edit plan: Plan, leave: Span) -> Bool {
 
 // Judges by the outlook for `year`, which has to reach the end of `leave`.
 fn book_as_of(edit plan: Plan, leave: Span, year: Int) -> Bool {
+  claim if result {
+    plan.outlook(year) returns _
+      and (old plan).outlook(year) returns _
+      and owes_no_more(plan.outlook(year), (old plan).outlook(year))
+      and plan.allowance.start <= leave.first
+      and leave.last <= last_plan_day
+      and plan.is_filled(old plan, leave)
+  } else {
+    identical(plan, old plan)
+  }
+
   if leave.first < plan.allowance.start or leave.last > last_plan_day { return false }
   var booked = plan
   booked.fill(leave)
@@ -163,19 +174,62 @@ pub data Taken { leaves: List<Span> = [], cost: Halves = 0 }
 // Goes down a list of suggestions. She could afford each by itself, so this passes over any that
 // she can't after those above it.
 pub fn book_all(edit plan: Plan, listed: [Bridge]) -> Taken {
+  // Together they never put her in debt, or deeper in debt, and none of their days escapes that.
+  spec end = listed.map(bridge => bridge.leave.last).max() else 0
+  claim if result.leaves.is_empty() {
+    identical(plan, old plan)
+  } else {
+    owes_no_more(plan.outlook((old plan).year_of(end)), (old plan).outlook((old plan).year_of(end)))
+  }
+
+  claim every leave in result.leaves {
+    plan.allowance.start <= leave.first and leave.last <= last_plan_day
+  }
+
+  // It takes off all the working time in the bridges that it reports, and changes nothing else.
+  claim every leave in result.leaves { listed.any(bridge => bridge.leave == leave) }
+  claim has_taken_off(plan, old plan, result.leaves)
+
+  // The cost that it reports is the vacation that her calendar gained.
+  claim result.cost == plan.vacation() - (old plan).vacation()
+
   var taken = Taken {}
   last = listed.map(bridge => bridge.leave.last).max() else return taken
   year = plan.year_of(last)
   for bridge in listed {
+    invariant if taken.leaves.is_empty() {
+      identical(plan, old plan)
+    } else {
+      plan.outlook(year) returns _
+        and (old plan).outlook(year) returns _
+        and owes_no_more(plan.outlook(year), (old plan).outlook(year))
+    }
+
+    invariant has_taken_off(plan, old plan, taken.leaves)
+    invariant taken.cost == plan.vacation() - (old plan).vacation()
+
     // Another tab may have painted some of it since it was priced, or all of it.
     cost = plan.work_in(bridge.leave)
+    spec before = plan
     if cost > 0 and book_as_of(edit plan, bridge.leave, year) {
+      proof filling_adds_vacation(before, plan, bridge.leave, last_plan_day)
       taken.leaves.push(bridge.leave)
       taken.cost += cost
     }
   }
 
   taken
+}
+
+// Whether `after` is `before` with the working time in `leaves` as vacation, and no other change.
+spec fn has_taken_off(after: Plan, before: Plan, leaves: [Span]) -> Bool {
+  identical(after, Plan { ..before, bookings: after.bookings }) and every day: PlanDay {
+    if leaves.any(leave => leave.has(day)) {
+      after.agenda(day) == before.agenda(day).taken_off()
+    } else {
+      after.bookings.get(day) == before.bookings.get(day)
+    }
+  }
 }
 
 // Whether she has as much on the night of `end` as she had `before`, and no new or deeper debt.

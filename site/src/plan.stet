@@ -3,7 +3,7 @@ import json { Json }
 import time
 import ./allowance { Allowance, Earning, Extra, extras_after }
 import ./calendar { Agenda, Booking, Brush, Calendar, Halves, Kind, Use, Week, five_day_week }
-import ./dates { Day, PlanDay, Span, dates_are_in_order, is_dated, weekday_of, year_of }
+import ./dates { Day, PlanDay, Span, dates_are_in_order, is_dated, plan_days, weekday_of, year_of }
 import ./holidays { Half, Holidays, covers, is_free }
 import ./ledger
 import ./outlook { Outlook }
@@ -92,7 +92,22 @@ pub fn Plan.outlook(self, year: Int) -> Outlook {
 
 // The working time in `span` that has no leave on it.
 pub fn Plan.work_in(self, span: Span) -> Halves {
-  @calendar(span).total(span, agenda => agenda.count(:work))
+  claim if span.first > span.last { result == 0 }
+  claim if plan_days.first <= span.first <= span.last <= plan_days.last {
+    result == @time_for(:work, span.first, span.last)
+  }
+
+  calendar = @calendar(span)
+  var work = 0
+  for day in span.first..=span.last {
+    invariant if plan_days.first <= span.first <= span.last <= plan_days.last {
+      work == @time_for(:work, span.first, day - 1)
+    }
+
+    work += calendar.agenda(day).count(:work)
+  }
+
+  work
 }
 
 pub fn Plan.paint(edit self, span: Span, brush: Brush) {
@@ -168,4 +183,29 @@ pub spec fn Plan.is_filled(self, before: Plan, span: Span) -> Bool {
   @differs_only_in(span, before) and every day: PlanDay {
     if span.has(day) { @agenda(day) == before.agenda(day).taken_off() }
   }
+}
+
+// How many half days from `first` through `last` are given to `use`.
+spec fn Plan.time_for(self, use: Use, first: Day, last: Day) -> Halves {
+  require plan_days.first <= first and last <= plan_days.last
+  decreases last - first + 1
+
+  if last < first { 0 } else { @time_for(use, first, last - 1) + @agenda(last).count(use) }
+}
+
+// All the vacation on her calendar, in every year.
+pub spec fn Plan.vacation(self) -> Halves {
+  @time_for(:leave(:vacation), plan_days.first, plan_days.last)
+}
+
+// Up to any day, filling a span adds as much vacation as there was work in it.
+pub proof fn filling_adds_vacation(before: Plan, after: Plan, span: Span, last: Day) {
+  require after.is_filled(before, span) and span.first >= plan_days.first
+  require last <= plan_days.last
+  decreases last - plan_days.first + 1
+  claim after.time_for(:leave(:vacation), plan_days.first, last)
+    == before.time_for(:leave(:vacation), plan_days.first, last)
+      + before.time_for(:work, span.first, min(span.last, last))
+
+  if last >= plan_days.first { filling_adds_vacation(before, after, span, last - 1) }
 }
