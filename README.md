@@ -17,7 +17,7 @@ It's written in Stet, whose pages are experimental and have been tried mostly in
 
 ## The rules that it keeps
 
-The proofs cover all twelve starting months, and the tests' random plans draw from them.
+The proofs hold for any plan, whichever month its leave year starts in.
 
 **Holidays and nonworking days never use up leave.**
 - Proved: in every year that's counted, a half day is charged just if it's in your week, no holiday of yours frees it, and it's painted as vacation. That includes finding the weekday, repeating your own holidays, and leaving out the public ones that you work (plan.stet, calendar.stet, holidays.stet).
@@ -26,10 +26,10 @@ The proofs cover all twelve starting months, and the tests' random plans draw fr
 **Balances are exact in half days.**
 - Proved: each day's balance is the day before's, plus what arrives, less that day's cost and what expires (ledger.stet, outlook.stet). What arrives is just what's due that day from your opening amounts, your rate and your extra days. After each payday, the total earned is never above the exact figure, nor a half day short of it (allowance.stet, plan.stet).
 - Proved: turning days into half days never rounds, and an allowance that the form accepts has just the amounts that were read from its fields (terms.stet). The list of overdrafts covers every day in debt (ledger.stet).
-- Only tested: reading what you type into those fields, which entries the forms refuse, saving the others in the plan, and the totals for a month or a year.
+- Only tested: reading what you type, which entries the forms refuse, that what they accept is saved in your plan, and the totals for a month or a year.
 
 **Apart from extra days, you never carry more than your limit into a new leave year, and the limit takes days on no other night.**
-- Proved: on a leave year's last night, the balance is at most your limit, plus the full amounts of the extras that have begun and can still be used. Days are lost only on such a night if you have a limit, at the end of your **Use them by** month, or on an extra's deadline (allowance.stet, plan.stet).
+- Proved: on a leave year's last night, the balance is at most your limit, plus the full amounts of the extras that have begun and can still be used. Days can be lost at only three times: the end of your **Use them by** month, an extra's deadline, and a leave year's last night if you have a limit (allowance.stet, plan.stet).
 - Only tested: that the limit takes no more than what's over it, and that the part of an extra that you've spent makes no room for other days.
 
 **Every date is in just one leave year, and each year opens with what the one before carried over.**
@@ -37,7 +37,7 @@ The proofs cover all twelve starting months, and the tests' random plans draw fr
 - Only tested: the opening and closing figures that are worked out from it, and which year the page shows.
 
 **Moving Count from later never gives you more of an extra than you said was left.**
-- Proved: the move is refused, and changes nothing, just if an extra that began earlier and can still be used lacks an answer in whole or half days, from 0 to its amount. Otherwise each of those has just its answer from the new date, or is removed at 0, and no other extra changes (recount.stet).
+- Proved: each extra that began before the new date and can still be used needs an answer, in whole or half days from 0 to its amount. Without one, the move is refused and nothing changes. With them all, each of those extras has just your answer from the new date, or is removed at 0, and no other extra changes (recount.stet).
 - Only tested: which questions the form shows, and that it passes on what you typed.
 
 **The days that expire soonest are spent first.**
@@ -46,22 +46,27 @@ The proofs cover all twelve starting months, and the tests' random plans draw fr
 
 **A bridge that's suggested or taken never puts you in debt, or deeper in debt, on any date.**
 - Checked on every call: a bridge is painted on a copy and the balances are worked out again, both when it's suggested and when it's taken. It passes just if it takes no balance below zero, and lowers none that's below zero already.
-- Proved: no bridge gets past that check. The copy takes all of the bridge's working time as vacation and keeps your other leave, and its balances reach your last leave, however many years ahead. A bridge that's found and passes the check is left out only if it overlaps one that's offered (bridges.stet, outlook.stet, plan.stet).
-- Only tested, against a search of every break: finding and ranking the bridges, the length and cost on their labels, that one which you can afford is accepted when you take it, and that the years after those worked out bring no new debt.
+- Proved: no bridge is suggested or taken unless it passes that check. The copy takes all of the bridge's working time as vacation and keeps your other leave, and its balances reach your last leave, however many years ahead. A bridge that's found and passes the check is left out only if it overlaps one that's offered (bridges.stet, outlook.stet, plan.stet).
+- Only tested, against a search of every break: finding and ranking the bridges, the length and cost on their labels, and that one which you can afford is accepted when you take it.
 
 **Take all only turns working time in the listed bridges into vacation, adds to no debt, and says what it cost.**
 - Checked on every call: each bridge is tried on a copy that has the ones taken before it.
-- Proved: the press as a whole brings no new or deeper debt. Each bridge that it takes is from the list that it was given, and all of its working time becomes vacation. Your other leave on the calendar, and the rest of your plan, stay as they were. The cost that it reports is just the vacation that your calendar gained, over all years (bridges.stet, plan.stet).
-- Only tested: that it goes from the top and takes every bridge that you can still afford, that it counts none with nothing left to take, and that it keeps leave which a holiday or a day off hides. So is the page's part: passing it the list on show, writing the message, the double click and the focus.
+- Proved: the bridges that it takes bring no new or deeper debt between them. Each bridge that it takes is from the list that it was given, and all of its working time becomes vacation. Your other leave on the calendar, and the rest of your plan, stay as they were. The cost that it reports is just the vacation that your calendar gained, over all years (bridges.stet, plan.stet).
+- Only tested: that it's given the list on show, goes from the top and takes every bridge that you can still afford. So are the message, its count of bridges, and the focus.
+- Known to fail: the second half of a double click or tap can land on something else, and take days that you didn't ask for. See REVIEWS.md.
 
 **Spending expiring days never lowers what you carry over.**
 - Checked on every call: each bridge is tried on a copy first.
-- Proved: the plan that results has the same balance at the end of the days searched, and no new or deeper debt. The only change is that some working time in those days becomes vacation (bridges.stet).
+- Proved: your balance on the last day searched stays the same, and there's no new or deeper debt. The only change on your calendar is that some working time in the days searched becomes vacation (bridges.stet).
 - Only tested: that the page searches from tomorrow to the leave year's last day, that later years' balances stay the same too, and that it goes on until no bridge fits.
+
+Those last three rules share two gaps:
+- The proofs about debt reach the end of the next leave year, or your last leave if that's later. It's only tested that no new debt comes after that.
+- If you paint a day that later becomes a holiday or a day off, its leave is hidden. It isn't proved that taking bridges keeps that leave, though it's tested for Take all.
 
 It's also proved that a stroke paints or erases all the working time under it, and touches no other day (plan.stet). Which of the two a sweep does is only tested, and so are saving, Undo, the requests, and all that the page draws and writes.
 
-The proofs cover calls that return, so it's only tested that nothing panics or runs forever. The rules, the views and their tests are in site/src.
+It's only tested that the page never crashes or hangs. The rules, the views and their tests are in site/src.
 
 ## The leave year
 
