@@ -36,3 +36,47 @@ test("a touch stops a flick and leaves her plan alone, and a later tap erases a 
   await tab.touch(tap(0, await tab.middleOf(cell("2027-04-14"))))
   assert.equal(await tab.figures(), "30 18 0 12")
 })
+
+// What she might do with the finger that has stopped the page.
+const gestures = {
+  "a tap": tap,
+  "a long press": (ms, point) => [[ms, "down", point], [ms + 600, "up"]],
+  "a sweep": (ms, [x, y]) => [[ms, "down", [x, y]], [ms + 200, "move", [x + 50, y]], [ms + 250, "move", [x + 100, y]], [ms + 400, "up"]],
+}
+
+// Each of these lets go at 0 ms, with the page at `top` to begin with.
+const glides = {
+  "down the page": { top: 300, steps: flick(-100, 700, 360) },
+  "up the page": { top: 3000, steps: flick(-100, 300, 640) },
+  "after the finger has rested": {
+    top: 300,
+    steps: [[-700, "down", [150, 740]], [-650, "move", [150, 720]], [-600, "move", [150, 700]], ...flick(-100, 700, 360).slice(1)],
+  },
+}
+
+const from = (start, steps) => steps.map(([ms, ...rest]) => [ms - start, ...rest])
+
+for (const slowdown of [1, 6]) {
+  test(`no touch on a gliding page changes her plan, with the processor slowed ${slowdown} times`, async t => {
+    const tab = await open(t, phone)
+    await tab.call("Emulation.setCPUThrottlingRate", { rate: slowdown })
+    for (const [direction, { top, steps }] of Object.entries(glides)) {
+      for (const [name, gesture] of Object.entries(gestures)) {
+        await scrollTo(tab, top)
+        await tab.touch(from(steps[0][0], [...steps, ...gesture(150, [100, 450])]))
+        assert.deepEqual(await tab.savedPlan(), plan, `${name} changed her plan in a glide ${direction}`)
+      }
+    }
+  })
+}
+
+test("once she has stopped the page, taps and sweeps paint", async t => {
+  const tab = await open(t, phone)
+  const planned = { "a tap": "20", "a long press": "19", "a sweep": "22" }
+  for (const [name, gesture] of Object.entries(gestures)) {
+    await scrollTo(tab, 0)
+    await tab.touch([...flick(0, 700, 360), ...tap(250, [150, 450])])
+    await tab.touch(gesture(0, await tab.middleOf(cell("2027-03-08"))))
+    assert.equal((await tab.texts(".figures dd"))[1], planned[name], name)
+  }
+})
