@@ -80,6 +80,10 @@ It's only tested that the page never crashes or hangs. The rules, the views and 
 - The figures, warnings, chart, statement, requests and list of public holidays are for the year on show, and so is erasing a year's leave. An overdraft's dates have their years just if either is outside it.
 - A bridge's leave begins in the year on show, and may run past its end, unless it's taken to spend expiring days. Each day is charged to the year that it's in, and a request that spans two is listed whole in both.
 
+## Presses that don't count
+
+- A touch that lands while the page is gliding only stops it, whatever that finger does before it lifts, apart from scrolling again. The page counts as still once it hasn't scrolled for 100 ms, and has drawn a frame since.
+
 ## Take all
 
 - The button is there whenever two or more bridges are on offer. It goes down the list that was on show when you pressed it, from the top, and leaves you any bridge that comes on offer afterward. A double click or a double tap is one press, and one Undo takes it all back.

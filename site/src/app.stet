@@ -7,6 +7,7 @@ import ./commands
 import ./planner
 import ./request_list { RequestList }
 import ./statement_table { StatementTable }
+import ./stray_presses { StrayPressGuard }
 import ./suggestions
 import ./summary { Summary }
 import ./toolbar { Readout, Toolbar }
@@ -31,6 +32,7 @@ view Page() {
       </section>
       <SidePanel/>
     </main>
+    <StrayPressGuard/>
     <tooltips.Tooltips/>
     <toasts.ToastList/>
   </div>
