@@ -6,8 +6,8 @@ import ./dates { Span }
 import ./holidays { Holidays, OwnHoliday }
 import ./plan { Plan }
 import ./regions { Region }
-import ./samples { berlin, day, days, london, plain, starting_in }
-import ./screens { cell, figures, marked, month_ends, open_with, saved_plan, vacation }
+import ./samples { berlin, day, days, london, starting_in, thirty_a_year }
+import ./screens { cell, figures, marked, messages, month_ends, open_with, saved_plan, vacation }
 
 with test_tabs
 
@@ -235,19 +235,6 @@ test "a bridge isn't offered if it would overdraw the next leave year" {
   } else {
     expect tab.is_visible("No bridge of this size fits your balance.")
   }
-}
-
-// Thirty days at the start of each leave year, with no limit.
-fn thirty_a_year(region: Region) -> Plan {
-  var plan = plain()
-  plan.allowance.earning = Earning { rate: 30, period: :year, timing: :year_start }
-  plan.holidays.region = region
-  plan
-}
-
-// The toasts, without their dismiss buttons.
-fn messages(tab: BrowserTab) -> List<Text> {
-  tab.texts(css("[data-kind]")).map(toast => toast.replace(" ×", ""))
 }
 
 // Each run of days that has any leave saved on it.

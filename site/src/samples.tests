@@ -46,6 +46,14 @@ pub fn london() -> Plan {
   plan
 }
 
+// Thirty days at the start of each leave year, with no limit.
+pub fn thirty_a_year(region: Region) -> Plan {
+  var plan = plain()
+  plan.allowance.earning = Earning { rate: 30, period: :year, timing: :year_start }
+  plan.holidays.region = region
+  plan
+}
+
 // A busy plan that runs for up to eight years, from any day of the century.
 pub fn random_plan(seed: u64) -> Plan {
   var rng = random.new(seed)

@@ -33,3 +33,8 @@ pub fn year_on_show(tab: BrowserTab) -> Text { tab.texts(css(".year-picker h2"))
 
 // Days to spend, Planned, Would expire and Carried over.
 pub fn figures(tab: BrowserTab) -> Text { tab.texts(css(".figures dd")).join(" ") }
+
+// The toasts, without their dismiss buttons.
+pub fn messages(tab: BrowserTab) -> List<Text> {
+  tab.texts(css("[data-kind]")).map(toast => toast.replace(" ×", ""))
+}
