@@ -1,10 +1,11 @@
 import json
 import test_tabs { BrowserTab, css, open_blank_tab, wait }
+import ./allowance { Extra }
 import ./calendar { Brush }
 import ./holidays { OwnHoliday }
 import ./plan { Plan }
 import ./samples { day, days, thirty_a_year }
-import ./screens { figures, messages, saved_plan }
+import ./screens { cell, figures, messages, saved_plan, vacation, year_on_show }
 
 with test_tabs
 
@@ -36,12 +37,18 @@ fn tap_at(tab: BrowserTab, point: Point) {
   tab.finger_up()
 }
 
-fn double_press(tab: BrowserTab, target: Str, pointer: Pointer) {
+fn single_press(tab: BrowserTab, target: Str, pointer: Pointer) {
+  point = middle_of(tab, target)
+  if pointer == :mouse { tab.click(target) } else { tap_at(tab, point) }
+}
+
+// A finger's second tap lands `drift` pixels below its first.
+fn double_press(tab: BrowserTab, target: Str, pointer: Pointer, drift: F64 = 0.0) {
   point = middle_of(tab, target)
   if pointer == :mouse { return tab.double_click(target) }
   tap_at(tab, point)
   wait(150ms)
-  tap_at(tab, point)
+  tap_at(tab, Point { ..point, y: point.y + drift })
 }
 
 // Five days can be kept until March.
@@ -99,4 +106,122 @@ test "a double click on Take all doesn't move the slider" {
   tab = open_at_bottom(plan)
   tab.double_click("Take all")
   expect messages(tab).size == 1 and tab.is_visible("Spend up to 4 days")
+}
+
+// It has bridges, days that would expire, and two rows in each list that she can remove from.
+fn busy_plan() -> Plan {
+  var plan = with_vacation("2027-06-21", "2027-07-02")
+  for name in ["One", "Two"] {
+    on = day("2027-01-05")
+    plan.holidays.own.push(OwnHoliday { name, day: on })
+    plan.extras.push(Extra { name, amount: 2, from: on, use_by: on })
+  }
+
+  plan
+}
+
+// Takes the steps twice, from the same plan, and makes the last a double press the second time.
+fn expect_one_press(steps: [Text], pointer: Pointer, width: Int, height: Int, drift: F64) {
+  var outcomes = List<(Plan, Text)>()
+  for is_double in [false, true] {
+    tab = open_on(pointer, width, height, busy_plan())
+    for step in steps[..steps.size - 1] { tab.press_in(step, "enter") }
+    last = steps[steps.size - 1]
+    tab.scroll_by(last, 0.0, 50.0)  // This leaves room below it.
+    wait(1s)
+    if is_double {
+      double_press(tab, last, pointer, drift: drift)
+    } else {
+      single_press(tab, last, pointer)
+    }
+
+    outcomes.push((saved_plan(tab), tab.screen()))
+    tab.close()
+  }
+
+  expect outcomes[1] == outcomes[0]
+}
+
+test "a double press on whatever opens or closes something does just what one press does" {
+  set_time_limit(120s)
+  steps: List<Text> = each(
+    ["Holidays"],
+    ["Holidays", "Close"],
+    ["Extra days", "Close"],
+    ["Week and allowance", "Save"],
+    ["Week and allowance", "Cancel"],
+    ["More", "Back up or restore"],
+    ["More", "Keyboard shortcuts", "Close"],
+    ["More", "Erase all leave in 2027"],
+  )
+
+  (pointer, width, height) = each((Pointer.finger, 820, 1180), (Pointer.mouse, 1024, 768))
+  expect_one_press(steps, pointer, width, height, 12.0)
+}
+
+test "a double press on whatever changes a list does just what one press does" {
+  set_time_limit(120s)
+  steps: List<Text> = each(
+    ["Take all"],
+    ["Spend my expiring days on bridges"],
+    [css(".bridges li:first-child button")],
+    ["Holidays", "Remove One"],
+    ["Extra days", "Remove One"],
+  )
+
+  (pointer, width, height, drift) = each(
+    (Pointer.finger, 390, 800, 0.0),
+    (Pointer.finger, 1024, 768, 25.0),
+    (Pointer.mouse, 1024, 768, 0.0),
+  )
+  expect_one_press(steps, pointer, width, height, drift)
+}
+
+test "a double press on an arch's label paints no day beside it" {
+  set_time_limit(120s)
+  expect_one_press(["Take Mar 20 – 29 off for 4 days"], :finger, 1024, 768, each(-14.0, 14.0))
+}
+
+test "a double tap on a day paints no other, though its notice moves the calendar" {
+  set_time_limit(120s)
+  var plan = thirty_a_year(:germany)
+  plan.allowance.earning.rate = 0
+  tab = open_on(:finger, 390, 800, plan)
+  before = tab.bounding_box(cell("2027-01-13"))
+  tab.finger_down(cell("2027-01-13"), 20.0, 5.0)
+  tab.finger_up()
+  expect tab.bounding_box(cell("2027-01-13")).y > before.y + 5.0
+  tap_at(tab, Point { x: before.x + 20.0, y: before.y + 5.0 })
+  expect vacation(tab, 1) == "13"
+}
+
+test "quick presses on two days, on Undo, on Redo and on the year's arrows each count" {
+  set_time_limit(120s)
+  pointer = each(Pointer.mouse, Pointer.finger)
+  tab = open_on(pointer, 1024, 768, thirty_a_year(:germany))
+  single_press(tab, cell("2027-08-02"), pointer)
+  wait(150ms)
+  single_press(tab, cell("2027-08-03"), pointer)
+  expect figures(tab) == "30 2 0 28"
+  for (button, year, expected) in [
+    ("Undo", "2027", "30 0 0 30"),
+    ("Redo", "2027", "30 2 0 28"),
+    ("Next year", "2029", "88 0 0 88"),
+    ("Previous year", "2027", "30 2 0 28"),
+  ] {
+    double_press(tab, button, pointer)
+    expect year_on_show(tab) == year and figures(tab) == expected
+  }
+}
+
+test "a tap just after a dialog has closed counts if it's later or farther than a double tap" {
+  set_time_limit(120s)
+  (gap, drift, planned) = each((150ms, 38.0, "10"), (1s, 0.0, "9"), (150ms, 76.0, "11"))
+  tab = open_on(:finger, 820, 1180, with_vacation("2027-06-21", "2027-07-02"))
+  tab.click("Holidays")
+  close = middle_of(tab, "Close")
+  tap_at(tab, close)
+  wait(gap)
+  tap_at(tab, Point { ..close, y: close.y - drift })
+  expect tab.texts(css(".figures dd"))[1] == planned
 }
