@@ -53,7 +53,6 @@ The proofs hold for any plan, whichever month its leave year starts in.
 - Checked on every call: each bridge is tried on a copy that has the ones taken before it.
 - Proved: the bridges that it takes bring no new or deeper debt between them. Each bridge that it takes is from the list that it was given, and all of its working time becomes vacation. Your other leave on the calendar, and the rest of your plan, stay as they were. The cost that it reports is just the vacation that your calendar gained, over all years (bridges.stet, plan.stet).
 - Only tested: that it's given the list on show, goes from the top and takes every bridge that you can still afford. So are the message, its count of bridges, and the focus.
-- Known to fail: the second half of a double click or tap can land on something else, and take days that you didn't ask for. See REVIEWS.md.
 
 **Spending expiring days never lowers what you carry over.**
 - Checked on every call: each bridge is tried on a copy first.
@@ -83,6 +82,9 @@ It's only tested that the page never crashes or hangs. The rules, the views and 
 ## Presses that don't count
 
 - A touch that lands while the page is gliding only stops it, whatever that finger does before it lifts, apart from scrolling again. The page counts as still once it hasn't scrolled for 100 ms, and has drawn a frame since.
+- The second half of a double press does nothing to whatever has come under the pointer since the first. If the first half's button has gone, as a dialog's Close does, it does nothing at all.
+- A double press is one press on **Take all**, on the button that spends expiring days, on a bridge and on a row's Remove, wherever its second half lands. Quick presses on any other button or day each count, and so do those on a neighbor that hasn't moved.
+- A tap is a second half if it lands within 500 ms of the last one's lifting, and within 48 px of it or on the same button. That goes by when you touched the screen, and not by when the page answered. A click is a second half if your system counts it as one. The third press of a burst is treated as the second was, and keys always count.
 
 ## Take all
 

@@ -32,7 +32,7 @@ pub view BridgeList() {
     </div>
   </div>
   if suggestions.may_rescue {
-    <button class="primary" on.click={suggestions.rescue()}>
+    <button class="primary" data-single-press="" on.click={suggestions.rescue()}>
       <Icon name={icons.wand_sparkles}/>"Spend my expiring days on bridges"
     </button>
   }
@@ -43,26 +43,14 @@ pub view BridgeList() {
   if suggestions.offered.is_empty() { <p class="empty">{why_none()}</p> }
 }
 
-const double_tap_ms = 500.0
-
 view TakeAll() {
-  var tapped_at: F64? = none
-
   fn press(event: PointerEvent) {
-    // The second half of a double click would take the bridges that the first brought on offer. A
-    // browser may not count taps, so those are timed.
-    if event.click_count > 1 { return }
-    if event.touch {
-      if @tapped_at is some(first) and event.time_stamp - first < double_tap_ms { return }
-      @tapped_at = event.time_stamp
-    }
-
     // This button may be about to go. The focus isn't put on a card, which would preview a bridge.
     if event.click_count == 0 { Window.focus("bridges") }
     suggestions.accept_all()
   }
 
-  <button on.click={press(event)}>"Take all"</button>
+  <button data-single-press="" on.click={press(event)}>"Take all"</button>
 }
 
 fn why_none() -> Text {
@@ -93,8 +81,8 @@ pub view BridgeButton(bridge: Bridge, children: view(), ...button) {
     on.pointerleave={suggestions.consider(none)}
     on.focus={suggestions.consider(bridge.leave)}
     on.blur={suggestions.consider(none)}
-    // The second click of a double click would land on the bridge that moved into this one's place.
-    on.click={if event.click_count <= 1 { suggestions.accept(bridge) }}
+    data-single-press=""
+    on.click={suggestions.accept(bridge)}
     ...
   >
     children()

@@ -42,7 +42,8 @@ view ExtraRow(extra: Extra) {
     <button
       class="ghost icon"
       aria-label="Remove {extra.name}"
-      on.click={if event.click_count <= 1 { remove() }}
+      data-single-press=""
+      on.click={remove()}
     >
       <Icon name={icons.x}/>
     </button>

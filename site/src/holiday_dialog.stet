@@ -78,11 +78,8 @@ view OwnRow(holiday: OwnHoliday) {
     <button
       class="ghost icon"
       aria-label="Remove {holiday.name}"
-      on.click={
-        if event.click_count <= 1 {
-          planner.update(plan => plan.holidays.own.retain(other => other != holiday))
-        }
-      }
+      data-single-press=""
+      on.click={planner.update(plan => plan.holidays.own.retain(other => other != holiday))}
     >
       <Icon name={icons.x}/>
     </button>

@@ -127,7 +127,6 @@ fn expect_one_press(steps: [Text], pointer: Pointer, width: Int, height: Int, dr
     tab = open_on(pointer, width, height, busy_plan())
     for step in steps[..steps.size - 1] { tab.press_in(step, "enter") }
     last = steps[steps.size - 1]
-    tab.scroll_by(last, 0.0, 50.0)  // This leaves room below it.
     wait(1s)
     if is_double {
       double_press(tab, last, pointer, drift: drift)
@@ -171,7 +170,7 @@ test "a double press on whatever changes a list does just what one press does" {
 
   (pointer, width, height, drift) = each(
     (Pointer.finger, 390, 800, 0.0),
-    (Pointer.finger, 1024, 768, 25.0),
+    (Pointer.finger, 1024, 768, -25.0),
     (Pointer.mouse, 1024, 768, 0.0),
   )
   expect_one_press(steps, pointer, width, height, drift)
@@ -208,6 +207,7 @@ test "quick presses on two days, on Undo, on Redo and on the year's arrows each 
     ("Redo", "2027", "30 2 0 28"),
     ("Next year", "2029", "88 0 0 88"),
     ("Previous year", "2027", "30 2 0 28"),
+    (cell("2027-09-15"), "2027", "30 2 0 28"),  // This paints the day and erases it.
   ] {
     double_press(tab, button, pointer)
     expect year_on_show(tab) == year and figures(tab) == expected
