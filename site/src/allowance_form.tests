@@ -420,3 +420,64 @@ test "in a June year, last year's days are refused only once their deadline has 
       == ["Last year's days expire in {deadline}, so none can be left on {date}."]
   }
 }
+
+const last_year = "Days left from last year"
+const this_year = "Days left from this year"
+
+// She starts with 15 days, and spends them in February.
+fn spent_in_february() -> Plan {
+  var plan = plain()
+  plan.allowance.from_last_year = 30
+  plan.paint(days("2027-02-01", "2027-02-19"), Brush {})
+  plan
+}
+
+// What the two fields show, which for an empty one is its placeholder.
+fn days_left(tab: BrowserTab) -> List<Text> {
+  [last_year, this_year].map(field => {
+    if tab.value(field) == "" {
+      tab.attribute(field, "placeholder") else ""
+    } else {
+      tab.value(field)
+    }
+  })
+}
+
+test "days that she has spent don't come back when she moves Count from" {
+  set_time_limit(120s)
+  tab = open_with(spent_in_february())
+  expect figures(tab) == "39 15 0 24"
+  tab.click("Week and allowance")
+  tab.type("Count from", "2027-03-01")
+  expect days_left(tab) == ["", ""]
+  for (field, typed) in [(last_year, "0"), (this_year, "4")] {
+    tab.click("Save")
+    expect tab.texts(css("dialog .alert")) == ["Enter “{field}” as of Mar 1, 2027, even if it's 0."]
+    expect saved_plan(tab) == spent_in_february()
+    tab.type(field, typed)
+  }
+
+  tab.click("Save")
+  expect figures(tab) == "24 0 0 24"
+  tab.click("Undo")
+  expect figures(tab) == "39 15 0 24"
+  tab.click("Redo")
+
+  tab.click("Week and allowance")
+  tab.type("Count from", "2027-01-01")
+  expect days_left(tab) == ["", ""]
+  tab.type(last_year, "15")
+  tab.type(this_year, "0")
+  tab.click("Save")
+  expect figures(tab) == "39 15 0 24"
+}
+
+test "a figure that she has edited stays, and the other comes back with the saved date" {
+  tab = open_with(spent_in_february())
+  tab.click("Week and allowance")
+  tab.type(this_year, "4")
+  tab.type("Count from", "2027-03-01")
+  expect days_left(tab) == ["", "4"]
+  tab.type("Count from", "2027-01-01")
+  expect days_left(tab) == ["15", "4"]
+}
