@@ -481,3 +481,73 @@ test "a figure that she has edited stays, and the other comes back with the save
   tab.type("Count from", "2027-01-01")
   expect days_left(tab) == ["15", "4"]
 }
+
+table Start | date: Str {
+  saved     | "2027-02-01"
+  earlier   | "2027-01-31"
+  later     | "2027-03-01"
+}
+
+table Figure | typed: Str | halves: Amount {
+  blank      | ""         | 0
+  zero       | "0"        | 0
+  as_saved   | "3"        | 6
+  other      | "1.5"      | 3
+}
+
+type Edit = move(Start) | last_year(Figure) | this_year(Figure)
+
+test "however she edits the form, a new Count from has just the days that she entered" (
+  edits: [Edit; 4],
+) {
+  set_time_limit(120s)
+  var plan = plain()
+  (plan.allowance.from_last_year, plan.allowance.from_this_year) = (6, 6)
+  plan.allowance.start = day(Start.saved.date)
+  tab = open_with(plan)
+  tab.click("Week and allowance")
+
+  var start = Start.saved, last: Figure? = none, this: Figure? = none
+  for change in edits {
+    match change {
+      :move(to) => {
+        tab.type("Count from", to.date)
+        start = to
+      }
+      :last_year(figure) => {
+        for typed in ["9", figure.typed] { tab.type(last_year, typed) }
+        last = figure
+      }
+      :this_year(figure) => {
+        for typed in ["9", figure.typed] { tab.type(this_year, typed) }
+        this = figure
+      }
+    }
+  }
+
+  unedited: Figure = if start == :saved { :as_saved } else { :blank }
+  shown = [last else unedited, this else unedited]
+  expect [tab.value(last_year), tab.value(this_year)] == [shown[0].typed, shown[1].typed]
+  tab.click("Save")
+  is_refused = start != :saved and shown.has(:blank)
+  if not is_refused {
+    (plan.allowance.from_last_year, plan.allowance.from_this_year) =
+      (shown[0].halves, shown[1].halves)
+    plan.allowance.start = day(start.date)
+  }
+
+  expect tab.is_visible("Save") == is_refused and saved_plan(tab) == plan
+}
+
+test "if another tab has moved Count from, neither date takes the figures that the form opened with" {
+  set_time_limit(120s)
+  var theirs = spent_in_february()
+  theirs.allowance.start = day("2027-03-01")
+  (theirs.allowance.from_last_year, theirs.allowance.from_this_year) = (0, 8)
+  tab = open_with(spent_in_february())
+  tab.click("Week and allowance")
+  tab.store(:local, "year-of-days-off", json.encode(theirs), is_heard: each(true, false))
+  tab.type("Count from", each("2027-01-01", "2027-03-01"))
+  for _ in 0..2 { tab.click("Save") }
+  expect saved_plan(tab) == theirs and days_left(tab) == ["", ""]
+}
