@@ -36,6 +36,10 @@ The proofs hold for any plan, whichever month its leave year starts in.
 - Proved: each date is in just one leave year (leave_years.stet), and the daily balance above runs on from one into the next.
 - Only tested: the opening and closing figures that are worked out from it, and which year the page shows.
 
+**When you move Count from, you start with just the days that you entered for the new date.**
+- Proved: if a form whose date has moved is accepted, neither **Days left** figure was blank, and its allowance has just that date and those figures (recount.stet).
+- Only tested: telling that the date has moved, emptying the fields that you haven't edited, and saving what's accepted.
+
 **Moving Count from later never gives you more of an extra than you said was left.**
 - Proved: each extra that began before the new date and can still be used needs an answer, in whole or half days from 0 to its amount. Without one, the move is refused and nothing changes. With them all, each of those extras has just your answer from the new date, or is removed at 0, and no other extra changes (recount.stet).
 - Only tested: which questions the form shows, and that it passes on what you typed.
@@ -100,6 +104,7 @@ It's only tested that the page never crashes or hangs. The rules, the views and 
 - Leave can be used on the day that it's credited, and on the day that it expires.
 - You may paint more than you have. The debt is paid from the next days to arrive, and blocks only the bridges that would add to it.
 - One week and one rate hold from the **Count from** date onward. If yours change, move that date and enter what you had then.
+- Once the plan is yours, a **Count from** that differs from the saved one, earlier or later, needs both **Days left** figures afresh. Each that you haven't edited since opening the form goes blank, and comes back if you put the saved date back. Save refuses while either is blank, and 0 will do. If another tab moves the date while the form is open, any date needs them afresh.
 - When you move **Count from** later, the form asks what's left of each extra that began before the new date and can still be used on it. The extra then has that amount from the new date, or is removed at 0. One Undo takes back the whole save.
 - If another tab changes your week, your allowance or the example's country while the form is open, Save asks before it replaces them.
 - A bridge begins after today, and takes in a holiday that frees working time. Suggestions don't overlap, and each is affordable by itself, so the list changes when you take one.

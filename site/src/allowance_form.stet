@@ -36,11 +36,21 @@ pub view AllowanceForm(on.close) {
   // What she knows that saving will replace.
   var replaced = choices(planner.plan)
 
+  // The form's figures are for the start that it opened with, which another tab may since have
+  // moved.
+  var opened = planner.plan
+  live is_moved =
+    recount.moves_start(@opened, @draft.start) or recount.moves_start(planner.plan, @draft.start)
+
   // The example's start is made up, so it follows her leave year until she enters her own.
   fn suggest_start() {
     if not planner.plan.is_example or @has_edited_start { return }
     year = @draft.years.year_of(planner.nearest_to_today())
     @draft.start = date_of(plan_days.nearest(@draft.years.span(year).first))
+  }
+
+  fn read_draft() -> Allowance {
+    if @is_moved { recount.fresh_allowance(@draft) } else { @draft.allowance() }
   }
 
   fn save() {
@@ -49,7 +59,7 @@ pub view AllowanceForm(on.close) {
       return
     }
 
-    entered = @draft.allowance() catch e {
+    entered = read_draft() catch e {
       @mistake = e.message
       return
     }
@@ -91,7 +101,11 @@ pub view AllowanceForm(on.close) {
       <LeaveYearFields years={edit @draft.years} on.choose={suggest_start()}/>
       <EarningFields draft={edit @draft}/>
       <CarryoverFields draft={edit @draft}/>
-      <OpeningFields draft={edit @draft} on.edit_start={@has_edited_start = true}/>
+      <OpeningFields
+        draft={edit @draft}
+        is_moved={@is_moved}
+        on.edit_start={@has_edited_start = true}
+      />
       if @draft.start is some(start) {
         <RecountFields
           start={start.day_number()}
@@ -200,25 +214,46 @@ view CarryoverFields(edit draft: Terms) {
   </fieldset>
 }
 
-view OpeningFields(edit draft: Terms, on.edit_start) {
+view OpeningFields(edit draft: Terms, is_moved: Bool, on.edit_start) {
   <fieldset class="fields">
     <legend>"What you start with"</legend>
     <label>
       "Count from" <input type="date" value={edit @draft.start} on.input={on.edit_start()}/>
     </label>
-    <label>
-      "Days left from last year"
-      <DaysInput placeholder="0" days={edit @draft.from_last_year}/>
-    </label>
-    <label>
-      "Days left from this year"
-      <DaysInput placeholder="0" days={edit @draft.from_this_year}/>
-    </label>
+    <DaysLeftField
+      label={recount.last_year_label}
+      days={edit @draft.from_last_year}
+      is_moved={is_moved}
+    />
+    <DaysLeftField
+      label={recount.this_year_label}
+      days={edit @draft.from_this_year}
+      is_moved={is_moved}
+    />
     <small>
       "These are leave years, as of the date that you count from. "
       "Leave out anything that's credited on that date, and any extra days that you list."
     </small>
   </fieldset>
+}
+
+// Until she edits it, this has its first figure, or is blank while the start is moved.
+view DaysLeftField(label: Str, edit days: Days?, is_moved: Bool) {
+  var first = @days
+  var is_edited = false
+
+  task follow_start {
+    restart on is_moved
+
+    if not @is_edited {
+      @days = if is_moved { none } else { @first }
+    }
+  }
+
+  <label on.input={@is_edited = true}>
+    {label}
+    <DaysInput placeholder={if is_moved { "" } else { "0" }} days={edit @days}/>
+  </label>
 }
 
 view RecountFields(start: Day, edit answers: Answers, on.mistake: Text) {
@@ -254,7 +289,13 @@ view AnswerField(question: Question, edit answers: Answers, on.invalid) {
 
 // A field that's tied to a Decimal would show 5 as "5.00", so this one is tied to a float.
 view DaysInput<D: Decimal>(edit days: D?, ...input) {
-  var typed: Typed? = @days.map(amount => Typed(F64(amount)))
+  var typed: Typed? = none
+
+  task follow_days {
+    restart on @days
+
+    @typed = @days.map(amount => Typed(F64(amount)))
+  }
 
   <input
     inputmode="decimal"

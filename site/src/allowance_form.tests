@@ -1,5 +1,6 @@
 import clock { FakeClock }
 import json
+import random
 import test_tabs { BrowserTab, css, open_blank_tab, open_tab }
 import ./allowance { Amount, Earning, Extra }
 import ./calendar { Brush }
@@ -11,6 +12,15 @@ import ./screens {
 import ./plan { Plan }
 
 with test_tabs
+
+const last_year = "Days left from last year"
+const this_year = "Days left from this year"
+
+fn count_from(tab: BrowserTab, date: Str, from_last_year: Str, from_this_year: Str) {
+  tab.type("Count from", date)
+  tab.type(last_year, from_last_year)
+  tab.type(this_year, from_this_year)
+}
 
 test "she replaces the example with her own terms" {
   tab = open_tab("/")
@@ -98,6 +108,7 @@ test "a mistake is explained, and Cancel leaves the plan as it was" {
   )
   tab = open_with(berlin())
   tab.click("Week and allowance")
+  count_from(tab, "2027-01-01", "3", "0")
   tab.type(field, typed)
   tab.click("Save")
   expect tab.has_text(css("dialog"), message)
@@ -191,8 +202,7 @@ fn with_lieu() -> Plan {
 
 fn count_from_april(tab: BrowserTab) {
   tab.click("Week and allowance")
-  tab.type("Count from", "2027-04-01")
-  tab.type("Days left from this year", "6")
+  count_from(tab, "2027-04-01", "0", "6")
 }
 
 test "extra days that she has used don't come back when she moves the start" {
@@ -314,7 +324,7 @@ test "after a later start she has just what's left of each extra, however its da
 
   tab = open_with(plan)
   tab.click("Week and allowance")
-  tab.type("Count from", "2027-03-10")
+  count_from(tab, "2027-03-10", "0", "0")
   for extra in remains {
     question = "Days left of {extra.name}"
     if tab.is_visible(question) { tab.type(question, "{F64(extra.amount) / 2.0}") }
@@ -394,8 +404,7 @@ test "in a June year, last year's days are refused only once their deadline has 
   tab = open_with(plain())
   tab.click("Week and allowance")
   tab.type("Leave year starts in", "June")
-  tab.type("Count from", "2026-06-01")
-  tab.type("Days left from last year", "4")
+  count_from(tab, "2026-06-01", "4", "0")
   tab.type("Credited", "On the last day of each month")
   tab.type("Carryover limit, in days", "5")
   tab.type("Use them by", "The end of March")
@@ -405,7 +414,7 @@ test "in a June year, last year's days are refused only once their deadline has 
     == ["4 days would expire unused after Mar 31.", "19 days would expire unused after May 31."]
 
   tab.click("Week and allowance")
-  tab.type("Count from", "2027-03-31")
+  count_from(tab, "2027-03-31", "4", "0")
   tab.click("Save")
   expect saved_plan(tab).allowance.start == day("2027-03-31") and figures(tab) == "10 0 5 5"
 
@@ -414,15 +423,12 @@ test "in a June year, last year's days are refused only once their deadline has 
     ("March", "2027-04-01", "Apr 1"), ("September", "2027-02-01", "Feb 1"),
   ] {
     tab.type("Use them by", "The end of {deadline}")
-    tab.type("Count from", start)
+    count_from(tab, start, "4", "0")
     tab.click("Save")
     expect tab.texts(css("dialog .alert"))
       == ["Last year's days expire in {deadline}, so none can be left on {date}."]
   }
 }
-
-const last_year = "Days left from last year"
-const this_year = "Days left from this year"
 
 // She starts with 15 days, and spends them in February.
 fn spent_in_february() -> Plan {
@@ -495,39 +501,33 @@ table Figure | typed: Str | halves: Amount {
   other      | "1.5"      | 3
 }
 
-type Edit = move(Start) | last_year(Figure) | this_year(Figure)
-
-test "however she edits the form, a new Count from has just the days that she entered" (
-  edits: [Edit; 4],
-) {
+test "however she edits the form, a new Count from has just the days that she entered" {
   set_time_limit(120s)
-  var plan = plain()
+  var plan = plain(), rng = random.new(u64(each(0..24)))
   (plan.allowance.from_last_year, plan.allowance.from_this_year) = (6, 6)
   plan.allowance.start = day(Start.saved.date)
   tab = open_with(plan)
   tab.click("Week and allowance")
 
-  var start = Start.saved, last: Figure? = none, this: Figure? = none
-  for change in edits {
-    match change {
-      :move(to) => {
-        tab.type("Count from", to.date)
-        start = to
+  var start = Start.saved, shown = [Figure.as_saved; 2], is_edited = [false; 2]
+  for _ in 0..6 {
+    if rng.below(2) == 0 {
+      start = Start.all[rng.below(3)]
+      tab.type("Count from", start.date)
+      for i in 0..2 {
+        if not is_edited[i] {
+          shown[i] = if start == :saved { :as_saved } else { :blank }
+        }
       }
-      :last_year(figure) => {
-        for typed in ["9", figure.typed] { tab.type(last_year, typed) }
-        last = figure
-      }
-      :this_year(figure) => {
-        for typed in ["9", figure.typed] { tab.type(this_year, typed) }
-        this = figure
-      }
+    } else {
+      i = rng.below(2)
+      (shown[i], is_edited[i]) = (Figure.all[rng.below(4)], true)
+      for typed in ["9", shown[i].typed] { tab.type([last_year, this_year][i], typed) }
     }
+
+    expect tab.value(last_year) == shown[0].typed and tab.value(this_year) == shown[1].typed
   }
 
-  unedited: Figure = if start == :saved { :as_saved } else { :blank }
-  shown = [last else unedited, this else unedited]
-  expect [tab.value(last_year), tab.value(this_year)] == [shown[0].typed, shown[1].typed]
   tab.click("Save")
   is_refused = start != :saved and shown.has(:blank)
   if not is_refused {

@@ -1,10 +1,38 @@
-// Vacation from before the start isn't charged, so when she moves the start later, she has to say
-// what's left of her extra days. Otherwise those that she has used would come back.
+// Vacation from before the start isn't charged, so when she moves the start, she has to say how many
+// days she has then, and if it's later, what's left of her extra days. Otherwise those that she has
+// used would come back.
+import time { Date }
 import ./allowance { Allowance, Extra }
-import ./dates { Day, PlanDay }
+import ./dates { Day, PlanDay, date_of }
 import ./plan { Plan }
-import ./terms { Days, Mistake, in_halves }
+import ./terms { Days, Mistake, Terms, in_halves, plan_day }
 import ./words
+
+pub const last_year_label = "Days left from last year"
+pub const this_year_label = "Days left from this year"
+
+// The example's figures are made up, so they belong to no date.
+pub fn moves_start(plan: Plan, start: Date?) -> Bool {
+  not plan.is_example and start != date_of(plan.allowance.start)
+}
+
+// Reads a form whose start has moved, where a blank figure doesn't stand for 0.
+pub fn fresh_allowance(draft: Terms) -> Allowance {
+  claim if succeeds {
+    draft.start == date_of(result.start)
+      and draft.from_last_year?.units == result.from_last_year * 50
+      and draft.from_this_year?.units == result.from_this_year * 50
+  }
+
+  start = plan_day(draft.start)
+  if draft.from_last_year is none { fail missing_figure(last_year_label, start) }
+  if draft.from_this_year is none { fail missing_figure(this_year_label, start) }
+  draft.allowance()
+}
+
+fn missing_figure(label: Str, start: Day) -> Mistake {
+  Mistake { message: "Enter “{label}” as of {words.date_and_year(start)}, even if it's 0." }
+}
 
 // Two extras can be alike, so a question has its extra's position in the plan. It has the extra
 // too, so that no answer passes to one that another tab has put in that position.
