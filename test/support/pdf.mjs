@@ -1,8 +1,8 @@
 // Reads as much of one of Chromium's PDFs as it takes to see what's printed where.
 import { inflateSync } from "node:zlib"
 
-// Each sheet's texts, as { text, x, y, size }, and shapes, as { ink, left, top, right, bottom }.
-// They're in points from the sheet's top left corner, and an ink is like "fill 255 0 0".
+// Each sheet's texts, as { text, x, y, size }, and filled shapes, as
+// { color, left, top, right, bottom }. They're in points from the sheet's top left corner.
 export function readSheets(bytes) {
   const objects = new Map([...bytes.toString("latin1").matchAll(/(\d+) 0 obj\n(.*?)\nendobj/gs)].map(([, id, body]) => [id, body]))
   const stream = id => inflateSync(Buffer.from(objects.get(id).match(/stream\n(.*)\nendstream/s)[1], "latin1")).toString("latin1")
@@ -51,9 +51,8 @@ function draw(content, fonts, height) {
       case "rg": state.color = numbers.map(part => Math.round(255 * part)).join(" "); break
       case "m": case "l": case "c": points.push(place(state.matrix, ...numbers.slice(-2))); break
       case "re": points.push(place(state.matrix, x, y), place(state.matrix, x + width, y + tall)); break
-      case "f": case "f*": shapes.push({ ink: `fill ${state.color}`, ...bounds(points) }); points = []; break
-      case "S": shapes.push({ ink: `line ${state.color}`, ...bounds(points) }); points = []; break
-      case "n": points = []; break
+      case "f": case "f*": shapes.push({ color: state.color, ...bounds(points) }); points = []; break
+      case "S": case "n": points = []; break
       case "Tf": font = { letters: fonts.get(operands[0]), size: numbers[1] }; break
       case "Tm": {
         const [x, y] = place(state.matrix, ...numbers.slice(-2))
