@@ -5,7 +5,8 @@
 .month h3 small { display: block; height: 0; color: var(--muted-foreground); font-size: 0.68rem; font-weight: 400; line-height: 1 }
 .heading { margin-bottom: -2px; color: var(--muted-foreground); font-size: 0.7rem; text-align: center }
 
-.days { position: relative; grid-column: 2; display: grid; grid-template-columns: repeat(37, minmax(0, 1fr)) }
+.days { grid-column: 2; display: grid; grid-template-columns: repeat(37, minmax(0, 1fr)) }
+.days > :not(.arch) { grid-row: 2 }
 .weekday { display: none }
 
 .left { text-align: end; font-weight: 600; font-variant-numeric: tabular-nums }
@@ -41,9 +42,11 @@
 .day.suggested.am-vacation.pm-vacation { background: color-mix(in srgb, var(--vacation) 60%, var(--sheet)) }
 .day.suggested:not(:focus-visible) { outline: 1px dashed var(--primary-text); outline-offset: -2px }
 
+/* The arches have a row that takes no room. Chromium prints an absolute one in the wrong columns. */
 .arch {
-  position: absolute;
-  inset: -9px 0 auto;
+  position: relative;
+  grid-row: 1;
+  margin-top: -9px;
   display: flex;
   justify-content: center;
   height: 9px;
@@ -103,6 +106,7 @@
   .month:not(.heading) { grid-template-columns: 1fr auto; align-content: start }
   .month h3 small { display: inline; font-size: 0.85rem }
   .days { grid-area: 2 / 1 / auto / -1; grid-template-columns: repeat(7, minmax(0, 1fr)) }
+  .days > :not(.arch) { grid-row: auto }
   .weekday { display: block; color: var(--muted-foreground); font-size: 0.7rem; text-align: center }
   .left::after { content: " left"; color: var(--muted-foreground); font-weight: 400 }
   .day { height: 38px; font-size: 0.85rem }
