@@ -136,3 +136,19 @@ for (const [name, [plan, yearsAhead]] of Object.entries(plans)) {
     }
   })
 }
+
+// The title, the year, each month's row and its place in the chart are all on the only sheet.
+function assertOneSheet(sheets, year) {
+  assert.equal(sheets.length, 1)
+  const texts = sheets[0].texts.map(({ text }) => text.trim())
+  assert.deepEqual(texts.slice(0, 2), ["Year of Days Off", year])
+  for (const month of months) assert.equal(texts.filter(text => text == month).length, 2, month)
+  assert.equal(rows(sheets[0]).filter(row => row.days.length >= 28).length, 12)
+}
+
+for (const paper in papers) {
+  test(`on ${paper}, the title, year, calendar and chart share one sheet`, async t => {
+    assertOneSheet(await print(await show(t), paper), "2027")
+    assertOneSheet(await print(await show(t, london, 1), paper), "2027–28")
+  })
+}
