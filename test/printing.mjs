@@ -152,3 +152,17 @@ for (const paper in papers) {
     assertOneSheet(await print(await show(t, london, 1), paper), "2027–28")
   })
 }
+
+test("every plan fits one sheet, as does the example in place of a damaged plan", async t => {
+  for (const [plan, yearsAhead] of [...Object.values(plans), [withLosses(12), 0], ["damaged", 0]]) {
+    const tab = await show(t, plan, yearsAhead)
+    const [year] = await tab.texts(".year-picker h2")
+    for (const paper in papers) assertOneSheet(await print(tab, paper), year)
+  }
+})
+
+test("the year fits one sheet from a phone, while a message is on show", async t => {
+  const tab = await open(t, { plan: germany(), size: [390, 800], touch: true })
+  await tab.touch(tap(0, await tab.middleOf("Take all")))
+  for (const paper in papers) assertOneSheet(await print(tab, paper), "2027")
+})
