@@ -123,5 +123,11 @@ main { display: grid; grid-template-columns: minmax(0, 1fr) 360px; gap: 16px }
 
 @media print {
   html, body { background: none; print-color-adjust: exact }
-  .actions, .year-picker button, .panel { display: none }
+  .actions, .year-picker button, .panel, .app > .alert { display: none }
+  .app { padding-bottom: 0 }
+  .top { padding-block: 0 6px }
+
+  /* A4 has 655px to spare under the title. The board takes 641, and more for the chart's labels,
+     so it shrinks to fit if those stack up. */
+  .board { padding-block: 8px; zoom: min(1, 655 / (641 + var(--label-room))) }
 }

@@ -23,7 +23,7 @@ view Page() {
       </p>
     }
     <main>
-      <section class="board" aria-label="Calendar">
+      <section class="board" aria-label="Calendar" style.--label-room="{balance_chart.wide_room}">
         <Toolbar/>
         <YearView/>
         <Readout/>

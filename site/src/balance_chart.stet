@@ -25,10 +25,10 @@ fn room_above(chart_width: F64) -> F64 {
   )
 }
 
-pub view BalanceChart() {
-  live narrow_room = room_above(narrow_chart)
-  live wide_room = room_above(wide_chart)
+live narrow_room = room_above(narrow_chart)
+pub live wide_room = room_above(wide_chart)
 
+pub view BalanceChart() {
   <div
     class="chart"
     style.--narrow-room="{@narrow_room}px"

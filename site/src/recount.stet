@@ -1,6 +1,6 @@
-// Vacation from before the start isn't charged, so when she moves the start, she has to say how many
-// days she has then, and if it's later, what's left of her extra days. Otherwise those that she has
-// used would come back.
+// Vacation from before the start isn't charged, so when she moves the start, she has to say how
+// many days she has then, and if it's later, what's left of her extra days. Otherwise those that
+// she has used would come back.
 import time { Date }
 import ./allowance { Allowance, Extra }
 import ./dates { Day, PlanDay, date_of }
