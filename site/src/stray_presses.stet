@@ -16,7 +16,7 @@ const controls = "a, button, label"
 data Lift { x: F64, y: F64, at: F64 }
 
 // What a press landed on, and where the controls were before it changed anything.
-data Press { control: browser.Element?, layout: List<(browser.Element, Rect)> }
+data Press { control: browser.Element, layout: List<(browser.Element, Rect)> }
 
 var lifted: Lift? = none
 var current: Press? = none
@@ -56,7 +56,7 @@ fn press(event: browser.PointerEvent) {
 
   // A double click stays within a few pixels, so only days are close enough to share one.
   control = control_under(event)
-  may_reach_another = not @is_mouse or (control?.matches(".day") else false)
+  may_reach_another = not @is_mouse or control.matches(".day")
   @current = Press { control, layout: if may_reach_another { measure_controls() } else { [] } }
 }
 
@@ -80,7 +80,7 @@ fn click(event: MouseEvent) {
 fn follows_closely(event: MouseEvent) -> Bool {
   last = @lifted else return false
   is_near = (event.client_x - last.x).hypot(event.client_y - last.y) <= double_tap_pixels
-  is_same_control = control_under(event)?.is_same_node(@previous?.control) else false
+  is_same_control = control_under(event).is_same_node(@previous?.control)
   time_of(event) - last.at <= double_tap_ms and (is_near or is_same_control)
 }
 
@@ -94,13 +94,11 @@ fn time_of(event: Event) -> F64 {
 // Whether the second half of a double press is on something that she can't have aimed at.
 fn is_stray(event: MouseEvent) -> Bool {
   first = @previous else return false
-  if first.control is some(pressed)
-      and (not pressed.is_connected or pressed.has_attribute("data-single-press")) {
+  if not first.control.is_connected or first.control.has_attribute("data-single-press") {
     return true
   }
 
-  // A double click on plain text still selects it.
-  control = control_under(event) else return first.control is not none
+  control = control_under(event)
   not control.is_same_node(first.control) and not was_there(first, control, event)
 }
 
@@ -112,9 +110,10 @@ fn was_there(first: Press, control: browser.Element, event: MouseEvent) -> Bool 
   )
 }
 
-// A press on a dialog's backdrop is a press on the dialog.
-fn control_under(event: Event) -> browser.Element? {
-  (try event.target_element).closest("{controls}, dialog")
+// Anything else that she presses counts as a control too, since a backdrop can close and go.
+fn control_under(event: Event) -> browser.Element {
+  target = event.target_element else return document.document_element
+  target.closest(controls) else target
 }
 
 fn measure_controls() -> List<(browser.Element, Rect)> {

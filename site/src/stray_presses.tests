@@ -176,6 +176,17 @@ test "a double press on whatever changes a list does just what one press does" {
   expect_one_press(steps, pointer, width, height, drift)
 }
 
+test "a double tap outside a menu or a dialog only closes it" {
+  set_time_limit(120s)
+  tab = open_on(:finger, 1024, 768, busy_plan())
+  outside = middle_of(tab, cell("2027-02-02"))
+  tab.click(each("More", "Extra days"))
+  expect tab.is_visible(css("[role=menu], dialog"))
+  wait(1s)
+  for _ in 0..2 { tap_at(tab, outside) }
+  expect not tab.is_visible(css("[role=menu], dialog")) and saved_plan(tab) == busy_plan()
+}
+
 test "a double press on an arch's label paints no day beside it" {
   set_time_limit(120s)
   expect_one_press(["Take Mar 20 – 29 off for 4 days"], :finger, 1024, 768, each(-14.0, 14.0))
