@@ -19,17 +19,18 @@ async function show(t, plan, yearsAhead = 0) {
   return tab
 }
 
+// Checks that there's only one sheet, with the title, the year, and each month's row and its place
+// in the chart.
 async function print(tab, paper) {
   const [paperWidth, paperHeight] = papers[paper]
   const { data } = await tab.call("Page.printToPDF", { paperWidth, paperHeight })
-  return readSheets(Buffer.from(data, "base64"))
-}
-
-// All the sheets as one, each below the last.
-function joined(sheets) {
-  const lowered = (key, ...fields) => sheets.flatMap((sheet, i) => sheet[key].map(item =>
-    ({ ...item, ...Object.fromEntries(fields.map(field => [field, item[field] + i * sheet.height])) })))
-  return { texts: lowered("texts", "y"), shapes: lowered("shapes", "top", "bottom") }
+  const sheets = readSheets(Buffer.from(data, "base64"))
+  assert.equal(sheets.length, 1, `the sheets of ${paper}`)
+  const texts = sheets[0].texts.map(({ text }) => text.trim())
+  assert.deepEqual(texts.slice(0, 2), ["Year of Days Off", ...await tab.texts(".year-picker h2")])
+  for (const month of months) assert.equal(texts.filter(text => text == month).length, 2, month)
+  assert.equal(rows(sheets[0]).filter(row => row.days.length >= 28).length, 12)
+  return sheets[0]
 }
 
 // Each month's row, from the top, with the middle of each of its days.
@@ -54,14 +55,21 @@ function spans(sheet, isWanted) {
   return [...new Set(found)]
 }
 
-for (const paper in papers) {
-  test(`on ${paper}, the arches are over their breaks`, async t => {
-    const example = spans(joined(await print(await show(t), paper)), isArch)
-    assert.deepEqual(example.slice(-3), ["Nov 11–14", "Nov 25–28", "Dec 24–31"])
-    const england = spans(joined(await print(await show(t, london, 1), paper)), isArch)
-    assert.equal(england[0], "May 1–9")
-  })
-}
+test("the example and an April year each take one sheet, with the arches over their breaks", async t => {
+  const example = await show(t), england = await show(t, london, 1)
+  for (const paper in papers) {
+    const first = await print(example, paper), second = await print(england, paper)
+    assert.deepEqual([first.texts[1].text, second.texts[1].text], ["2027", "2027–28"])
+    assert.deepEqual(spans(first, isArch).slice(-3), ["Nov 11–14", "Nov 25–28", "Dec 24–31"])
+    assert.equal(spans(second, isArch)[0], "May 1–9")
+  }
+})
+
+test("the year takes one sheet from a phone, while a message is on show", async t => {
+  const tab = await open(t, { plan: germany(), size: [390, 800], touch: true })
+  await tab.touch(tap(0, await tab.middleOf("Take all")))
+  for (const paper in papers) await print(tab, paper)
+})
 
 // A plan that loses days on `count` nights in a row, which stacks up the chart's labels.
 function withLosses(count) {
@@ -81,7 +89,9 @@ const plans = {
   "a February year": [startingIn(2, "france"), 0],
   "a September year": [startingIn(9, "austria"), 1],
   "a few losses": [withLosses(4), 0],
+  "a dozen losses": [withLosses(12), 0],
   "a month of losses": [withLosses(30), 0],
+  "a damaged plan": ["damaged", 0],
 }
 
 const isLoss = ({ color }) => color == "180 83 10"
@@ -124,10 +134,10 @@ function lossesOnPaper(sheet) {
 }
 
 for (const [name, [plan, yearsAhead]] of Object.entries(plans)) {
-  test(`with ${name}, the sheet has everything on the same days as the screen`, async t => {
+  test(`with ${name}, one sheet has everything on the same days as the screen`, async t => {
     const tab = await show(t, plan, yearsAhead)
     for (const paper in papers) {
-      const sheet = joined(await print(tab, paper))
+      const sheet = await print(tab, paper)
       for (const [selector, isMark] of Object.entries(marks)) {
         assert.deepEqual(spans(sheet, isMark), await tab.run(spansOnScreen, selector), `${selector} on ${paper}`)
       }
@@ -136,33 +146,3 @@ for (const [name, [plan, yearsAhead]] of Object.entries(plans)) {
     }
   })
 }
-
-// The title, the year, each month's row and its place in the chart are all on the only sheet.
-function assertOneSheet(sheets, year) {
-  assert.equal(sheets.length, 1)
-  const texts = sheets[0].texts.map(({ text }) => text.trim())
-  assert.deepEqual(texts.slice(0, 2), ["Year of Days Off", year])
-  for (const month of months) assert.equal(texts.filter(text => text == month).length, 2, month)
-  assert.equal(rows(sheets[0]).filter(row => row.days.length >= 28).length, 12)
-}
-
-for (const paper in papers) {
-  test(`on ${paper}, the title, year, calendar and chart share one sheet`, async t => {
-    assertOneSheet(await print(await show(t), paper), "2027")
-    assertOneSheet(await print(await show(t, london, 1), paper), "2027–28")
-  })
-}
-
-test("every plan fits one sheet, as does the example in place of a damaged plan", async t => {
-  for (const [plan, yearsAhead] of [...Object.values(plans), [withLosses(12), 0], ["damaged", 0]]) {
-    const tab = await show(t, plan, yearsAhead)
-    const [year] = await tab.texts(".year-picker h2")
-    for (const paper in papers) assertOneSheet(await print(tab, paper), year)
-  }
-})
-
-test("the year fits one sheet from a phone, while a message is on show", async t => {
-  const tab = await open(t, { plan: germany(), size: [390, 800], touch: true })
-  await tab.touch(tap(0, await tab.middleOf("Take all")))
-  for (const paper in papers) assertOneSheet(await print(tab, paper), "2027")
-})

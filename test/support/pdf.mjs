@@ -8,9 +8,9 @@ export function readSheets(bytes) {
   const stream = id => inflateSync(Buffer.from(objects.get(id).match(/stream\n(.*)\nendstream/s)[1], "latin1")).toString("latin1")
   const letters = font => readLetters(stream(objects.get(font).match(/\/ToUnicode (\d+)/)[1]))
   return [...objects.values()].filter(body => body.startsWith("<</Type /Page\n")).map(page => {
-    const [width, height] = page.match(/\/MediaBox \[0 0 (.*?)\]/)[1].split(" ").map(Number)
+    const height = Number(page.match(/\/MediaBox \[0 0 \S+ (\S+)\]/)[1])
     const fonts = new Map([...page.matchAll(/(\/F\d+) (\d+) 0 R/g)].map(([, name, id]) => [name, letters(id)]))
-    return { width, height, ...draw(stream(page.match(/\/Contents (\d+)/)[1]), fonts, height) }
+    return draw(stream(page.match(/\/Contents (\d+)/)[1]), fonts, height)
   })
 }
 
