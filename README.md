@@ -85,7 +85,8 @@ It's only tested that the page never crashes or hangs. The rules, the views and 
 
 ## Presses that don't count
 
-- A touch that lands while the page is gliding only stops it, whatever that finger does before it lifts, apart from scrolling again. The page counts as still once it hasn't scrolled for 100 ms, and has drawn a frame since.
+- A touch that lands while the page is gliding only stops it, whatever that finger does before it lifts, apart from scrolling again. The page counts as still once it hasn't scrolled for 100 ms since you let go, and has drawn two frames since.
+- A finger whose first 10 px are more up or down than across is scrolling, and paints nothing.
 - The second half of a double press does nothing to whatever has come under the pointer since the first. If the first half's button has gone, as a dialog's Close does, it does nothing at all.
 - A double press is one press on **Take all**, on the button that spends expiring days, on a bridge and on a row's Remove, wherever its second half lands. Quick presses on any other button or day each count, and so do those on a neighbor that hasn't moved.
 - A tap is a second half if it lands within 500 ms of the last one's lifting, and within 48 px of it or on the same button. That goes by when you touched the screen, and not by when the page answered. A click is a second half if your system counts it as one. The third press of a burst is treated as the second was, and keys always count.

@@ -70,6 +70,17 @@ for (const slowdown of [1, 6]) {
   })
 }
 
+test("a flick that's over before the browser begins to scroll paints nothing", async t => {
+  const tab = await open(t, phone)
+  for (let i = 0; i < 4; i++) {
+    await scrollTo(tab, 300)
+
+    // These are all in the past, so they reach the browser at once, as they do if it has stalled.
+    await tab.touch([...flick(-250, 700, 360), ...tap(0, [150, 450])])
+    assert.deepEqual(await tab.savedPlan(), plan)
+  }
+})
+
 test("once she has stopped the page, taps and sweeps paint", async t => {
   const tab = await open(t, phone)
   const planned = { "a tap": "20", "a long press": "19", "a sweep": "22" }
@@ -79,4 +90,12 @@ test("once she has stopped the page, taps and sweeps paint", async t => {
     await tab.touch(gesture(0, await tab.middleOf(cell("2027-03-08"))))
     assert.equal((await tab.texts(".figures dd"))[1], planned[name], name)
   }
+})
+
+test("a sweep that sets off sideways can turn down to a later week, on a slow phone too", async t => {
+  const tab = await open(t, phone)
+  const [x, y] = await tab.middleOf(cell("2027-03-08"))
+  await tab.call("Emulation.setCPUThrottlingRate", { rate: 6 })
+  await tab.touch([[0, "down", [x, y]], [20, "move", [x + 20, y]], [40, "move", [x + 20, y + 76]], [60, "up"]])
+  assert.equal(await tab.figures(), "30 30 0 0")
 })

@@ -1,6 +1,7 @@
 // Turns the pointer and the keys into sweeps over the days that are drawn inside it.
 import page
 import ./dates { Day, date_of, weekday_of }
+import ./glide
 import ./painter
 import ./planner
 
@@ -16,7 +17,11 @@ pub view SweepArea(children: view(), ...div) {
   <div
     on.pointerdown={press(event)}
     on.pointermove={follow(event)}
-    on.pointerup={if release(event) { painter.finish() }}
+    on.pointerup={
+      if release(event) {
+        if glide.is_dragged { painter.cancel() } else { painter.finish() }
+      }
+    }
     on.pointercancel={if release(event) { painter.cancel() }}
     on.pointerleave={painter.point_at(none)}
     on.keydown={move_cursor(event)}
