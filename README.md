@@ -4,9 +4,10 @@ A wall calendar for getting the most from a vacation allowance. You paint your l
 
 It's written in Stet, whose pages are experimental and have been tried mostly in Chromium.
 
-    stet run --watch    # serves it locally
-    stet test           # runs the tests, some of them in Chromium
-    stet prove          # proves the claims
+    stet run --watch       # serves it locally
+    stet test              # runs the tests, some of them in Chromium
+    stet test --scripts    # also tries glides, a slow phone and printing, with Node and Chromium
+    stet prove             # proves the claims
 
 ## How to use it
 
@@ -67,9 +68,15 @@ Those last three rules share two gaps:
 - The proofs about debt reach the end of the next leave year, or your last leave if that's later. It's only tested that no new debt comes after that.
 - If you paint a day that later becomes a holiday or a day off, its leave is hidden. It isn't proved that taking bridges keeps that leave, though it's tested for Take all.
 
+**Your plan changes only by what you meant to press, and never by stopping a scroll or by the second half of a double press landing elsewhere.**
+- Only tested, in Chromium with emulated touch (stray_presses.tests, test/glides.mjs, test/slow_phone.mjs). The limits are under "Presses that don't count".
+
+**The printed sheet puts everything on the same days as the screen does.**
+- Only tested, by reading Chromium's PDFs on A4 and Letter: the arches, suggested days, holidays, deadlines and the chart's losses, and that the title, year, calendar and chart share one sheet (test/printing.mjs).
+
 It's also proved that a stroke paints or erases all the working time under it, and touches no other day (plan.stet). Which of the two a sweep does is only tested, and so are saving, Undo, the requests, and all that the page draws and writes.
 
-It's only tested that the page never crashes or hangs. The rules, the views and their tests are in site/src.
+It's only tested that the page never crashes or hangs. The rules, the views and their tests are in site/src, and the scripts are in test.
 
 ## The leave year
 
@@ -87,7 +94,7 @@ It's only tested that the page never crashes or hangs. The rules, the views and 
 
 - A touch that lands while the page is gliding only stops it, whatever that finger does before it lifts, apart from scrolling again. The page counts as still once it hasn't scrolled for 100 ms since you let go, and has drawn two frames since.
 - A finger whose first 10 px are more up or down than across is scrolling, and paints nothing.
-- The second half of a double press does nothing to whatever has come under the pointer since the first. If the first half's button has gone, as a dialog's Close does, it does nothing at all.
+- The second half of a double press does nothing to whatever has come under the pointer since the first. If what the first half pressed has gone, as a dialog's Close does, it does nothing at all.
 - A double press is one press on **Take all**, on the button that spends expiring days, on a bridge and on a row's Remove, wherever its second half lands. Quick presses on any other button or day each count, and so do those on a neighbor that hasn't moved.
 - A tap is a second half if it lands within 500 ms of the last one's lifting, and within 48 px of it or on the same button. That goes by when you touched the screen, and not by when the page answered. A click is a second half if your system counts it as one. The third press of a burst is treated as the second was, and keys always count.
 
@@ -111,11 +118,18 @@ It's only tested that the page never crashes or hangs. The rules, the views and 
 - A bridge begins after today, and takes in a holiday that frees working time. Suggestions don't overlap, and each is affordable by itself, so the list changes when you take one.
 - Public holidays follow today's national rules, with no regional or one-off days.
 - Where a country observes a weekend holiday on a weekday, you get one of the two days. It's the holiday's own date if you work on that weekday, and at least as much as on the observed one. Otherwise it's the observed day, which is the same for everyone in the country. Employers differ, so you can add the other day as your own, under **Holidays**.
-- A public holiday that you untick stays unticked in every year, and in any other country that has one of that name.
+- A public holiday that you untick stays unticked in every year.
 
 ## Limits
 
 - Apart from asking about extra days, moving **Count from** starts the books afresh, so a fraction that was waiting is dropped.
+- Moving **Count from** back doesn't restore an extra's earlier amount.
+- A new working week applies to the past too, back to **Count from**.
+- An unticked holiday follows its name to any other country that has one of that name.
+- A saved plan that can't be read is replaced at your first change.
+- A request is ticked or unticked whole, even after you add a day to it.
+- The printed sheet has no key to the kinds of leave and none of the year's figures, and includes any preview that's on show. It's drawn smaller if the chart's labels stack up.
+- A screen of 320 px scrolls sideways, and a plan that spans the century can take minutes to draw.
 - A bridge needs a whole free day on each side.
 - Spending expiring days takes the best bridge each time, which may not be the best combination.
 - A browser that's killed may lose the last minute of changes.

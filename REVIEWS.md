@@ -1,5 +1,7 @@
 # Reviews
 
+The bugs in both reviews below have since been fixed, and the owner has settled their questions. README.md has the rules and limits that hold today.
+
 ## January 8, 2027, at 5df6d7b
 
 I drove the built site in Chromium with real mouse, touch and key events, with today as March 1, 2027. In the cases below she works Monday to Friday, counts from January 1, 2027, starts with nothing, gets her days all at once and has no limit, unless it says otherwise.
