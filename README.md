@@ -39,7 +39,7 @@ The proofs hold for any plan, whichever month its leave year starts in.
 
 **When you move Count from, you start with just the days that you entered for the new date.**
 - Proved: if a form whose date has moved is accepted, neither **Days left** figure was blank, and its allowance has just that date and those figures (recount.stet).
-- Only tested: telling that the date has moved, emptying the fields that you haven't edited, and saving what's accepted.
+- Only tested: telling that the date has moved, emptying the fields that you haven't edited, that the form is accepted once both are filled in, and saving it.
 
 **Moving Count from later never gives you more of an extra than you said was left.**
 - Proved: each extra that began before the new date and can still be used needs an answer, in whole or half days from 0 to its amount. Without one, the move is refused and nothing changes. With them all, each of those extras has just your answer from the new date, or is removed at 0, and no other extra changes (recount.stet).
