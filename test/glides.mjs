@@ -83,12 +83,12 @@ test("a flick that's over before the browser begins to scroll paints nothing", a
 
 test("once she has stopped the page, taps and sweeps paint", async t => {
   const tab = await open(t, phone)
-  const planned = { "a tap": "20", "a long press": "19", "a sweep": "22" }
+  const figures = { "a tap": "30 20 0 10", "a long press": "30 19 0 11", "a sweep": "30 22 0 8" }
   for (const [name, gesture] of Object.entries(gestures)) {
     await scrollTo(tab, 0)
     await tab.touch([...flick(0, 700, 360), ...tap(250, [150, 450])])
     await tab.touch(gesture(0, await tab.middleOf(cell("2027-03-08"))))
-    assert.equal((await tab.texts(".figures dd"))[1], planned[name], name)
+    assert.equal(await tab.figures(), figures[name], name)
   }
 })
 

@@ -1,5 +1,4 @@
 import clock { FakeClock }
-import json
 import random
 import test_tabs { BrowserTab, css, open_blank_tab, open_tab }
 import ./allowance { Amount, Earning, Extra }
@@ -7,7 +6,7 @@ import ./calendar { Brush }
 import ./payroll
 import ./samples { berlin, day, days, london, plain }
 import ./screens {
-  cell, figures, marked, month_ends, open_with, saved_plan, vacation, year_on_show,
+  cell, figures, marked, month_ends, open_with, save_elsewhere, saved_plan, vacation, year_on_show,
 }
 import ./plan { Plan }
 
@@ -47,14 +46,14 @@ test "Make it mine drops the example's days from last year, and asks for her cou
   expect tab.value("Public holidays of") == "united_states"
   tab.type("Public holidays of", "Germany (nationwide)")
   tab.click("Save")
-  expect tab.texts(css(".figures dd"))[0] == "24"
+  expect figures(tab) == "24 0 19 5"
   expect tab.attribute(cell("2027-05-06"), "aria-label")
     == "Thursday, May 6 (Ascension Day): holiday"
   tab.click("Week and allowance")
   expect not tab.is_visible("Public holidays of")
   tab.click("Cancel")
   tab.click("Undo")
-  expect tab.texts(css(".figures dd"))[0] == "28" and marked(tab, 5, ".am-holiday") == "31"
+  expect figures(tab) == "28 11½ 11½ 5" and marked(tab, 5, ".am-holiday") == "31"
 }
 
 test "Make it mine doesn't undo the country that she has just chosen in another tab" {
@@ -90,7 +89,7 @@ test "a shorter week gives back leave, and a blank limit keeps every day" {
   tab.type("Use them by", "No deadline")
   tab.click("Save")
   expect vacation(tab, 2) == "2 3 4" and marked(tab, 2, ".am-vacation.pm-rest") == "5"
-  expect tab.texts(css(".figures dd")) == ["15", "3½", "0", "11½"]
+  expect figures(tab) == "15 3½ 0 11½"
 }
 
 test "a mistake is explained, and Cancel leaves the plan as it was" {
@@ -300,7 +299,7 @@ test "an extra that another tab has just put in the place of hers needs its own 
   tab.type("Days left of Lieu", "1")
   var theirs = with_lieu()
   theirs.extras[0].name = "Bonus"
-  tab.store(:local, "year-of-days-off", json.encode(theirs), is_heard: each(true, false))
+  save_elsewhere(tab, theirs, is_heard: each(true, false))
   tab.click("Save")
   expect tab.has_text(css("dialog .alert"), "“Bonus”") and saved_plan(tab) == theirs
   expect tab.value("Days left of Bonus") == ""
@@ -546,7 +545,7 @@ test "if another tab has moved Count from, neither date takes the figures that t
   (theirs.allowance.from_last_year, theirs.allowance.from_this_year) = (0, 8)
   tab = open_with(spent_in_february())
   tab.click("Week and allowance")
-  tab.store(:local, "year-of-days-off", json.encode(theirs), is_heard: each(true, false))
+  save_elsewhere(tab, theirs, is_heard: each(true, false))
   tab.type("Count from", each("2027-01-01", "2027-03-01"))
   for _ in 0..2 { tab.click("Save") }
   expect saved_plan(tab) == theirs and days_left(tab) == ["", ""]

@@ -1,11 +1,12 @@
 import clock { FakeClock }
-import json
 import test_tabs { css, open_tab, wait }
 import ./allowance { Extra }
 import ./calendar { Brush }
 import ./holidays { OwnHoliday }
 import ./samples { berlin, day, days, london, starting_in }
-import ./screens { cell, month_ends, open_with, saved_plan, vacation, year_on_show }
+import ./screens {
+  cell, month_ends, open_with, open_with_text, save_elsewhere, saved_plan, vacation, year_on_show,
+}
 
 with test_tabs
 
@@ -59,9 +60,7 @@ test "the hint never covers the chart, wherever any window is scrolled" {
 }
 
 test "she's told if her saved plan is damaged" {
-  tab = open_tab("/")
-  tab.store(:local, "year-of-days-off", "not a plan")
-  tab.reload()
+  tab = open_with_text("not a plan")
   expect tab.has_text(css(".alert"), "Your saved plan couldn't be read.")
 }
 
@@ -94,7 +93,7 @@ test "no form that's left open takes back any part of what another tab has saved
   tab = open_with(berlin())
   tab.click(form)
   tab.type(field, typed)
-  tab.store(:local, "year-of-days-off", json.encode(theirs), is_heard: each(true, false))
+  save_elsewhere(tab, theirs, is_heard: each(true, false))
   tab.click(button)
 
   var saved = saved_plan(tab)
@@ -141,7 +140,7 @@ test "another tab's change brings back today's year just if it's to the starting
   tab = open_with(london())
   tab.click("Next year")
   for (first_month, title) in [(4, "2027–28"), (5, "2026–27"), (4, "2026–27"), (1, "2027")] {
-    tab.store(:local, "year-of-days-off", json.encode(starting_in(first_month, "2025-01-01")))
+    save_elsewhere(tab, starting_in(first_month, "2025-01-01"))
     expect year_on_show(tab) == title
   }
 }
@@ -151,7 +150,7 @@ test "a sweep is abandoned if a new starting month takes its year away" {
   tab.click("Next year")
   tab.press_in(cell("2028-06-01"), "shift+right")
   expect vacation(tab, 6) == "1 2"
-  tab.store(:local, "year-of-days-off", json.encode(london()))
+  save_elsewhere(tab, london())
   tab.press_in(cell("2027-03-02"), "enter")
   expect saved_plan(tab).bookings.keys() == [day("2027-03-02")]
 }

@@ -1,5 +1,4 @@
-import json
-import test_tabs { BrowserTab, css, open_blank_tab, wait }
+import test_tabs { BrowserTab, css, wait }
 import ./allowance { Allowance, Amount, Earning }
 import ./calendar { Brush, Part }
 import ./dates { Span }
@@ -7,7 +6,10 @@ import ./holidays { Holidays, OwnHoliday }
 import ./plan { Plan }
 import ./regions { Region }
 import ./samples { berlin, day, days, london, starting_in, thirty_a_year }
-import ./screens { cell, figures, marked, messages, month_ends, open_with, saved_plan, vacation }
+import ./screens {
+  cell, figures, marked, messages, month_ends, open_with, planned, save_elsewhere, saved_plan,
+  vacation,
+}
 
 with test_tabs
 
@@ -52,14 +54,14 @@ test "an arch spans its break, and its label takes it" {
   expect arch.x + arch.width == tab.bounding_box(cell("2027-03-30")).x
   expect tab.texts(css(".keystone")) == ["10 for 4", "4 for 1", "9 for 4"]
   tab.click("Take Mar 20 – 29 off for 4 days")
-  expect tab.texts(css(".figures dd"))[1] == "4" and vacation(tab, 3) == "22 23 24 25"
+  expect planned(tab) == "4" and vacation(tab, 3) == "22 23 24 25"
 }
 
 test "a double click takes one bridge" {
   tab = open_with(berlin())
   tab.point_at(card(1), 20.0, 20.0)
   tab.double_click(card(1))
-  expect tab.texts(css(".figures dd"))[1] == "1"
+  expect planned(tab) == "1"
 }
 
 test "taking one bridge withdraws those that she can no longer afford" {
@@ -89,18 +91,18 @@ test "expiring days are spent in one step, which leaves the carryover whole" {
   tab.click("Spend my expiring days on bridges")
   expect tab.is_visible("Rescued 5 days with 2 bridges.")
   expect vacation(tab, 3) == "22 23 24 25" and vacation(tab, 5) == "7"
-  expect tab.texts(css(".figures dd")) == ["27", "5", "2", "20"]
+  expect figures(tab) == "27 5 2 20"
   tab.click("Spend my expiring days on bridges")
   expect tab.is_visible("No bridge fits just the days that would expire. Paint those by hand.")
   tab.click("Undo")
-  expect tab.texts(css(".figures dd")) == ["27", "0", "7", "20"]
+  expect figures(tab) == "27 0 7 20"
 }
 
 test "a bridge is refused if another tab has just spent its days" {
   var plan = berlin()
   tab = open_with(plan)
   plan.paint(days("2027-07-01", "2027-08-31"), Brush {})
-  tab.store(:local, "year-of-days-off", json.encode(plan), is_heard: false)
+  save_elsewhere(tab, plan, is_heard: false)
   tab.click(card(1))
   expect tab.is_visible("Your plan has changed, and your balance no longer covers that bridge.")
   expect vacation(tab, 5) == ""
@@ -124,7 +126,7 @@ test "a bridge is refused if another tab has just moved the start past it" {
   var plan = berlin()
   tab = open_with(plan)
   plan.allowance.start = day("2027-06-01")
-  tab.store(:local, "year-of-days-off", json.encode(plan), is_heard: false)
+  save_elsewhere(tab, plan, is_heard: false)
   tab.click(card(1))
   expect vacation(tab, 5) == ""
 }
@@ -296,11 +298,7 @@ test "a double click on Take all leaves the bridges that it brings on offer" {
 
 test "a double tap on Take all is one press too, and a later tap is another" {
   set_time_limit(120s)
-  tab = open_blank_tab()
-  tab.add_touch_screen()
-  tab.resize(390, 800)
-  tab.visit("/")
-  tab.store(:local, "year-of-days-off", json.encode(thirty_a_year(:germany)))
+  tab = open_with(thirty_a_year(:germany), pointer: :finger, size: (390, 800))
   for _ in 0..2 { tab.tap("Take all") }
   expect messages(tab) == ["Took 3 bridges for 9 days."] and figures(tab) == "30 9 0 21"
   wait(1s)
@@ -363,7 +361,7 @@ test "Take all keeps what another tab has just painted, and doesn't count it" {
   tab = open_with(plan)
   plan.paint(days("2027-05-07", "2027-05-07"), Brush {})
   plan.paint(days("2027-03-22", "2027-03-22"), Brush { kind: :sick })
-  tab.store(:local, "year-of-days-off", json.encode(plan), is_heard: false)
+  save_elsewhere(tab, plan, is_heard: false)
   tab.click("Take all")
   expect messages(tab) == ["Took 2 bridges for 7 days."] and figures(tab) == "30 8 0 22"
   expect painted(tab) == "Mar 22 – 25, May 7, May 18 – 21" and vacation(tab, 3) == "23 24 25"
@@ -379,14 +377,14 @@ test "Take all says so if another tab has just left it nothing to take" {
     else => plan.allowance.start = day("2030-06-01")
   }
 
-  tab.store(:local, "year-of-days-off", json.encode(plan), is_heard: false)
+  save_elsewhere(tab, plan, is_heard: false)
   tab.click("Take all")
   expect messages(tab) == ["Your plan has changed, so no bridge was taken."]
   expect saved_plan(tab) == plan and tab.is_disabled("Undo")
 }
 
 test "after Take all from the keyboard, the focus is on the list, and nothing is previewed" {
-  (region, size, planned) =
+  (region, size, expected) =
     each((Region.germany, "4", "9"), (Region.england, "4", "19"), (Region.united_states, "1", "2"))
 
   tab = open_with(thirty_a_year(region))
@@ -395,7 +393,7 @@ test "after Take all from the keyboard, the focus is on the list, and nothing is
   tab.press_in("Take all", key)
   expect tab.is_focused(css(".bridges")) and not tab.has_text(css("#readout"), "Preview")
   tab.press(key)
-  expect tab.texts(css(".figures dd"))[1] == planned
+  expect planned(tab) == expected
   if not offers(tab).is_empty() {
     tab.press("tab")
     expect tab.is_focused(card(1)) and tab.has_text(css("#readout"), "Preview")

@@ -1,7 +1,7 @@
 import test_tabs { css }
 import ./calendar { Brush }
 import ./samples { berlin, days, london, plain }
-import ./screens { marked, open_with, saved_plan }
+import ./screens { marked, open_with, planned, saved_plan }
 
 with test_tabs
 
@@ -32,12 +32,11 @@ test "a holiday of her own gives back the leave under it, until it's removed" {
   tab.click("Add holiday")
   expect tab.texts(css(".own small")) == ["Dec 24, every year · Afternoon"]
   tab.click("Close")
-  expect marked(tab, 12, ".am-vacation.pm-holiday") == "24"
-    and tab.texts(css(".figures dd"))[1] == "½"
+  expect marked(tab, 12, ".am-vacation.pm-holiday") == "24" and planned(tab) == "½"
   tab.click("Holidays")
   tab.click("Remove Christmas Eve")
   tab.click("Close")
-  expect tab.texts(css(".figures dd"))[1] == "1"
+  expect planned(tab) == "1"
 }
 
 test "a look at another country doesn't forget the holidays that she works" {
@@ -80,7 +79,7 @@ test "Christmas on a Saturday is free if she works all that day, and observed if
   plan.week[5] = saturday
   plan.paint(days("2027-12-20", "2027-12-26"), Brush {})
   tab = open_with(plan)
-  expect tab.texts(css(".figures dd"))[1] == cost and marked(tab, 12, ".am-holiday") == free
+  expect planned(tab) == cost and marked(tab, 12, ".am-holiday") == free
   tab.click("Holidays")
   expect tab.is_checked(listed) and tab.is_checked("Boxing Day (observed) Dec 28")
 }

@@ -1,7 +1,7 @@
-import test_tabs { BrowserTab, css, open_tab }
+import test_tabs { BrowserTab, css }
 import ./calendar { Brush }
 import ./samples { berlin, days }
-import ./screens { cell, figures, open_with, vacation, year_on_show }
+import ./screens { cell, figures, open_with, open_with_text, vacation, year_on_show }
 
 with test_tabs
 
@@ -61,9 +61,7 @@ fn expect_july_year(tab: BrowserTab) {
 
 test "an old plan or backup has a January year, and a new one keeps the month that she chose" {
   set_time_limit(120s)
-  tab = open_tab("/")
-  tab.store(:local, "year-of-days-off", old_plan())
-  tab.reload()
+  tab = open_with_text(old_plan())
   expect year_on_show(tab) == "2027" and figures(tab) == "28 10 13 5"
   tab.click("Week and allowance")
   tab.type("Leave year starts in", "July")

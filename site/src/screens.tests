@@ -1,19 +1,39 @@
 // Steps and questions that the page tests share. Their today is Monday, March 1, 2027.
 import json
-import test_tabs { BrowserTab, css, open_tab }
+import test_tabs { BrowserTab, css, open_blank_tab }
 import ./plan { Plan }
 import ./samples { day }
 
-pub fn open_with(plan: Plan) -> BrowserTab {
-  tab = open_tab("/")
-  tab.store(:local, "year-of-days-off", json.encode(plan))
-  tab.reload()
+const storage_key = "year-of-days-off"
+
+// A finger comes with a touch screen.
+pub type Pointer = mouse | finger
+
+// `size` is the window's width and height.
+pub fn open_with(plan: Plan, pointer: Pointer = :mouse, size: (Int, Int)? = none) -> BrowserTab {
+  tab = open_blank_tab()
+  if pointer == :finger { tab.add_touch_screen() }
+  if size is some((width, height)) { tab.resize(width, height) }
+  save_elsewhere(tab, plan)
+  tab.visit("/")
   tab
 }
 
+// Opens the page on what an older version saved, or on a plan that's damaged.
+pub fn open_with_text(saved: Str) -> BrowserTab {
+  tab = open_blank_tab()
+  tab.store(:local, storage_key, saved)
+  tab.visit("/")
+  tab
+}
+
+// Saves a plan as another tab would. A tab that's frozen doesn't hear of it.
+pub fn save_elsewhere(tab: BrowserTab, plan: Plan, is_heard: Bool = true) {
+  tab.store(:local, storage_key, json.encode(plan), is_heard: is_heard)
+}
+
 pub fn saved_plan(tab: BrowserTab) -> Plan {
-  json.try_decode<Plan>(tab.stored(:local, "year-of-days-off") else "")
-    else panic("no plan is saved")
+  json.try_decode<Plan>(tab.stored(:local, storage_key) else "") else panic("no plan is saved")
 }
 
 pub fn cell(date: Str) -> Text { css("#day-{day(date)}") }
@@ -33,6 +53,8 @@ pub fn year_on_show(tab: BrowserTab) -> Text { tab.texts(css(".year-picker h2"))
 
 // Days to spend, Planned, Would expire and Carried over.
 pub fn figures(tab: BrowserTab) -> Text { tab.texts(css(".figures dd")).join(" ") }
+
+pub fn planned(tab: BrowserTab) -> Text { figures(tab).words().list()[1] }
 
 // The toasts, without their dismiss buttons.
 pub fn messages(tab: BrowserTab) -> List<Text> {

@@ -1,24 +1,14 @@
-import json
-import test_tabs { BrowserTab, css, open_blank_tab, wait }
+import test_tabs { BrowserTab, css, wait }
 import ./allowance { Extra }
 import ./calendar { Brush }
 import ./holidays { OwnHoliday }
 import ./plan { Plan }
 import ./samples { day, days, thirty_a_year }
-import ./screens { cell, figures, messages, saved_plan, vacation, year_on_show }
+import ./screens {
+  Pointer, cell, figures, messages, open_with, planned, saved_plan, vacation, year_on_show,
+}
 
 with test_tabs
-
-type Pointer = mouse | finger
-
-fn open_on(pointer: Pointer, width: Int, height: Int, plan: Plan) -> BrowserTab {
-  tab = open_blank_tab()
-  if pointer == :finger { tab.add_touch_screen() }
-  tab.resize(width, height)
-  tab.store(:local, "year-of-days-off", json.encode(plan))
-  tab.visit("/")
-  tab
-}
 
 // A point in the window.
 data Point { x: F64, y: F64 }
@@ -69,7 +59,7 @@ test "a double press that closes a dialog leaves the calendar behind it alone" {
     (august, 820, 1180, "Week and allowance", "Save", Pointer.mouse),
   )
 
-  tab = open_on(pointer, width, height, plan)
+  tab = open_with(plan, pointer: pointer, size: (width, height))
   tab.click(dialog)
   double_press(tab, button, pointer)
   expect not tab.is_visible(button) and figures(tab) == "30 10 15 5" and saved_plan(tab) == plan
@@ -85,7 +75,7 @@ fn fridays_off() -> Plan {
 }
 
 fn open_at_bottom(plan: Plan) -> BrowserTab {
-  tab = open_on(:mouse, 1024, 768, plan)
+  tab = open_with(plan, size: (1024, 768))
   tab.scroll_by(css("h1"), 0.0, 5000.0)
   tab
 }
@@ -124,7 +114,7 @@ fn busy_plan() -> Plan {
 fn expect_one_press(steps: [Text], pointer: Pointer, width: Int, height: Int, drift: F64) {
   var outcomes = List<(Plan, Text)>()
   for is_double in [false, true] {
-    tab = open_on(pointer, width, height, busy_plan())
+    tab = open_with(busy_plan(), pointer: pointer, size: (width, height))
     for step in steps[..steps.size - 1] { tab.press_in(step, "enter") }
     last = steps[steps.size - 1]
     wait(1s)
@@ -178,7 +168,7 @@ test "a double press on whatever changes a list does just what one press does" {
 
 test "a double tap outside a menu or a dialog only closes it" {
   set_time_limit(120s)
-  tab = open_on(:finger, 1024, 768, busy_plan())
+  tab = open_with(busy_plan(), pointer: :finger, size: (1024, 768))
   outside = middle_of(tab, cell("2027-02-02"))
   tab.click(each("More", "Extra days"))
   expect tab.is_visible(css("[role=menu], dialog"))
@@ -196,7 +186,7 @@ test "a double tap on a day paints no other, though its notice moves the calenda
   set_time_limit(120s)
   var plan = thirty_a_year(:germany)
   plan.allowance.earning.rate = 0
-  tab = open_on(:finger, 390, 800, plan)
+  tab = open_with(plan, pointer: :finger, size: (390, 800))
   before = tab.bounding_box(cell("2027-01-13"))
   tab.finger_down(cell("2027-01-13"), 20.0, 5.0)
   tab.finger_up()
@@ -208,7 +198,7 @@ test "a double tap on a day paints no other, though its notice moves the calenda
 test "quick presses on two days, on Undo, on Redo and on the year's arrows each count" {
   set_time_limit(120s)
   pointer = each(Pointer.mouse, Pointer.finger)
-  tab = open_on(pointer, 1024, 768, thirty_a_year(:germany))
+  tab = open_with(thirty_a_year(:germany), pointer: pointer, size: (1024, 768))
   single_press(tab, cell("2027-08-02"), pointer)
   wait(150ms)
   single_press(tab, cell("2027-08-03"), pointer)
@@ -227,12 +217,12 @@ test "quick presses on two days, on Undo, on Redo and on the year's arrows each 
 
 test "a tap just after a dialog has closed counts if it's later or farther than a double tap" {
   set_time_limit(120s)
-  (gap, drift, planned) = each((150ms, 38.0, "10"), (1s, 0.0, "9"), (150ms, 76.0, "11"))
-  tab = open_on(:finger, 820, 1180, with_vacation("2027-06-21", "2027-07-02"))
+  (gap, drift, expected) = each((150ms, 38.0, "10"), (1s, 0.0, "9"), (150ms, 76.0, "11"))
+  tab = open_with(with_vacation("2027-06-21", "2027-07-02"), pointer: :finger, size: (820, 1180))
   tab.click("Holidays")
   close = middle_of(tab, "Close")
   tap_at(tab, close)
   wait(gap)
   tap_at(tab, Point { ..close, y: close.y - drift })
-  expect tab.texts(css(".figures dd"))[1] == planned
+  expect planned(tab) == expected
 }

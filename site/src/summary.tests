@@ -8,7 +8,7 @@ with test_tabs
 
 test "with nothing planned, all but the carryover would expire" {
   tab = open_with(berlin())
-  expect tab.texts(css(".figures dd")) == ["27", "0", "22", "5"]
+  expect figures(tab) == "27 0 22 5"
   expect tab.texts(css(".notices li"))
     == ["3 days would expire unused after Mar 31.", "19 days would expire unused after Dec 31."]
 }
@@ -20,7 +20,7 @@ test "overdrafts are told with their dates, even next year's" {
   plan.paint(days("2027-09-01", "2027-09-30"), Brush { kind: :sick })
   plan.paint(days("2028-01-03", "2028-01-12"), Brush {})
   tab = open_with(plan)
-  expect tab.texts(css(".figures dd")) == ["27", "10½", "11½", "5"]
+  expect figures(tab) == "27 10½ 11½ 5"
   expect tab.texts(css(".notices li")) == [
     "Overdrawn from Jan 11 until Apr 1, by up to 5 days.",
     "Overdrawn from Jan 12, 2028 until Feb 1, 2028, by up to 1 day.",
@@ -28,7 +28,7 @@ test "overdrafts are told with their dates, even next year's" {
     "Longest break: 17 days, Jan 1 – 17.",
   ]
   tab.click("Next year")
-  expect tab.texts(css(".figures dd")) == ["29", "8", "16", "5"]
+  expect figures(tab) == "29 8 16 5"
   expect tab.texts(css(".notices .overdrawn"))
     == ["Overdrawn from Jan 12 until Feb 1, by up to 1 day."]
 }
@@ -67,7 +67,7 @@ test "a year far from the start has its own holidays and earnings" {
   tab = open_with(plan)
   expect tab.count(css(".notices .overdrawn")) == 0
   for _ in 0..3 { tab.click("Next year") }
-  expect tab.texts(css(".figures dd")) == ["29", "8", "16", "5"]
+  expect figures(tab) == "29 8 16 5"
 }
 
 test "a Friday morning off isn't a break, since she's back after lunch" {

@@ -1,8 +1,7 @@
-import json
 import test_tabs { css, open_blank_tab }
 import ./calendar { Brush }
 import ./samples { berlin, days, london, starting_in }
-import ./screens { cell, marked, month_ends, open_with, vacation, year_on_show }
+import ./screens { cell, marked, month_ends, open_with, save_elsewhere, vacation, year_on_show }
 
 with test_tabs
 
@@ -79,6 +78,6 @@ test "a year that spans two takes no more room on paper" {
   tab.resize(980, 740)
   tab.set_printing(true)
   sheet = tab.bounding_box(css(".app"))
-  tab.store(:local, "year-of-days-off", json.encode(london()))
+  save_elsewhere(tab, london())
   expect year_on_show(tab) == "2026–27" and tab.bounding_box(css(".app")) == sheet
 }

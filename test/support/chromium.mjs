@@ -9,6 +9,8 @@ import { join } from "node:path"
 import { after } from "node:test"
 import { setTimeout as sleep } from "node:timers/promises"
 
+const storageKey = "year-of-days-off"
+
 const server = createServer(async ({ url }, response) => {
   const body = await readFile(join(process.env.SITE, url == "/" ? "index.html" : url)).catch(() => null)
   const type = url.endsWith(".js") ? "text/javascript" : "text/html"
@@ -58,18 +60,18 @@ export async function open(test, { plan, size: [width, height], touch = false })
   await tab.call("Emulation.setDeviceMetricsOverride", { width, height, deviceScaleFactor: 1, mobile: touch })
   await tab.call("Emulation.setTouchEmulationEnabled", { enabled: touch })
   await tab.call("Emulation.setTimezoneOverride", { timezoneId: "America/New_York" })
-  await tab.call("Page.addScriptToEvaluateOnNewDocument", { source: `(${setUp})(${JSON.stringify(plan)})` })
+  await tab.call("Page.addScriptToEvaluateOnNewDocument", { source: `(${setUp})("${storageKey}", ${JSON.stringify(plan)})` })
   await tab.call("Page.navigate", { url: `http://127.0.0.1:${server.address().port}/` })
   while (!(await tab.figures())) await sleep(50)
   await tab.settle()
   return tab
 }
 
-function setUp(plan) {
+function setUp(key, plan) {
   const now = Date.now
   const ahead = Date.parse("2027-03-01T14:00Z") - now()
   Date.now = () => now() + ahead
-  if (plan) localStorage.setItem("year-of-days-off", JSON.stringify(plan))
+  if (plan) localStorage.setItem(key, JSON.stringify(plan))
 }
 
 class Tab {
@@ -104,7 +106,7 @@ class Tab {
   // Days to spend, Planned, Would expire and Carried over.
   async figures() { return (await this.texts(".figures dd")).join(" ") }
 
-  savedPlan() { return this.run(() => JSON.parse(localStorage.getItem("year-of-days-off"))) }
+  savedPlan() { return this.run(key => JSON.parse(localStorage.getItem(key)), storageKey) }
 
   // The middle of the button that has this id or label, which is scrolled to if it's out of reach.
   async middleOf(name) {
