@@ -2,6 +2,7 @@ import ./calendar { Brush, Calendar }
 import ./dates { Span, date_of, day_of }
 import ./ledger { Entry }
 import ./payroll
+import ./samples { UpTo40 }
 
 fn two_a_month() -> Allowance {
   Allowance { start: day_of(2027, 1, 1), earning: Earning { rate: 2 } }
@@ -114,14 +115,13 @@ test "25 days a year, counted from a payday in August, make an odd half day ever
   expect nonzero(entries, entry => entry.earned - 4)[..2] == ["2028-01-31 1", "2028-07-31 1"]
 }
 
-type Few = Int where 0 <= it <= 40
 type Fortnight = Int where 0 <= it <= 77
 
 test "balances agree with a payroll office's" (
-  terms: (Few, Period, Timing, Few?, time.Month?, LeaveYears),
-  opening: (time.Month, Few, Few, Few),
-  given: [(Few, Fortnight, Fortnight); 2],
-  vacations: List<(Fortnight, Few)>,
+  terms: (UpTo40, Period, Timing, UpTo40?, time.Month?, LeaveYears),
+  opening: (time.Month, UpTo40, UpTo40, UpTo40),
+  given: [(UpTo40, Fortnight, Fortnight); 2],
+  vacations: List<(Fortnight, UpTo40)>,
 ) {
   set_time_limit(120s)
   (rate, period, timing, limit, carryover_month, years) = terms

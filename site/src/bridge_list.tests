@@ -5,7 +5,7 @@ import ./dates { Span }
 import ./holidays { Holidays, OwnHoliday }
 import ./plan { Plan }
 import ./regions { Region }
-import ./samples { berlin, day, days, london, starting_in, thirty_a_year }
+import ./samples { berlin, day, days, london, starting_in, yearly }
 import ./screens {
   cell, figures, marked, messages, month_ends, open_with, planned, save_elsewhere, saved_plan,
   vacation,
@@ -288,7 +288,7 @@ test "Take all keeps the leave that she has painted, and doesn't count it" {
 }
 
 test "a double click on Take all leaves the bridges that it brings on offer" {
-  tab = open_with(thirty_a_year(:germany))
+  tab = open_with(yearly(30, :germany))
   tab.double_click("Take all")
   expect messages(tab) == ["Took 3 bridges for 9 days."] and figures(tab) == "30 9 0 21"
   expect painted(tab) == "Mar 22 – 25, May 7, May 18 – 21"
@@ -298,7 +298,7 @@ test "a double click on Take all leaves the bridges that it brings on offer" {
 
 test "a double tap on Take all is one press too, and a later tap is another" {
   set_time_limit(120s)
-  tab = open_with(thirty_a_year(:germany), pointer: :finger, size: (390, 800))
+  tab = open_with(yearly(30, :germany), pointer: :finger, size: (390, 800))
   for _ in 0..2 { tab.tap("Take all") }
   expect messages(tab) == ["Took 3 bridges for 9 days."] and figures(tab) == "30 9 0 21"
   wait(1s)
@@ -307,7 +307,7 @@ test "a double tap on Take all is one press too, and a later tap is another" {
 }
 
 test "Take all goes by the order on show" {
-  tab = open_with(thirty_a_year(:germany))
+  tab = open_with(yearly(30, :germany))
   tab.click("Longest")
   tab.click("Take all")
   expect messages(tab) == ["Took 3 bridges for 12 days."]
@@ -315,7 +315,7 @@ test "Take all goes by the order on show" {
 }
 
 test "Take all goes by the size on show, and the list that it empties says why" {
-  tab = open_with(thirty_a_year(:united_states))
+  tab = open_with(yearly(30, :united_states))
   tab.type("Most days to spend on a bridge", "1")
   tab.click("Take all")
   expect messages(tab) == ["Took 2 bridges for 2 days."] and painted(tab) == "Nov 12, Nov 26"
@@ -324,7 +324,7 @@ test "Take all goes by the size on show, and the list that it empties says why" 
 }
 
 test "Take all counts the days that fall in the next leave year" {
-  var plan = thirty_a_year(:england)
+  var plan = yearly(30, :england)
   (plan.allowance.years.first_month, plan.allowance.start) = (6, day("2026-06-01"))
   plan.allowance.carryover_limit = 10
   tab = open_with(plan)
@@ -348,8 +348,8 @@ test "Take all stops short of an overdraft, and reports only what it took" {
     (18, "Took 3 bridges for 9 days.", "Mar 22 – 25, May 7, May 18 – 21", "9 9 0 0"),
   )
 
-  var plan = thirty_a_year(:germany)
-  (plan.allowance.earning, plan.allowance.from_this_year) = (Earning { rate: 0 }, left)
+  var plan = yearly(0, :germany)
+  plan.allowance.from_this_year = left
   tab = open_with(plan)
   expect offers(tab).size == 3
   tab.click("Take all")
@@ -357,7 +357,7 @@ test "Take all stops short of an overdraft, and reports only what it took" {
 }
 
 test "Take all keeps what another tab has just painted, and doesn't count it" {
-  var plan = thirty_a_year(:germany)
+  var plan = yearly(30, :germany)
   tab = open_with(plan)
   plan.paint(days("2027-05-07", "2027-05-07"), Brush {})
   plan.paint(days("2027-03-22", "2027-03-22"), Brush { kind: :sick })
@@ -387,7 +387,7 @@ test "after Take all from the keyboard, the focus is on the list, and nothing is
   (region, size, expected) =
     each((Region.germany, "4", "9"), (Region.england, "4", "19"), (Region.united_states, "1", "2"))
 
-  tab = open_with(thirty_a_year(region))
+  tab = open_with(yearly(30, region))
   tab.type("Most days to spend on a bridge", size)
   key = each("enter", "space")
   tab.press_in("Take all", key)

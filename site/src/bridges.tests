@@ -3,7 +3,7 @@ import ./calendar { Booking, Brush, Calendar, Part }
 import ./dates { date_of, year_span }
 import ./payroll
 import ./regions { Region }
-import ./samples { berlin, day, days, random_plan }
+import ./samples { UpTo12, berlin, day, days, random_plan }
 
 fn up_to(days_spent: Int) -> Search { Search { within: year_span(2027), max_cost: 2 * days_spent } }
 
@@ -58,12 +58,11 @@ test "there are no bridges in the past, before the start, or in a week with no w
   expect offers(Plan { ..berlin(), week: [:neither; 7] }, up_to(4)) == []
 }
 
-type Few = Int where 0 <= it <= 12
 type Offset = Int where 0 <= it <= 500
 
 test "each suggestion costs and frees what it says, and can be booked" (
-  terms: (Region, Timing, Few, Part),
-  strokes: [(Offset, Few, Brush); 6],
+  terms: (Region, Timing, UpTo12, Part),
+  strokes: [(Offset, UpTo12, Brush); 6],
 ) {
   set_time_limit(120s)
   (region, timing, quarters, friday) = terms
@@ -92,7 +91,7 @@ test "each suggestion costs and frees what it says, and can be booked" (
 test "a rescue spends only days that would expire, and overdraws nothing" (
   region: Region,
   timing: Timing,
-  quarters: Few,
+  quarters: UpTo12,
 ) {
   set_time_limit(120s)
   var plan = berlin()
@@ -206,7 +205,7 @@ fn payroll_allows(plan: Plan, outlook: Outlook, leave: Span) -> Bool {
 
 test "the suggestions are the best bridges that a payroll office would allow" (
   seed: u64,
-  days_spent: Few,
+  days_spent: UpTo12,
   order: Order,
 ) {
   set_time_limit(120s)
@@ -255,7 +254,7 @@ test "a debt years ahead holds back only the bridges that would deepen it" {
 test "leave is booked just if a payroll office would allow it" (
   seed: u64,
   offset: Offset,
-  length: Few,
+  length: UpTo12,
 ) {
   set_time_limit(120s)
   var plan = random_plan(seed)
@@ -308,7 +307,7 @@ fn take_by_hand(edit plan: Plan, listed: [Bridge], year: Int) -> List<Span> {
 
 test "booking a list takes what a payroll office would allow, and says what that cost" (
   seed: u64,
-  days_spent: Few,
+  days_spent: UpTo12,
   order: Order,
   meanwhile: Brush?,
 ) {

@@ -1,7 +1,5 @@
-import ./dates { day_of }
+import ./samples { march }
 
-// March 1, 2027 is a Monday.
-fn march(day: Int) -> Day { day_of(2027, 3, day) }
 fn first_week() -> Span { Span { first: march(1), last: march(7) } }
 fn costs(calendar: Calendar) -> List<Int> { List.filled_by(7, i => calendar.cost(march(1 + i))) }
 

@@ -2,10 +2,10 @@ import ./calendar { five_day_week }
 import ./dates { day_of }
 
 test "next New Year's Day can be taken this year, and a holiday that's worked isn't taken" {
-  days =
+  holidays =
     Holidays { region: :united_states, worked: ["Columbus Day"] }.by_day(five_day_week, 2027, 2027)
-  expect days.get(day_of(2027, 12, 31)) == Holiday { name: "New Year's Day (observed)" }
-  expect days.size == 11 and not days.has(day_of(2027, 10, 11))
+  expect holidays.get(day_of(2027, 12, 31)) == Holiday { name: "New Year's Day (observed)" }
+  expect holidays.size == 11 and not holidays.has(day_of(2027, 10, 11))
 }
 
 test "her own holidays repeat only if she says so, and only on dates that exist" {
@@ -23,15 +23,15 @@ test "a half holiday doesn't shorten a whole one on the same day" {
     is_yearly: true,
   }
 
-  days = Holidays { region: :united_states, own: [eve] }.by_day(five_day_week, 2026, 2027)
-  expect days.get(day_of(2026, 12, 24))?.part == :afternoon
-  expect days.get(eve.day) == Holiday { name: "Christmas Day (observed) / Christmas Eve" }
+  holidays = Holidays { region: :united_states, own: [eve] }.by_day(five_day_week, 2026, 2027)
+  expect holidays.get(day_of(2026, 12, 24))?.part == :afternoon
+  expect holidays.get(eve.day) == Holiday { name: "Christmas Day (observed) / Christmas Eve" }
 }
 
 // The form doesn't offer such a holiday, but a backup can have one.
 test "a holiday that gives no time off doesn't lengthen a half one" {
   fair = OwnHoliday { name: "Fair", day: day_of(2027, 5, 4), part: :afternoon }
   party = OwnHoliday { ..fair, name: "Party", part: :neither }
-  days = Holidays { own: each([fair, party], [party, fair]) }.by_day(five_day_week, 2027, 2027)
-  expect days.get(fair.day)?.part == :afternoon
+  holidays = Holidays { own: each([fair, party], [party, fair]) }.by_day(five_day_week, 2027, 2027)
+  expect holidays.get(fair.day)?.part == :afternoon
 }

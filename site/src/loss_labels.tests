@@ -1,10 +1,10 @@
 import ./dates { Span }
+import ./samples { UpTo60 }
 
 type DayOfYear = Int where 0 <= it <= 364
-type Few = Int where 0 <= it <= 60
 
 test "every label is clear of the rest, in the narrowest chart and in wider ones" (
-  drawn: List<(DayOfYear, Few, Few)>,
+  drawn: List<(DayOfYear, UpTo60, UpTo60)>,
 ) {
   losses = drawn.sorted()
     .map(((day, lost, balance)) => Entry { day, earned: 0, spent: 0, expired: lost + 1, balance })

@@ -3,14 +3,22 @@ import random
 import time { Date }
 import ./allowance { Allowance, Amount, Earning, Extra, Period, Rate, Timing }
 import ./calendar { Booking, Kind, Part }
-import ./dates { Day, Span }
+import ./dates { Day, Span, day_of }
 import ./holidays { Holidays, OwnHoliday }
 import ./leave_years { LeaveYears }
 import ./plan { Plan }
 import ./regions { Region }
 
+// Small numbers, for generated tests.
+pub type UpTo12 = Int where 0 <= it <= 12
+pub type UpTo40 = Int where 0 <= it <= 40
+pub type UpTo60 = Int where 0 <= it <= 60
+
 pub fn day(date: Str) -> Day { (Date.parse(date) else panic("not a date")).day_number() }
 pub fn days(first: Str, last: Str) -> Span { Span { first: day(first), last: day(last) } }
+
+// March 1, 2027 is a Monday.
+pub fn march(day_of_month: Int) -> Day { day_of(2027, 3, day_of_month) }
 
 // Two days on the first of each month, with no holidays, nothing to start with and no expiry.
 pub fn plain() -> Plan {
@@ -46,10 +54,10 @@ pub fn london() -> Plan {
   plan
 }
 
-// Thirty days at the start of each leave year, with no limit.
-pub fn thirty_a_year(region: Region) -> Plan {
+// This many days at the start of each leave year, with no limit.
+pub fn yearly(rate: Rate, region: Region) -> Plan {
   var plan = plain()
-  plan.allowance.earning = Earning { rate: 30, period: :year, timing: :year_start }
+  plan.allowance.earning = Earning { rate, period: :year, timing: :year_start }
   plan.holidays.region = region
   plan
 }

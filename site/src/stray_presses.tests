@@ -3,7 +3,7 @@ import ./allowance { Extra }
 import ./calendar { Brush }
 import ./holidays { OwnHoliday }
 import ./plan { Plan }
-import ./samples { day, days, thirty_a_year }
+import ./samples { day, days, yearly }
 import ./screens {
   Pointer, cell, figures, messages, open_with, planned, saved_plan, vacation, year_on_show,
 }
@@ -43,7 +43,7 @@ fn double_press(tab: BrowserTab, target: Str, pointer: Pointer, drift: F64 = 0.0
 
 // Five days can be kept until March.
 fn with_vacation(first: Str, last: Str) -> Plan {
-  var plan = thirty_a_year(:germany)
+  var plan = yearly(30, :germany)
   (plan.allowance.carryover_limit, plan.allowance.carryover_month) = (10, 3)
   plan.paint(days(first, last), Brush {})
   plan
@@ -67,8 +67,7 @@ test "a double press that closes a dialog leaves the calendar behind it alone" {
 
 // 24 days a year, and every other Friday off.
 fn fridays_off() -> Plan {
-  var plan = thirty_a_year(:united_states)
-  plan.allowance.earning.rate = 24
+  var plan = yearly(24, :united_states)
   plan.holidays.own =
     List.filled_by(26, i => OwnHoliday { name: "Friday off", day: day("2027-01-08") + 14 * i })
   plan
@@ -91,8 +90,8 @@ test "a double click on Take all paints no day that the shorter list brings unde
 
 test "a double click on Take all doesn't move the slider" {
   set_time_limit(120s)
-  var plan = thirty_a_year(:austria)
-  (plan.allowance.earning.rate, plan.allowance.carryover_limit) = (25, 10)
+  var plan = yearly(25, :austria)
+  plan.allowance.carryover_limit = 10
   tab = open_at_bottom(plan)
   tab.double_click("Take all")
   expect messages(tab).size == 1 and tab.is_visible("Spend up to 4 days")
@@ -184,9 +183,7 @@ test "a double press on an arch's label paints no day beside it" {
 
 test "a double tap on a day paints no other, though its notice moves the calendar" {
   set_time_limit(120s)
-  var plan = thirty_a_year(:germany)
-  plan.allowance.earning.rate = 0
-  tab = open_with(plan, pointer: :finger, size: (390, 800))
+  tab = open_with(yearly(0, :germany), pointer: :finger, size: (390, 800))
   before = tab.bounding_box(cell("2027-01-13"))
   tab.finger_down(cell("2027-01-13"), 20.0, 5.0)
   tab.finger_up()
@@ -198,7 +195,7 @@ test "a double tap on a day paints no other, though its notice moves the calenda
 test "quick presses on two days, on Undo, on Redo and on the year's arrows each count" {
   set_time_limit(120s)
   pointer = each(Pointer.mouse, Pointer.finger)
-  tab = open_with(thirty_a_year(:germany), pointer: pointer, size: (1024, 768))
+  tab = open_with(yearly(30, :germany), pointer: pointer, size: (1024, 768))
   single_press(tab, cell("2027-08-02"), pointer)
   wait(150ms)
   single_press(tab, cell("2027-08-03"), pointer)
