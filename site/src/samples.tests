@@ -2,7 +2,7 @@
 import random
 import time { Date }
 import ./allowance { Allowance, Amount, Earning, Extra, Period, Rate, Timing }
-import ./calendar { Booking, Kind, Part }
+import ./calendar { Booking, Brush, Kind, Part }
 import ./dates { Day, Span, day_of }
 import ./holidays { Holidays, OwnHoliday }
 import ./leave_years { LeaveYears }
@@ -59,6 +59,17 @@ pub fn yearly(rate: Rate, region: Region) -> Plan {
   var plan = plain()
   plan.allowance.earning = Earning { rate, period: :year, timing: :year_start }
   plan.holidays.region = region
+  plan
+}
+
+pub fn lieu(halves: Amount, from: Str, use_by: Str) -> Extra {
+  Extra { name: "Lieu", amount: halves, from: day(from), use_by: day(use_by) }
+}
+
+// She has used two of her three days in lieu.
+pub fn with_lieu() -> Plan {
+  var plan = Plan { ..plain(), extras: [lieu(6, "2027-01-15", "2027-06-30")] }
+  plan.paint(days("2027-02-01", "2027-02-02"), Brush {})
   plan
 }
 

@@ -60,3 +60,10 @@ pub fn planned(tab: BrowserTab) -> Text { figures(tab).words().list()[1] }
 pub fn messages(tab: BrowserTab) -> List<Text> {
   tab.texts(css("[data-kind]")).map(toast => toast.replace(" ×", ""))
 }
+
+// Fills in "What you start with", in the allowance form.
+pub fn count_from(tab: BrowserTab, date: Str, from_last_year: Str, from_this_year: Str) {
+  tab.type("Count from", date)
+  tab.type("Days left from last year", from_last_year)
+  tab.type("Days left from this year", from_this_year)
+}
