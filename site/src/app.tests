@@ -4,9 +4,7 @@ import ./allowance { Extra }
 import ./calendar { Brush }
 import ./holidays { OwnHoliday }
 import ./samples { berlin, day, days, london, starting_in }
-import ./screens {
-  cell, month_ends, open_with, open_with_text, save_elsewhere, saved_plan, vacation, year_on_show,
-}
+import ./screens { card, cell, month_ends, open_with, open_with_text, save_elsewhere, saved_plan, vacation, year_on_show }
 
 with test_tabs
 
@@ -39,7 +37,7 @@ test "on a phone, a bridge is previewed without moving its card" {
   tab = open_with(berlin())
   tab.resize(390, 800)
   height = tab.bounding_box(css(".board")).height
-  tab.point_at(css(".bridges li:first-child button"), 20.0, 20.0)
+  tab.point_at(card(1), 20.0, 20.0)
   wait(1s)
   expect tab.bounding_box(css(".board")).height == height and vacation(tab, 5) == "7"
   tab.hover(css(".legend"))

@@ -7,18 +7,18 @@ import ./samples { UpTo12, berlin, day, days, random_plan }
 
 fn up_to(days_spent: Int) -> Search { Search { within: year_span(2027), max_cost: 2 * days_spent } }
 
-fn offers(plan: Plan, search: Search) -> List<Text> {
+fn suggested(plan: Plan, search: Search) -> List<Text> {
   suggest(plan.outlook(2027), search)
     .map(bridge => "{date_of(bridge.leave.first)}: {bridge.whole.length()} for {bridge.cost / 2}")
 }
 
 test "bridges come in order of value, and the earlier of two that overlap is kept" {
-  expect offers(berlin(), up_to(4))
+  expect suggested(berlin(), up_to(4))
     == ["2027-05-07: 4 for 1", "2027-03-22: 10 for 4", "2027-05-18: 9 for 4"]
 }
 
 test "the longest can come first, and may take in several holidays" {
-  expect offers(berlin(), Search { ..up_to(10), order: :length })[..2]
+  expect suggested(berlin(), Search { ..up_to(10), order: :length })[..2]
     == ["2027-05-07: 18 for 10", "2027-03-15: 17 for 9"]
 }
 
@@ -28,34 +28,34 @@ test "a bridge waits for the days to be earned" {
   plan.allowance.earning = Earning { rate: 1 }
 
   // The fourth day comes on April 1, so only the week after Easter will do.
-  expect offers(plan, up_to(4))[1] == "2027-03-30: 10 for 4"
+  expect suggested(plan, up_to(4))[1] == "2027-03-30: 10 for 4"
 }
 
 test "a bridge isn't suggested if next year's vacation needs its days" {
   var plan = berlin()
   plan.allowance.earning = Earning { rate: 0 }
   plan.allowance.carryover_month = none
-  expect offers(plan, up_to(4)) == ["2027-05-07: 4 for 1"]
+  expect suggested(plan, up_to(4)) == ["2027-05-07: 4 for 1"]
   plan.paint(each(days("2028-02-01", "2028-02-03"), days("2033-02-01", "2033-02-03")), Brush {})
-  expect offers(plan, up_to(4)) == []
+  expect suggested(plan, up_to(4)) == []
   expect not book(edit plan, days("2027-05-07", "2027-05-07"))
 }
 
 test "a bridge that's half painted costs only the rest" {
   var plan = berlin()
   plan.paint(days("2027-03-22", "2027-03-25"), Brush { kind: :unpaid, part: :morning })
-  expect offers(plan, up_to(2)) == ["2027-05-07: 4 for 1", "2027-03-22: 10 for 2"]
+  expect suggested(plan, up_to(2)) == ["2027-05-07: 4 for 1", "2027-03-22: 10 for 2"]
   expect book(edit plan, days("2027-03-22", "2027-03-25"))
   expect plan.outlook(2027).entries.sum(entry => entry.spent) == 4
 }
 
 test "there are no bridges in the past, before the start, or in a week with no work" {
-  expect offers(berlin(), Search { ..up_to(4), within: days("2027-05-08", "2027-12-31") })
+  expect suggested(berlin(), Search { ..up_to(4), within: days("2027-05-08", "2027-12-31") })
     == ["2027-05-18: 9 for 4"]
   var plan = berlin()
   plan.allowance.start = day("2027-06-01")
-  expect offers(plan, up_to(4)) == []
-  expect offers(Plan { ..berlin(), week: [:neither; 7] }, up_to(4)) == []
+  expect suggested(plan, up_to(4)) == []
+  expect suggested(Plan { ..berlin(), week: [:neither; 7] }, up_to(4)) == []
 }
 
 type Offset = Int where 0 <= it <= 500
@@ -237,17 +237,17 @@ test "a debt that's just been paid off doesn't hold back a bridge" {
   var plan = berlin()
   plan.paint(days("2027-04-05", "2027-04-15"), Brush {})
   expect plan.outlook(2027).balance(day("2027-04-30")) == -2
-  expect offers(plan, up_to(4)) == ["2027-05-07: 4 for 1"]
+  expect suggested(plan, up_to(4)) == ["2027-05-07: 4 for 1"]
 }
 
 test "a debt years ahead holds back only the bridges that would deepen it" {
   var plan = berlin()
   plan.paint(days("2033-01-01", "2033-12-31"), Brush {})
-  expect offers(plan, up_to(4)) == offers(berlin(), up_to(4))
+  expect suggested(plan, up_to(4)) == suggested(berlin(), up_to(4))
 
   // If nothing expires, each day that she takes now is missed in 2033.
   (plan.allowance.carryover_limit, plan.allowance.carryover_month) = (none, none)
-  expect offers(plan, up_to(4)) == []
+  expect suggested(plan, up_to(4)) == []
   expect not book(edit plan, days("2027-05-07", "2027-05-07"))
 }
 

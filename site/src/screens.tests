@@ -1,8 +1,10 @@
 // Steps and questions that the page tests share. Their today is Monday, March 1, 2027.
 import json
 import test_tabs { BrowserTab, css, open_blank_tab }
+import ./dates { Span }
 import ./plan { Plan }
 import ./samples { day }
+import ./words
 
 const storage_key = "year-of-days-off"
 
@@ -47,6 +49,20 @@ pub fn vacation(tab: BrowserTab, month: Int) -> Text {
   marked(tab, month, ".am-vacation.pm-vacation")
 }
 
+// Each run of days that has any leave saved on it.
+pub fn painted(tab: BrowserTab) -> Text {
+  var runs = List<Span>()
+  for on in saved_plan(tab).bookings.keys().sorted() {
+    if edit runs.last() is some(run) and run.last == on - 1 {
+      run.last = on
+    } else {
+      runs.push(Span.between(on, on))
+    }
+  }
+
+  runs.map(run => words.range(run)).join(", ")
+}
+
 pub fn month_ends(tab: BrowserTab) -> Text { tab.texts(css("[role=group] .left")).join(" ") }
 
 pub fn year_on_show(tab: BrowserTab) -> Text { tab.texts(css(".year-picker h2"))[0] }
@@ -55,6 +71,10 @@ pub fn year_on_show(tab: BrowserTab) -> Text { tab.texts(css(".year-picker h2"))
 pub fn figures(tab: BrowserTab) -> Text { tab.texts(css(".figures dd")).join(" ") }
 
 pub fn planned(tab: BrowserTab) -> Text { figures(tab).words().list()[1] }
+
+// The bridges on offer, from the top.
+pub fn offers(tab: BrowserTab) -> List<Text> { tab.texts(css(".bridge strong")) }
+pub fn card(position: Int) -> Text { css(".bridges li:nth-child({position}) button") }
 
 // The toasts, without their dismiss buttons.
 pub fn messages(tab: BrowserTab) -> List<Text> {

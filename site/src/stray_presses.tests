@@ -3,9 +3,10 @@ import ./allowance { Extra }
 import ./calendar { Brush }
 import ./holidays { OwnHoliday }
 import ./plan { Plan }
-import ./samples { day, days, yearly }
+import ./samples { berlin, day, days, london, yearly }
 import ./screens {
-  Pointer, cell, figures, messages, open_with, planned, saved_plan, vacation, year_on_show,
+  Pointer, card, cell, figures, messages, offers, open_with, painted, planned, saved_plan, vacation,
+  year_on_show,
 }
 
 with test_tabs
@@ -49,54 +50,6 @@ fn with_vacation(first: Str, last: Str) -> Plan {
   plan
 }
 
-test "a double press that closes a dialog leaves the calendar behind it alone" {
-  set_time_limit(120s)
-  (june, august) =
-    (with_vacation("2027-06-21", "2027-07-02"), with_vacation("2027-08-02", "2027-08-13"))
-  (plan, width, height, dialog, button, pointer) = each(
-    (june, 820, 1180, "Holidays", "Close", Pointer.finger),
-    (august, 1024, 768, "Extra days", "Close", Pointer.finger),
-    (august, 820, 1180, "Week and allowance", "Save", Pointer.mouse),
-  )
-
-  tab = open_with(plan, pointer: pointer, size: (width, height))
-  tab.click(dialog)
-  double_press(tab, button, pointer)
-  expect not tab.is_visible(button) and figures(tab) == "30 10 15 5" and saved_plan(tab) == plan
-}
-
-// 24 days a year, and every other Friday off.
-fn fridays_off() -> Plan {
-  var plan = yearly(24, :united_states)
-  plan.holidays.own =
-    List.filled_by(26, i => OwnHoliday { name: "Friday off", day: day("2027-01-08") + 14 * i })
-  plan
-}
-
-fn open_at_bottom(plan: Plan) -> BrowserTab {
-  tab = open_with(plan, size: (1024, 768))
-  tab.scroll_by(css("h1"), 0.0, 5000.0)
-  tab
-}
-
-test "a double click on Take all paints no day that the shorter list brings under it" {
-  set_time_limit(120s)
-  tab = open_at_bottom(fridays_off())
-  tab.double_click("Take all")
-  expect messages(tab) == ["Took 7 bridges for 24 days."] and figures(tab) == "24 24 0 0"
-  tab.click("Undo")
-  expect saved_plan(tab) == fridays_off()
-}
-
-test "a double click on Take all doesn't move the slider" {
-  set_time_limit(120s)
-  var plan = yearly(25, :austria)
-  plan.allowance.carryover_limit = 10
-  tab = open_at_bottom(plan)
-  tab.double_click("Take all")
-  expect messages(tab).size == 1 and tab.is_visible("Spend up to 4 days")
-}
-
 // It has bridges, days that would expire, and two rows in each list that she can remove from.
 fn busy_plan() -> Plan {
   var plan = with_vacation("2027-06-21", "2027-07-02")
@@ -130,6 +83,8 @@ fn expect_one_press(steps: [Text], pointer: Pointer, width: Int, height: Int, dr
   expect outcomes[1] == outcomes[0]
 }
 
+// Dialogs and menus.
+
 test "a double press on whatever opens or closes something does just what one press does" {
   set_time_limit(120s)
   steps: List<Text> = each(
@@ -147,22 +102,20 @@ test "a double press on whatever opens or closes something does just what one pr
   expect_one_press(steps, pointer, width, height, 12.0)
 }
 
-test "a double press on whatever changes a list does just what one press does" {
+test "a double press that closes a dialog leaves the calendar behind it alone" {
   set_time_limit(120s)
-  steps: List<Text> = each(
-    ["Take all"],
-    ["Spend my expiring days on bridges"],
-    [css(".bridges li:first-child button")],
-    ["Holidays", "Remove One"],
-    ["Extra days", "Remove One"],
+  (june, august) =
+    (with_vacation("2027-06-21", "2027-07-02"), with_vacation("2027-08-02", "2027-08-13"))
+  (plan, width, height, dialog, button, pointer) = each(
+    (june, 820, 1180, "Holidays", "Close", Pointer.finger),
+    (august, 1024, 768, "Extra days", "Close", Pointer.finger),
+    (august, 820, 1180, "Week and allowance", "Save", Pointer.mouse),
   )
 
-  (pointer, width, height, drift) = each(
-    (Pointer.finger, 390, 800, 0.0),
-    (Pointer.finger, 1024, 768, -25.0),
-    (Pointer.mouse, 1024, 768, 0.0),
-  )
-  expect_one_press(steps, pointer, width, height, drift)
+  tab = open_with(plan, pointer: pointer, size: (width, height))
+  tab.click(dialog)
+  double_press(tab, button, pointer)
+  expect not tab.is_visible(button) and figures(tab) == "30 10 15 5" and saved_plan(tab) == plan
 }
 
 test "a double tap outside a menu or a dialog only closes it" {
@@ -176,10 +129,96 @@ test "a double tap outside a menu or a dialog only closes it" {
   expect not tab.is_visible(css("[role=menu], dialog")) and saved_plan(tab) == busy_plan()
 }
 
+// Bridges, and the other lists.
+
+test "a double press on whatever changes a list does just what one press does" {
+  set_time_limit(120s)
+  steps: List<Text> = each(
+    ["Take all"],
+    ["Spend my expiring days on bridges"],
+    [card(1)],
+    ["Holidays", "Remove One"],
+    ["Extra days", "Remove One"],
+  )
+
+  (pointer, width, height, drift) = each(
+    (Pointer.finger, 390, 800, 0.0),
+    (Pointer.finger, 1024, 768, -25.0),
+    (Pointer.mouse, 1024, 768, 0.0),
+  )
+  expect_one_press(steps, pointer, width, height, drift)
+}
+
+test "a double click takes one bridge" {
+  tab = open_with(berlin())
+  tab.point_at(card(1), 20.0, 20.0)
+  tab.double_click(card(1))
+  expect planned(tab) == "1"
+}
+
 test "a double press on an arch's label paints no day beside it" {
   set_time_limit(120s)
   expect_one_press(["Take Mar 20 – 29 off for 4 days"], :finger, 1024, 768, each(-14.0, 14.0))
 }
+
+test "a double click on Take all leaves the bridges that it brings on offer" {
+  tab = open_with(yearly(30, :germany))
+  tab.double_click("Take all")
+  expect messages(tab) == ["Took 3 bridges for 9 days."] and figures(tab) == "30 9 0 21"
+  expect painted(tab) == "Mar 22 – 25, May 7, May 18 – 21"
+  expect offers(tab).size == 2 and tab.is_visible("Take all")
+  expect tab.has_text(card(1), "May 1 – 9") and tab.has_text(card(2), "Mar 20 – Apr 4")
+}
+
+test "a double tap on Take all is one press too, and a later tap is another" {
+  set_time_limit(120s)
+  tab = open_with(yearly(30, :germany), pointer: :finger, size: (390, 800))
+  for _ in 0..2 { tab.tap("Take all") }
+  expect messages(tab) == ["Took 3 bridges for 9 days."] and figures(tab) == "30 9 0 21"
+  wait(1s)
+  tab.tap("Take all")
+  expect tab.is_visible("Took 2 bridges for 7 days.") and figures(tab) == "30 16 0 14"
+}
+
+test "the second click on Take all presses nothing that has moved into its place" {
+  set_time_limit(120s)
+  tab = open_with(london())
+  (width, height) = each((1440, 900), (390, 800))
+  tab.resize(width, height)
+  tab.click("Next year")
+  tab.point_at("Take all", 40.0, each(2.0, 28.0))
+  tab.double_click("Take all")
+  expect messages(tab) == ["Took 4 bridges for 15 days."] and figures(tab) == "30 15 10 5"
+  expect tab.is_visible("Spend up to 4 days")
+}
+
+// 24 days a year, and every other Friday off.
+fn fridays_off() -> Plan {
+  var plan = yearly(24, :united_states)
+  plan.holidays.own =
+    List.filled_by(26, i => OwnHoliday { name: "Friday off", day: day("2027-01-08") + 14 * i })
+  plan
+}
+
+test "a double click on Take all reaches no day or slider that a shorter page brings under it" {
+  set_time_limit(120s)
+  var austria = yearly(25, :austria)
+  austria.allowance.carryover_limit = 10
+  (plan, message, totals) = each(
+    (fridays_off(), "Took 7 bridges for 24 days.", "24 24 0 0"),
+    (austria, "Took 7 bridges for 17 days.", "25 17 3 5"),
+  )
+
+  tab = open_with(plan, size: (1024, 768))
+  tab.scroll_by(css("h1"), 0.0, 5000.0)
+  tab.double_click("Take all")
+  expect messages(tab) == [message] and figures(tab) == totals
+  expect tab.is_visible("Spend up to 4 days")
+  tab.click("Undo")
+  expect saved_plan(tab) == plan
+}
+
+// Days.
 
 test "a double tap on a day paints no other, though its notice moves the calendar" {
   set_time_limit(120s)
@@ -191,6 +230,8 @@ test "a double tap on a day paints no other, though its notice moves the calenda
   tap_at(tab, Point { x: before.x + 20.0, y: before.y + 5.0 })
   expect vacation(tab, 1) == "13"
 }
+
+// Quick presses that count.
 
 test "quick presses on two days, on Undo, on Redo and on the year's arrows each count" {
   set_time_limit(120s)
