@@ -8,6 +8,13 @@ import ./screens { card, cell, month_ends, open_with, open_with_text, save_elsew
 
 with test_tabs
 
+test "random use never breaks the page" {
+  set_time_limit(120s)
+  open_tab("/").run_random_steps(60)
+}
+
+// Small screens.
+
 test "the page fits a phone, where Down goes to the next week" {
   tab = open_with(berlin())
   tab.resize(360, 800)
@@ -57,14 +64,11 @@ test "the hint never covers the chart, wherever any window is scrolled" {
   }
 }
 
+// The saved plan.
+
 test "she's told if her saved plan is damaged" {
   tab = open_with_text("not a plan")
   expect tab.has_text(css(".alert"), "Your saved plan couldn't be read.")
-}
-
-test "random use never breaks the page" {
-  set_time_limit(120s)
-  open_tab("/").run_random_steps(60)
 }
 
 test "no form that's left open takes back any part of what another tab has saved" {
@@ -100,6 +104,25 @@ test "no form that's left open takes back any part of what another tab has saved
   expect saved == theirs
 }
 
+// The year on show, and the clock.
+
+test "the page opens on the leave year of today, or of a later start" {
+  for (first_month, start, title) in [
+    (3, "2020-01-01", "2027–28"), (4, "2020-01-01", "2026–27"), (4, "2029-03-31", "2028–29"),
+  ] {
+    expect year_on_show(open_with(starting_in(first_month, start))) == title
+  }
+}
+
+test "another tab's change brings back today's year just if it's to the starting month" {
+  tab = open_with(london())
+  tab.click("Next year")
+  for (first_month, title) in [(4, "2027–28"), (5, "2026–27"), (4, "2026–27"), (1, "2027")] {
+    save_elsewhere(tab, starting_in(first_month, "2025-01-01"))
+    expect year_on_show(tab) == title
+  }
+}
+
 test "her plan opens on a computer whose clock has gone back to 1970" {
   var reset = FakeClock { ms: 0 }
   with Clock = edit reset {
@@ -124,31 +147,4 @@ test "whatever the clock says, the page shows a year that she can paint" {
     tab.reload()
     expect vacation(tab, 6) == "1"
   }
-}
-
-test "the page opens on the leave year of today, or of a later start" {
-  for (first_month, start, title) in [
-    (3, "2020-01-01", "2027–28"), (4, "2020-01-01", "2026–27"), (4, "2029-03-31", "2028–29"),
-  ] {
-    expect year_on_show(open_with(starting_in(first_month, start))) == title
-  }
-}
-
-test "another tab's change brings back today's year just if it's to the starting month" {
-  tab = open_with(london())
-  tab.click("Next year")
-  for (first_month, title) in [(4, "2027–28"), (5, "2026–27"), (4, "2026–27"), (1, "2027")] {
-    save_elsewhere(tab, starting_in(first_month, "2025-01-01"))
-    expect year_on_show(tab) == title
-  }
-}
-
-test "a sweep is abandoned if a new starting month takes its year away" {
-  tab = open_with(berlin())
-  tab.click("Next year")
-  tab.press_in(cell("2028-06-01"), "shift+right")
-  expect vacation(tab, 6) == "1 2"
-  save_elsewhere(tab, london())
-  tab.press_in(cell("2027-03-02"), "enter")
-  expect saved_plan(tab).bookings.keys() == [day("2027-03-02")]
 }

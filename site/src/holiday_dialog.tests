@@ -5,49 +5,6 @@ import ./screens { marked, open_with, planned, saved_plan }
 
 with test_tabs
 
-test "she picks a country, and unticks a holiday that she works" {
-  tab = open_with(berlin())
-  tab.click("Holidays")
-  tab.type("Public holidays of", "France")
-  tab.click("Whit Monday May 17")
-  tab.click("Close")
-  expect marked(tab, 5, ".am-holiday") == "6" and marked(tab, 7, ".am-holiday") == "14"
-  tab.click("Holidays")
-  tab.click("Whit Monday May 17")
-  tab.press("escape")
-  expect marked(tab, 5, ".am-holiday") == "6 17"
-}
-
-test "a holiday of her own gives back the leave under it, until it's removed" {
-  var plan = berlin()
-  plan.paint(days("2027-12-24", "2027-12-24"), Brush {})
-  tab = open_with(plan)
-  tab.click("Holidays")
-  tab.type("Name", "Christmas Eve")
-  tab.click("Add holiday")
-  expect tab.is_visible("Enter the date.")
-  tab.type("Date", "2026-12-24")
-  tab.type("Time off", "Afternoon")
-  tab.click("Every year")
-  tab.click("Add holiday")
-  expect tab.texts(css(".own small")) == ["Dec 24, every year · Afternoon"]
-  tab.click("Close")
-  expect marked(tab, 12, ".am-vacation.pm-holiday") == "24" and planned(tab) == "½"
-  tab.click("Holidays")
-  tab.click("Remove Christmas Eve")
-  tab.click("Close")
-  expect planned(tab) == "1"
-}
-
-test "a look at another country doesn't forget the holidays that she works" {
-  tab = open_with(berlin())
-  tab.click("Holidays")
-  tab.click("Whit Monday May 17")
-  tab.type("Public holidays of", "Spain (nationwide)")
-  tab.type("Public holidays of", "Germany (nationwide)")
-  expect not tab.is_checked("Whit Monday May 17")
-}
-
 test "changing any choice and changing it back leaves her plan as it was" {
   set_time_limit(120s)
   var plan = berlin()
@@ -66,6 +23,30 @@ test "changing any choice and changing it back leaves her plan as it was" {
     for _ in 0..2 { tab.click(css(".public label:nth-child({row}) input")) }
     expect saved_plan(tab) == plan
   }
+}
+
+// Public holidays.
+
+test "she picks a country, and unticks a holiday that she works" {
+  tab = open_with(berlin())
+  tab.click("Holidays")
+  tab.type("Public holidays of", "France")
+  tab.click("Whit Monday May 17")
+  tab.click("Close")
+  expect marked(tab, 5, ".am-holiday") == "6" and marked(tab, 7, ".am-holiday") == "14"
+  tab.click("Holidays")
+  tab.click("Whit Monday May 17")
+  tab.press("escape")
+  expect marked(tab, 5, ".am-holiday") == "6 17"
+}
+
+test "a look at another country doesn't forget the holidays that she works" {
+  tab = open_with(berlin())
+  tab.click("Holidays")
+  tab.click("Whit Monday May 17")
+  tab.type("Public holidays of", "Spain (nationwide)")
+  tab.type("Public holidays of", "Germany (nationwide)")
+  expect not tab.is_checked("Whit Monday May 17")
 }
 
 test "Christmas on a Saturday is free if she works all that day, and observed if only the morning" {
@@ -97,4 +78,27 @@ test "a leave year lists its own holidays, with two Easters or none" {
   expect tab.is_visible("Your holidays in 2027–28")
   expect tab.texts(css(".public small"))
     == ["May 3", "May 31", "Aug 30", "Dec 27", "Dec 28", "Jan 3"]
+}
+
+// Her own.
+
+test "a holiday of her own gives back the leave under it, until it's removed" {
+  var plan = berlin()
+  plan.paint(days("2027-12-24", "2027-12-24"), Brush {})
+  tab = open_with(plan)
+  tab.click("Holidays")
+  tab.type("Name", "Christmas Eve")
+  tab.click("Add holiday")
+  expect tab.is_visible("Enter the date.")
+  tab.type("Date", "2026-12-24")
+  tab.type("Time off", "Afternoon")
+  tab.click("Every year")
+  tab.click("Add holiday")
+  expect tab.texts(css(".own small")) == ["Dec 24, every year · Afternoon"]
+  tab.click("Close")
+  expect marked(tab, 12, ".am-vacation.pm-holiday") == "24" and planned(tab) == "½"
+  tab.click("Holidays")
+  tab.click("Remove Christmas Eve")
+  tab.click("Close")
+  expect planned(tab) == "1"
 }

@@ -1,7 +1,7 @@
 import test_tabs { BrowserTab, css, open_tab }
-import ./samples { berlin, day, starting_in }
+import ./samples { berlin, day, london, starting_in }
 import ./screens {
-  cell, figures, marked, month_ends, open_with, saved_plan, vacation, year_on_show,
+  cell, figures, marked, month_ends, open_with, save_elsewhere, saved_plan, vacation, year_on_show,
 }
 
 with test_tabs
@@ -13,6 +13,8 @@ fn hold(tab: BrowserTab, from: Str, to: Str) {
 }
 
 fn readout(tab: BrowserTab) -> Text { tab.texts(css("#readout"))[0] }
+
+// The mouse and the brushes.
 
 test "a sweep shows its cost as it goes, runs backward across months, and is saved" {
   tab = open_with(berlin())
@@ -48,14 +50,13 @@ test "half days, other kinds and the eraser" {
   expect month_ends(tab).starts_with("3½ 5½ 6 ")
 }
 
-test "Escape abandons a sweep" {
+// Fingers.
+
+test "a tap paints once, and a right click doesn't paint" {
   tab = open_with(berlin())
-  hold(tab, "2027-06-01", "2027-06-03")
-  expect vacation(tab, 6) == "1 2 3"
-  tab.press("escape")
-  tab.point_at(cell("2027-06-04"), 8.0, 15.0)
-  tab.pointer_up()
-  expect vacation(tab, 6) == "" and tab.is_disabled("Undo")
+  tab.tap(cell("2027-02-01"))
+  tab.right_click(cell("2027-02-03"))
+  expect vacation(tab, 2) == "1"
 }
 
 test "a finger sweeps, a second finger is ignored, and a scroll paints nothing" {
@@ -70,6 +71,8 @@ test "a finger sweeps, a second finger is ignored, and a scroll paints nothing" 
   expect vacation(tab, 2) == "1 2 3"
 }
 
+// The keyboard.
+
 test "the keyboard sweeps with Shift, and abandons the sweep if the focus leaves" {
   tab = open_with(berlin())
   tab.resize(1440, 900)
@@ -82,43 +85,20 @@ test "the keyboard sweeps with Shift, and abandons the sweep if the focus leaves
   expect marked(tab, 4, ".am-family") == "1"
 }
 
-test "days before the balance is counted can't be painted" {
-  var plan = berlin()
-  plan.allowance.start = day("2027-02-03")
-  tab = open_with(plan)
-  hold(tab, "2027-02-04", "2027-02-18")
-  tab.point_at(cell("2027-02-18"), 8.0, -28.0)  // This is in January's row.
-  tab.pointer_up()
-  expect vacation(tab, 1) == "" and vacation(tab, 2) == "3 4"
-}
-
-test "Undo and Redo go a sweep at a time, and never take back another tab's work" {
-  tab = open_with(berlin())
-  tab.drag(cell("2027-06-01"), cell("2027-06-03"))
-  tab.click(cell("2027-06-08"))
-  tab.click("Undo")
-  expect vacation(tab, 6) == "1 2 3"
-  tab.press("ctrl+z")
-  tab.click("Redo")
-  expect vacation(tab, 6) == "1 2 3"
-  open_tab("/").click(cell("2027-06-10"))
-  expect vacation(tab, 6) == "1 2 3 10" and tab.is_disabled("Undo")
-}
-
-test "a tap paints once, and a right click doesn't paint" {
-  tab = open_with(berlin())
-  tab.tap(cell("2027-02-01"))
-  tab.right_click(cell("2027-02-03"))
-  expect vacation(tab, 2) == "1"
-}
-
-test "two tabs that paint at the same time keep both sweeps" {
-  (tab, other) = (open_with(berlin()), open_tab("/"))
-  tab.finger_down(cell("2027-02-01"), 8.0, 15.0)
-  other.finger_down(cell("2027-02-10"), 8.0, 15.0)
-  tab.finger_up()
-  other.finger_up()
-  expect vacation(tab, 2) == "1 10" and vacation(other, 2) == "1 10"
+test "the arrows run between December and January, and stop at the leave year's ends" {
+  tab = open_with(starting_in(4, "2027-04-01"))
+  tab.resize(1440, 900)
+  for (from, key, to) in [
+    ("2027-12-31", "right", "2028-01-01"),
+    ("2027-12-15", "down", "2028-01-12"),
+    ("2028-01-12", "up", "2027-12-15"),
+    ("2027-04-14", "up", "2027-04-14"),
+    ("2028-03-15", "down", "2028-03-15"),
+    ("2028-03-31", "right", "2028-03-31"),
+  ] {
+    tab.press_in(cell(from), key)
+    expect tab.is_focused(cell(to))
+  }
 }
 
 test "in a narrow window, Up doesn't put the cursor under the toolbar" {
@@ -145,6 +125,8 @@ test "the cursor stays in sight, going either way in any window that scrolls" {
   }
 }
 
+// Where a sweep can go.
+
 test "a drag runs on into January, and its overdraft and its erasing go by the leave year" {
   set_time_limit(120s)
   var plan = starting_in(4, "2027-04-01")
@@ -169,20 +151,14 @@ test "a drag runs on into January, and its overdraft and its erasing go by the l
   expect saved_plan(tab).bookings.keys() == [day("2028-04-03")]
 }
 
-test "the arrows run between December and January, and stop at the leave year's ends" {
-  tab = open_with(starting_in(4, "2027-04-01"))
-  tab.resize(1440, 900)
-  for (from, key, to) in [
-    ("2027-12-31", "right", "2028-01-01"),
-    ("2027-12-15", "down", "2028-01-12"),
-    ("2028-01-12", "up", "2027-12-15"),
-    ("2027-04-14", "up", "2027-04-14"),
-    ("2028-03-15", "down", "2028-03-15"),
-    ("2028-03-31", "right", "2028-03-31"),
-  ] {
-    tab.press_in(cell(from), key)
-    expect tab.is_focused(cell(to))
-  }
+test "days before the balance is counted can't be painted" {
+  var plan = berlin()
+  plan.allowance.start = day("2027-02-03")
+  tab = open_with(plan)
+  hold(tab, "2027-02-04", "2027-02-18")
+  tab.point_at(cell("2027-02-18"), 8.0, -28.0)  // This is in January's row.
+  tab.pointer_up()
+  expect vacation(tab, 1) == "" and vacation(tab, 2) == "3 4"
 }
 
 test "a sweep stops at the end of 2099" {
@@ -190,4 +166,50 @@ test "a sweep stops at the end of 2099" {
   tab.focus(cell("2099-12-30"))
   for _ in 0..3 { tab.press("shift+right") }
   expect readout(tab) == "Dec 30 – 31 costs 2 days, for 2 off in a row"
+}
+
+// Abandoning a sweep.
+
+test "Escape abandons a sweep" {
+  tab = open_with(berlin())
+  hold(tab, "2027-06-01", "2027-06-03")
+  expect vacation(tab, 6) == "1 2 3"
+  tab.press("escape")
+  tab.point_at(cell("2027-06-04"), 8.0, 15.0)
+  tab.pointer_up()
+  expect vacation(tab, 6) == "" and tab.is_disabled("Undo")
+}
+
+test "a sweep is abandoned if a new starting month takes its year away" {
+  tab = open_with(berlin())
+  tab.click("Next year")
+  tab.press_in(cell("2028-06-01"), "shift+right")
+  expect vacation(tab, 6) == "1 2"
+  save_elsewhere(tab, london())
+  tab.press_in(cell("2027-03-02"), "enter")
+  expect saved_plan(tab).bookings.keys() == [day("2027-03-02")]
+}
+
+// Undo, and other tabs.
+
+test "Undo and Redo go a sweep at a time, and never take back another tab's work" {
+  tab = open_with(berlin())
+  tab.drag(cell("2027-06-01"), cell("2027-06-03"))
+  tab.click(cell("2027-06-08"))
+  tab.click("Undo")
+  expect vacation(tab, 6) == "1 2 3"
+  tab.press("ctrl+z")
+  tab.click("Redo")
+  expect vacation(tab, 6) == "1 2 3"
+  open_tab("/").click(cell("2027-06-10"))
+  expect vacation(tab, 6) == "1 2 3 10" and tab.is_disabled("Undo")
+}
+
+test "two tabs that paint at the same time keep both sweeps" {
+  (tab, other) = (open_with(berlin()), open_tab("/"))
+  tab.finger_down(cell("2027-02-01"), 8.0, 15.0)
+  other.finger_down(cell("2027-02-10"), 8.0, 15.0)
+  tab.finger_up()
+  other.finger_up()
+  expect vacation(tab, 2) == "1 10" and vacation(other, 2) == "1 10"
 }
