@@ -1,10 +1,13 @@
 import clock { FakeClock }
-import test_tabs { css, open_tab, wait }
+import test_tabs { BrowserTab, css, open_tab, wait }
 import ./allowance { Extra }
 import ./calendar { Brush }
 import ./holidays { OwnHoliday }
-import ./samples { berlin, day, days, london, starting_in }
-import ./screens { card, cell, month_ends, open_with, open_with_text, save_elsewhere, saved_plan, vacation, year_on_show }
+import ./samples { berlin, day, days, london, starting_in, yearly }
+import ./screens {
+  card, cell, marked, month_ends, open_with, open_with_text, save_elsewhere, saved_plan, vacation,
+  year_on_show,
+}
 
 with test_tabs
 
@@ -120,6 +123,22 @@ test "another tab's change brings back today's year just if it's to the starting
   for (first_month, title) in [(4, "2027–28"), (5, "2026–27"), (4, "2026–27"), (1, "2027")] {
     save_elsewhere(tab, starting_in(first_month, "2025-01-01"))
     expect year_on_show(tab) == title
+  }
+}
+
+fn offered_breaks(tab: BrowserTab) -> List<Text> {
+  tab.texts(css(".bridge small")).map(line => Text(line.cut_text(" · ").0))
+}
+
+// This opens a second before midnight, since a page test takes over a second for each day it waits.
+test "a page that's left open follows the date within a minute" {
+  var device = FakeClock { ms: day("2027-03-22") * 24h.ms() - 1s.ms() }
+  with Clock = edit device {
+    tab = open_with(yearly(30, :germany))
+    expect offered_breaks(tab) == ["May 6 – 9", "Mar 20 – 29", "May 15 – 23"]
+    wait(61s)
+    expect marked(tab, 3, "[aria-current=date]") == "22"
+    expect offered_breaks(tab)[1] == "Mar 26 – Apr 4"
   }
 }
 

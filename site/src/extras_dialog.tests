@@ -1,7 +1,7 @@
 import test_tabs { css }
 import ./calendar { Brush }
-import ./samples { berlin, days, starting_in }
-import ./screens { figures, month_ends, open_with }
+import ./samples { berlin, days, starting_in, yearly }
+import ./screens { figures, month_ends, open_with, saved_plan }
 
 with test_tabs
 
@@ -27,6 +27,33 @@ test "extra days that expire sooner are spent first, and are added only once" {
   tab.click("Remove Trade fair")
   tab.click("Close")
   expect month_ends(tab).starts_with("5 7 6 8 9 11 ")
+}
+
+test "an extra needs some whole or half days" {
+  tab = open_with(yearly(30, :germany))
+  tab.click("Extra days")
+  for (typed, message) in [
+    ("", "Enter how many days."),
+    ("0", "Enter how many days."),
+    ("1.2", "In place of 1.2, enter whole or half days, from 0 to 366."),
+  ] {
+    tab.type("Days", typed)
+    tab.click("Add days")
+    expect tab.texts(css("dialog .alert")) == [message] and saved_plan(tab).extras == []
+  }
+}
+
+test "two extras can be alike, and Remove takes just one of them" {
+  tab = open_with(yearly(30, :germany))
+  tab.click("Extra days")
+  for _ in 0..2 {
+    tab.type("Days", "1")
+    tab.click("Add days")
+  }
+
+  expect tab.count(css(".extras li"), showing: "Extra: 1 day") == 2 and figures(tab) == "32 0 2 30"
+  tab.click(css(".extras li:first-child button"))
+  expect tab.count(css(".extras li")) == 1 and figures(tab) == "31 0 1 30"
 }
 
 test "the deadline first offered is the leave year's last day, and a later one escapes the limit" {

@@ -1,7 +1,7 @@
 import test_tabs { css }
 import ./calendar { Brush }
-import ./samples { berlin, days, london, plain }
-import ./screens { marked, open_with, planned, saved_plan }
+import ./samples { berlin, days, london, plain, yearly }
+import ./screens { cell, marked, open_with, planned, saved_plan }
 
 with test_tabs
 
@@ -47,6 +47,16 @@ test "a look at another country doesn't forget the holidays that she works" {
   tab.type("Public holidays of", "Spain (nationwide)")
   tab.type("Public holidays of", "Germany (nationwide)")
   expect not tab.is_checked("Whit Monday May 17")
+}
+
+test "an unticked holiday follows its name to another country" {
+  tab = open_with(yearly(30, :germany))
+  tab.click("Holidays")
+  tab.click("Whit Monday May 17")
+  tab.type("Public holidays of", "France")
+  expect not tab.is_checked("Whit Monday May 17")
+  tab.click("Close")
+  expect tab.name_of(cell("2027-05-17")) == "Monday, May 17: work"
 }
 
 test "Christmas on a Saturday is free if she works all that day, and observed if only the morning" {
@@ -101,4 +111,15 @@ test "a holiday of her own gives back the leave under it, until it's removed" {
   tab.click("Remove Christmas Eve")
   tab.click("Close")
   expect planned(tab) == "1"
+}
+
+test "a holiday that she adds twice is listed once, and gets a name if she gives none" {
+  tab = open_with(yearly(30, :germany))
+  tab.click("Holidays")
+  for _ in 0..2 {
+    tab.type("Date", "2027-06-02")
+    tab.click("Add holiday")
+  }
+
+  expect tab.texts(css(".own li")) == ["Holiday Jun 2, 2027 · Whole day"]
 }

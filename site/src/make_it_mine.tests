@@ -1,7 +1,13 @@
 import clock { FakeClock }
 import test_tabs { css, open_tab }
-import ./samples { day, london }
-import ./screens { cell, figures, marked, month_ends, saved_plan, vacation, year_on_show }
+import ./calendar { Brush }
+import ./example { example_plan }
+import ./plan { Plan }
+import ./samples { berlin, day, days, london }
+import ./screens {
+  cell, count_from, figures, marked, month_ends, open_with, save_elsewhere, saved_plan, vacation,
+  year_on_show,
+}
 
 with test_tabs
 
@@ -46,6 +52,14 @@ test "she can keep what she painted on the example" {
   tab.click("Erase the leave that's painted on the example")
   tab.click("Save")
   expect vacation(tab, 3) == "12"
+}
+
+test "the example's Count from can move with both figures blank" {
+  tab = open_tab("/")
+  tab.click("Make it mine")
+  count_from(tab, "2027-03-01", "", "")
+  tab.click("Save")
+  expect not tab.is_visible("Save") and figures(tab) == "20 0 15 5"
 }
 
 // The example's leave year.
@@ -111,4 +125,34 @@ test "Make it mine doesn't undo the country that she has just chosen in another 
   tab.click("Cancel")
   tab.click("Make it mine")
   expect tab.value("Public holidays of") == "france"
+}
+
+test "Make it mine becomes the ordinary form if another tab makes the plan hers first" {
+  var theirs = berlin()
+  theirs.paint(days("2027-06-01", "2027-06-02"), Brush {})
+  tab = open_tab("/")
+  tab.click("Make it mine")
+  tab.type("Days earned", "3")
+  save_elsewhere(tab, theirs)
+  expect not tab.is_visible("Public holidays of")
+  expect not tab.is_visible("Erase the leave that's painted on the example")
+  tab.type("Leave year starts in", "April")
+  expect tab.value("Count from") == "2027-01-01"
+  tab.click("Save")
+  expect tab.has_text(css("dialog .alert"), "changed in another tab") and saved_plan(tab) == theirs
+  tab.click("Save")
+  (theirs.allowance.earning.rate, theirs.allowance.from_last_year) = (3, 0)
+  theirs.allowance.years.first_month = 4
+  expect saved_plan(tab) == theirs
+}
+
+test "the ordinary form becomes Make it mine if another tab brings the example back" {
+  example = example_plan(2027, "")
+  tab = open_with(berlin())
+  tab.click("Week and allowance")
+  save_elsewhere(tab, example)
+  expect tab.value("Public holidays of") == "germany"
+  expect not tab.is_checked("Erase the leave that's painted on the example")
+  for _ in 0..2 { tab.click("Save") }
+  expect saved_plan(tab) == Plan { ..berlin(), bookings: example.bookings }
 }

@@ -4,7 +4,7 @@ import test_tabs { BrowserTab, css }
 import ./allowance { Amount }
 import ./calendar { Brush }
 import ./payroll
-import ./samples { berlin, day, days, lieu, plain, with_lieu }
+import ./samples { berlin, day, days, lieu, plain, with_lieu, yearly }
 import ./screens { count_from, figures, month_ends, open_with, save_elsewhere, saved_plan }
 
 with test_tabs
@@ -259,6 +259,23 @@ test "nothing is asked or changed if the start stays or moves earlier" {
   expect not tab.is_visible("Days left of Lieu")
   tab.click("Save")
   expect saved_plan(tab).extras == plan.extras and saved_plan(tab).allowance.from_this_year == 12
+}
+
+test "moving Count from back doesn't restore an extra" {
+  tab = open_with(Plan { ..yearly(30, :germany), extras: [lieu(6, "2027-01-15", "2027-06-30")] })
+  expect figures(tab) == "33 0 3 30"
+  tab.click("Week and allowance")
+  count_from(tab, "2027-04-01", "0", "30")
+  tab.type("Days left of Lieu", "1")
+  tab.click("Save")
+  expect figures(tab) == "31 0 1 30"
+
+  tab.click("Week and allowance")
+  count_from(tab, "2027-01-01", "0", "0")
+  tab.click("Save")
+  expect saved_plan(tab).allowance.start == day("2027-01-01") and figures(tab) == "31 0 1 30"
+  tab.click("Extra days")
+  expect tab.texts(css(".extras small")) == ["From Apr 1, 2027, use by Jun 30, 2027"]
 }
 
 test "an extra that another tab has just put in the place of hers needs its own answer" {

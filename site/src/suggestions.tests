@@ -12,6 +12,17 @@ with test_tabs
 
 // Taking one bridge.
 
+test "a year that's over has no bridges, and taking one in the next says when she's off" {
+  var plan = yearly(30, :germany)
+  plan.allowance.start = day("2026-01-01")
+  tab = open_with(plan)
+  tab.click("Previous year")
+  expect tab.texts(css(".empty")) == ["This year is over. Look for bridges in the next one."]
+  tab.click("Next year")
+  tab.click(card(1))
+  expect messages(tab) == ["You're off May 6 – 9."] and figures(tab) == "60 1 0 59"
+}
+
 test "a bridge is refused if another tab has just spent its days" {
   var plan = berlin()
   tab = open_with(plan)

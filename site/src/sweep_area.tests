@@ -1,5 +1,5 @@
 import test_tabs { BrowserTab, css, open_tab }
-import ./samples { berlin, day, london, starting_in }
+import ./samples { berlin, day, london, starting_in, yearly }
 import ./screens {
   cell, figures, marked, month_ends, open_with, save_elsewhere, saved_plan, vacation, year_on_show,
 }
@@ -178,6 +178,16 @@ test "Escape abandons a sweep" {
   tab.point_at(cell("2027-06-04"), 8.0, 15.0)
   tab.pointer_up()
   expect vacation(tab, 6) == "" and tab.is_disabled("Undo")
+}
+
+test "a sweep is abandoned if the window loses the focus" {
+  tab = open_with(yearly(30, :germany))
+  hold(tab, "2027-06-01", "2027-06-03")
+  expect readout(tab) == "Jun 1 – 3 costs 3 days, for 3 off in a row"
+  tab.hide()
+  tab.show()
+  tab.pointer_up()
+  expect vacation(tab, 6) == "" and figures(tab) == "30 0 0 30" and tab.is_disabled("Undo")
 }
 
 test "a sweep is abandoned if a new starting month takes its year away" {
