@@ -3,6 +3,7 @@ import ./allowance { Earning }
 import ./calendar { Brush }
 import ./samples { berlin, day, days, plain, with_lieu }
 import ./screens { count_from, figures, marked, month_ends, open_with, saved_plan, vacation }
+import ./words
 
 with test_tabs
 
