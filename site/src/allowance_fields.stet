@@ -1,5 +1,6 @@
 // The groups of fields in the allowance form.
 import ./allowance { Period, Timing }
+import ./allowance_draft { Field }
 import ./calendar { Part, Week }
 import ./dates { Day, date_of }
 import ./leave_years { LeaveYears }
@@ -42,26 +43,26 @@ fn describe_timing(timing: Timing, years: LeaveYears) -> Text {
   }
 }
 
-pub view EarningFields(edit draft: Terms) {
+pub view EarningFields(edit entered: Terms) {
   <fieldset class="fields">
     <legend>"What you earn"</legend>
-    <label>"Days earned" <DaysInput days={edit @draft.rate}/></label>
+    <label>"Days earned" <DaysInput days={edit @entered.rate}/></label>
     <label>
       "In"
-      <select value={edit @draft.period}>
+      <select value={edit @entered.period}>
         for period in Period.all { <option value={period.name}>{period.label}</option> }
       </select>
     </label>
     <label class="double">
       "Credited"
-      <select value={edit @draft.timing}>
+      <select value={edit @entered.timing}>
         for timing in Timing.all {
-          <option value={timing.name}>{describe_timing(timing, @draft.years)}</option>
+          <option value={timing.name}>{describe_timing(timing, @entered.years)}</option>
         }
       </select>
     </label>
     <small>
-      if @draft.earning() is some(earning) {
+      if @entered.earning() is some(earning) {
         <output>"That's {words.amount(earning.after_months(12))} in a year."</output>
       }
       " Anything less than a half day is saved up until it makes one."
@@ -75,16 +76,16 @@ fn describe_last_day(years: LeaveYears) -> Text {
   if last.month == 2 { "the end of February" } else { "{words.month_name(last.month)} {last.day}" }
 }
 
-pub view CarryoverFields(edit draft: Terms) {
+pub view CarryoverFields(edit entered: Terms) {
   <fieldset class="fields">
-    <legend>"What you can keep after {describe_last_day(@draft.years)}"</legend>
+    <legend>"What you can keep after {describe_last_day(@entered.years)}"</legend>
     <label>
       "Carryover limit, in days"
-      <DaysInput placeholder="No limit" days={edit @draft.carryover_limit}/>
+      <DaysInput placeholder="No limit" days={edit @entered.carryover_limit}/>
     </label>
     <label>
       "Use them by"
-      <select value={edit @draft.carryover_month}>
+      <select value={edit @entered.carryover_month}>
         <option value="">"No deadline"</option>
         for month in 1..=12 {
           <option value="{month}">"The end of {words.month_name(month)}"</option>
@@ -94,46 +95,28 @@ pub view CarryoverFields(edit draft: Terms) {
   </fieldset>
 }
 
-pub view OpeningFields(edit draft: Terms, is_moved: Bool, on.edit_start) {
+pub view OpeningFields(edit entered: Terms, is_moved: Bool, on.edited: Field) {
+  // Once Count from has moved, a blank figure doesn't stand for 0.
+  live placeholder = if is_moved { "" } else { "0" }
+
   <fieldset class="fields">
     <legend>"What you start with"</legend>
-    <label>
-      "Count from" <input type="date" value={edit @draft.start} on.input={on.edit_start()}/>
+    <label on.input={on.edited(:start)}>
+      "Count from" <input type="date" value={edit @entered.start}/>
     </label>
-    <DaysLeftField
-      label={recount.last_year_label}
-      days={edit @draft.from_last_year}
-      is_moved={is_moved}
-    />
-    <DaysLeftField
-      label={recount.this_year_label}
-      days={edit @draft.from_this_year}
-      is_moved={is_moved}
-    />
+    <label on.input={on.edited(:from_last_year)}>
+      {recount.last_year_label}
+      <DaysInput placeholder={@placeholder} days={edit @entered.from_last_year}/>
+    </label>
+    <label on.input={on.edited(:from_this_year)}>
+      {recount.this_year_label}
+      <DaysInput placeholder={@placeholder} days={edit @entered.from_this_year}/>
+    </label>
     <small>
       "These are leave years, as of the date that you count from. "
       "Leave out anything that's credited on that date, and any extra days that you list."
     </small>
   </fieldset>
-}
-
-// Until she edits it, this has its first figure, or is blank while the start is moved.
-view DaysLeftField(label: Str, edit days: Days?, is_moved: Bool) {
-  var first = @days
-  var is_edited = false
-
-  task follow_start {
-    restart on is_moved
-
-    if not @is_edited {
-      @days = if is_moved { none } else { @first }
-    }
-  }
-
-  <label on.input={@is_edited = true}>
-    {label}
-    <DaysInput placeholder={if is_moved { "" } else { "0" }} days={edit @days}/>
-  </label>
 }
 
 pub view RecountFields(start: Day, edit answers: Answers, on.mistake: Text) {

@@ -33,8 +33,10 @@ var history = undo.History<Plan>.new()
 pub live can_undo = @history.can_undo()
 pub live can_redo = @history.can_redo()
 
-// Changes the plan, as one step that Undo can take back.
-pub fn update(change: fn(edit Plan)) { save(plan => @history.change(edit plan, change)) }
+// Changes the plan, as one step that Undo can take back. If `change` fails, nothing is saved.
+pub fn update<E>(change: fn(edit Plan) fails E) fails E {
+  save(plan => @history.change(edit plan, change))
+}
 
 pub fn undo_change() {
   save(plan => { _ = @history.undo(edit plan) })
@@ -44,7 +46,7 @@ pub fn redo_change() {
   save(plan => { _ = @history.redo(edit plan) })
 }
 
-fn save(change: fn(edit Plan)) {
+fn save<E>(change: fn(edit Plan) fails E) fails E {
   @saved.read_again()
   var changed = copy @plan
   change(edit changed)

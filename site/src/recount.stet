@@ -11,23 +11,23 @@ import ./words
 pub const last_year_label = "Days left from last year"
 pub const this_year_label = "Days left from this year"
 
-// The example's figures are made up, so they belong to no date.
-pub fn moves_start(plan: Plan, start: Date?) -> Bool {
-  not plan.is_example and start != date_of(plan.allowance.start)
+// The date that her saved figures are for. The example's are made up, so they have none.
+pub fn saved_start(plan: Plan) -> Date? {
+  if plan.is_example { none } else { date_of(plan.allowance.start) }
 }
 
 // Reads a form whose start has moved, where a blank figure doesn't stand for 0.
-pub fn fresh_allowance(draft: Terms) -> Allowance {
+pub fn fresh_allowance(entered: Terms) -> Allowance {
   claim if succeeds {
-    draft.start == date_of(result.start)
-      and draft.from_last_year?.units == result.from_last_year * 50
-      and draft.from_this_year?.units == result.from_this_year * 50
+    entered.start == date_of(result.start)
+      and entered.from_last_year?.units == result.from_last_year * 50
+      and entered.from_this_year?.units == result.from_this_year * 50
   }
 
-  start = plan_day(draft.start)
-  if draft.from_last_year is none { fail missing_figure(last_year_label, start) }
-  if draft.from_this_year is none { fail missing_figure(this_year_label, start) }
-  draft.allowance()
+  start = plan_day(entered.start)
+  if entered.from_last_year is none { fail missing_figure(last_year_label, start) }
+  if entered.from_this_year is none { fail missing_figure(this_year_label, start) }
+  entered.allowance()
 }
 
 fn missing_figure(label: Str, start: Day) -> Mistake {
@@ -40,8 +40,8 @@ pub data Question { position: Int, extra: Extra }
 
 pub type Answers = Map<Question, Days?>
 
-fn is_asked(extra: Extra, saved_start: Day, start: Day) -> Bool {
-  saved_start < start and extra.from < start <= extra.use_by
+fn is_asked(extra: Extra, old_start: Day, start: Day) -> Bool {
+  old_start < start and extra.from < start <= extra.use_by
 }
 
 pub fn questions(plan: Plan, start: Day) -> List<Question> {
