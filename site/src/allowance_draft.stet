@@ -49,7 +49,7 @@ pub fn Draft.new(plan: Plan) -> Draft {
     replaces: Choices(plan),
   }
 
-  // The example's leave and its days from last year are made up, and she could keep them by mistake.
+  // She could easily keep the example's leave and its days from last year, which are made up.
   if plan.is_example {
     draft.erases_leave = true
     (draft.terms.from_last_year, draft.first_figures.from_last_year) = (0, 0)
@@ -70,8 +70,9 @@ pub fn Draft.suggest_start(edit self, today: Day) {
 // Whether Count from differs from the date of the form's first figures, or from the one in `plan`,
 // which another tab may have moved since.
 pub fn Draft.moves_start(self, plan: Plan) -> Bool {
-  [@first_figures.as_of, recount.saved_start(plan)]
-    .any(saved => saved is not none and saved != @terms.start)
+  [@first_figures.as_of, recount.saved_start(plan)].any(
+    saved => saved is not none and saved != @terms.start
+  )
 }
 
 // A figure that she hasn't edited is blank while Count from is moved, and otherwise as it was.

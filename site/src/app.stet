@@ -5,9 +5,9 @@ import ./balance_chart { BalanceChart }
 import ./bridge_list { BridgeList }
 import ./commands
 import ./planner
+import ./presses { PressGuard }
 import ./request_list { RequestList }
 import ./statement_table { StatementTable }
-import ./stray_presses { StrayPressGuard }
 import ./suggestions
 import ./summary { Summary }
 import ./toolbar { Readout, Toolbar }
@@ -32,7 +32,7 @@ view Page() {
       </section>
       <SidePanel/>
     </main>
-    <StrayPressGuard/>
+    <PressGuard/>
     <tooltips.Tooltips/>
     <toasts.ToastList/>
   </div>

@@ -1,7 +1,6 @@
 // Turns the pointer and the keys into sweeps over the days that are drawn inside it.
 import page
 import ./dates { Day, date_of, weekday_of }
-import ./glide
 import ./painter
 import ./planner
 
@@ -17,12 +16,8 @@ pub view SweepArea(children: view(), ...div) {
   <div
     on.pointerdown={press(event)}
     on.pointermove={follow(event)}
-    on.pointerup={
-      if release(event) {
-        if glide.is_dragged { painter.cancel() } else { painter.finish() }
-      }
-    }
-    on.pointercancel={if release(event) { painter.cancel() }}
+    on.pointerup={if release(event.id) { painter.finish() }}
+    on.pointercancel={abandon(event.id)}
     on.pointerleave={painter.point_at(none)}
     on.keydown={move_cursor(event)}
     ...
@@ -47,10 +42,15 @@ fn follow(event: PointerEvent) {
 }
 
 // Returns whether this was the pointer that was sweeping.
-fn release(event: PointerEvent) -> Bool {
-  if @held_pointer != event.id { return false }
+fn release(pointer_id: Int) -> Bool {
+  if @held_pointer != pointer_id { return false }
   @held_pointer = none
   true
+}
+
+// Ends this pointer's sweep, if it has one, and paints nothing.
+pub fn abandon(pointer_id: Int) {
+  if release(pointer_id) { painter.cancel() }
 }
 
 // A pointer that's held down sends no events to the days that it crosses, so they're measured.
