@@ -17,6 +17,19 @@ test("a double tap on Take all doesn't spend her expiring days too", async t => 
   assert.equal(await tab.figures(), "30 15 10 5")
 })
 
+test("a double tap on Take all is one press even if the second tap lands before the first one's click", async t => {
+  const tab = await open(t, { plan: germany(), size: [390, 800], touch: true })
+  const takeAll = await tab.middleOf("Take all")
+  await tab.run(() => addEventListener("pointerdown", () => {
+    for (const end = performance.now() + 600; performance.now() < end;);
+  }, { capture: true, once: true }))
+
+  // The page is busy with the first touch until both have reached it.
+  await tab.touch([...tap(0, takeAll), ...tap(200, takeAll)])
+  assert.deepEqual(await tab.texts(".toast"), ["Took 3 bridges for 9 days.×"])
+  assert.equal(await tab.figures(), "30 9 0 21")
+})
+
 test("quick taps on two days, on Undo and on Next year each count", async t => {
   const tab = await open(t, { plan: germany(), size: [1024, 768], touch: true })
   await slowDown(tab, 6)

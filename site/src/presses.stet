@@ -7,7 +7,8 @@
 //    pointercancel in place of the pointerup, but a busy one may not.
 // 3. pointerup. Any glide has been stopped. If the finger was scrolling, its sweep is abandoned.
 // 4. touchend. If the finger was scrolling, a new glide begins.
-// 5. mousedown and then click, if it was a tap. No control hears these if the touch was dropped.
+// 5. mousedown and then click, if it was a tap. No control hears these if the touch was dropped. On
+//    a busy page they can come after the next touch has landed, so they go by their time stamps.
 //
 // A mouse's order is pointerdown, mousedown, pointerup, click. Its pointerdown has no count of
 // clicks, so a stray second click isn't dropped until its mousedown.
@@ -19,7 +20,8 @@ import ./sweep_area
 
 data Press {
   is_mouse: Bool = true,
-  is_second_tap: Bool = false,
+  // When the second tap of a burst landed, if this is that tap or a later one.
+  second_tap_at: F64? = none,
   is_dropped: Bool = false,
   target: Target? = none,
   lift: Lift? = none,
@@ -75,7 +77,8 @@ fn land(event: browser.PointerEvent) {
 
   is_second_tap = not is_mouse and follows_closely(event)
   is_dropped = stops_glide or (is_second_tap and is_stray(event))
-  @latest = Press { is_mouse, is_second_tap, is_dropped }
+  second_tap_at = if is_second_tap { @latest.second_tap_at else event.time_stamp } else { none }
+  @latest = Press { is_mouse, second_tap_at, is_dropped }
   if is_dropped { event.stop_propagation() } else { @latest.target = Target(event) }
 }
 
@@ -104,7 +107,14 @@ fn lift(event: browser.PointerEvent) {
 
 fn withhold_if_dropped(event: MouseEvent) {
   if event.detail == 0 { return }  // A key made this click.
-  is_second_half = if @latest.is_mouse { event.detail > 1 } else { @latest.is_second_tap }
+  if @latest.second_tap_at is some(at) and event.time_stamp < at { return }  // The first tap did.
+
+  is_second_half = if @latest.is_mouse {
+    event.detail > 1
+  } else {
+    @latest.second_tap_at is not none
+  }
+
   if is_second_half and is_stray(event) { @latest.is_dropped = true }
   if not @latest.is_dropped { return }
   event.prevent_default()
