@@ -2,8 +2,10 @@
 // would, with a pot for last year's days, one for this year's and one for each extra, and with no
 // expiry dates on single days.
 import ./allowance { Allowance, Extra }
-import ./dates { Day, date_of }
+import ./dates { Day, Span, date_of }
 import ./ledger { Entry }
+import ./outlook { Outlook }
+import ./plan { Plan }
 
 // `fraction` is what's earned but not yet credited, in twelve-hundredths of a day.
 data Pots { carried: Int, current: Int, fraction: Int = 0 }
@@ -103,6 +105,23 @@ pub fn books(allowance: Allowance, given: [Extra], last: Day, cost: fn(Day) -> I
   }
 
   entries
+}
+
+// A payroll office charges for all of a bridge's working time, whatever gets painted. It looks two
+// years further ahead than the code does.
+pub fn allows(plan: Plan, outlook: Outlook, leave: Span) -> Bool {
+  (calendar, last) = (outlook.calendar, outlook.span.last + 2 * 365)
+  before = books(plan.allowance, plan.extras, last, on => calendar.cost(on))
+  after = books(plan.allowance, plan.extras, last, on => {
+    calendar.cost(on) + if leave.has(on) { calendar.agenda(on).count(:work) } else { 0 }
+  })
+
+  for i, was in before {
+    if was.balance >= 0 and after[i].balance < 0 { return false }
+    if was.balance < 0 and after[i].balance < was.balance { return false }
+  }
+
+  true
 }
 
 // A failure shows just the first day that differs.

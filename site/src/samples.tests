@@ -2,8 +2,9 @@
 import random
 import time { Date }
 import ./allowance { Allowance, Amount, Earning, Extra, Period, Rate, Timing }
+import ./bridges { Search }
 import ./calendar { Booking, Brush, Kind, Part }
-import ./dates { Day, Span, day_of }
+import ./dates { Day, Span, day_of, year_span }
 import ./holidays { Holidays, OwnHoliday }
 import ./leave_years { LeaveYears }
 import ./plan { Plan }
@@ -13,12 +14,18 @@ import ./regions { Region }
 pub type UpTo12 = Int where 0 <= it <= 12
 pub type UpTo40 = Int where 0 <= it <= 40
 pub type UpTo60 = Int where 0 <= it <= 60
+pub type UpTo500 = Int where 0 <= it <= 500
 
 pub fn day(date: Str) -> Day { (Date.parse(date) else panic("not a date")).day_number() }
 pub fn days(first: Str, last: Str) -> Span { Span { first: day(first), last: day(last) } }
 
 // March 1, 2027 is a Monday.
 pub fn march(day_of_month: Int) -> Day { day_of(2027, 3, day_of_month) }
+
+// A search of 2027.
+pub fn up_to(days_spent: Int) -> Search {
+  Search { within: year_span(2027), max_cost: 2 * days_spent }
+}
 
 // Two days on the first of each month, with no holidays, nothing to start with and no expiry.
 pub fn plain() -> Plan {

@@ -1,9 +1,10 @@
 // The bridges on offer, and the one that she's thinking about.
 import widgets/toasts
-import ./bridges { Bridge, Order, Search, Taken }
+import ./bridges { Bridge, Order, Search }
 import ./dates { Span }
 import ./ledger
 import ./planner
+import ./take_bridges { Taken }
 import ./words
 
 pub var max_days = 4
@@ -28,7 +29,7 @@ pub fn consider(leave: Span?) { @pointed = leave }
 
 pub fn accept(bridge: Bridge) {
   var is_booked = false
-  planner.update(plan => is_booked = bridges.book(edit plan, bridge.leave))
+  planner.update(plan => is_booked = take_bridges.book(edit plan, bridge.leave))
   @pointed = none
   if is_booked {
     toasts.show("You're off {words.range(bridge.whole)}.", kind: :success)
@@ -45,7 +46,7 @@ pub live may_accept_all = @offered.size >= 2
 pub fn accept_all() {
   listed = @offered
   var taken = Taken {}
-  planner.update(plan => taken = bridges.book_all(edit plan, listed))
+  planner.update(plan => taken = take_bridges.book_all(edit plan, listed))
   @pointed = none
   if taken.leaves.is_empty() {
     return toasts.show("Your plan has changed, so no bridge was taken.", kind: :warning)
@@ -63,7 +64,7 @@ pub live may_rescue = @at_risk > 0 and not @offered.is_empty()
 pub fn rescue() {
   wanted = @search
   var booked = List<Bridge>()
-  planner.update(plan => booked = bridges.rescue(edit plan, wanted))
+  planner.update(plan => booked = take_bridges.rescue(edit plan, wanted))
   if booked.is_empty() {
     return toasts.show("No bridge fits just the days that would expire. Paint those by hand.")
   }
