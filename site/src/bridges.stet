@@ -93,11 +93,7 @@ pub spec fn owes_no_more(after: Outlook, before: Outlook) -> Bool {
 // by itself, so the list has to be made again after she takes one.
 pub fn suggest(outlook: Outlook, search: Search) -> List<Bridge> {
   // A suggested bridge never puts her in debt, or deeper in debt, on any date.
-  claim every bridge in result {
-    every i, entry in outlook.with_vacation(bridge.leave).entries {
-      entry.balance >= 0 or entry.balance >= outlook.entries[i].balance
-    }
-  }
+  claim every bridge in result { owes_no_more(outlook.with_vacation(bridge.leave), outlook) }
 
   // None of its days escapes that check.
   claim every bridge in result { bridge.fits(outlook, search) }
@@ -115,6 +111,11 @@ pub fn suggest(outlook: Outlook, search: Search) -> List<Bridge> {
 
   var chosen = List<Bridge>()
   for bridge in candidates(outlook, search) {
+    invariant every offered in chosen {
+      outlook.with_vacation(offered.leave) returns _
+        and owes_no_more(outlook.with_vacation(offered.leave), outlook)
+    }
+
     if chosen.any(better => better.whole.overlaps(bridge.whole)) { continue }
     if not outlook.with_vacation(bridge.leave).adds_debt_to(outlook) { chosen.push(bridge) }
   }

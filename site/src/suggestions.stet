@@ -52,10 +52,8 @@ pub fn accept_all() {
     return toasts.show("Your plan has changed, so no bridge was taken.", kind: :warning)
   }
 
-  toasts.show(
-    "Took {taken.leaves.size.with_noun("bridge", "bridges")} for {words.amount(taken.cost)}.",
-    kind: :success,
-  )
+  (count, price) = describe(taken)
+  toasts.show("Took {count} for {price}.", kind: :success)
 }
 
 live at_risk = ledger.within(planner.outlook.entries, @search.within).sum(entry => entry.expired)
@@ -63,15 +61,17 @@ pub live may_rescue = @at_risk > 0 and not @offered.is_empty()
 
 pub fn rescue() {
   wanted = @search
-  var booked = List<Bridge>()
-  planner.update(plan => booked = take_bridges.rescue(edit plan, wanted))
-  if booked.is_empty() {
+  var taken = Taken {}
+  planner.update(plan => taken = take_bridges.rescue(edit plan, wanted))
+  if taken.leaves.is_empty() {
     return toasts.show("No bridge fits just the days that would expire. Paint those by hand.")
   }
 
-  rescued = words.amount(booked.sum(bridge => bridge.cost))
-  toasts.show(
-    "Rescued {rescued} with {booked.size.with_noun("bridge", "bridges")}.",
-    kind: :success,
-  )
+  (count, price) = describe(taken)
+  toasts.show("Rescued {price} with {count}.", kind: :success)
+}
+
+// As in "2 bridges" and "5 days".
+fn describe(taken: Taken) -> (Text, Text) {
+  (taken.leaves.size.with_noun("bridge", "bridges"), words.amount(taken.cost))
 }

@@ -1,20 +1,20 @@
-// Books the bridges that bridges.stet finds: one, a whole list, or those that expiring days pay
-// for.
+// Books one bridge, a whole list of them, or those that her expiring days would pay for.
 import ./bridges { Bridge, Search, best_free_bridge, is_no_worse, owes_no_more }
 import ./calendar { Halves }
-import ./dates { PlanDay, Span, dates_are_in_order, last_plan_day }
+import ./dates { Day, PlanDay, Span, dates_are_in_order, last_plan_day }
 import ./leave_years { ends_the_year }
 import ./outlook { balances_fall }
 import ./plan { Plan, filling_adds_vacation }
 
 // The plan may have changed since the bridge was suggested, so this returns false if she can no
-// longer afford it.
-pub fn book(edit plan: Plan, leave: Span) -> Bool {
+// longer afford it. That's judged by the outlook for the leave year in which `leave` ends, or for
+// that of a later `horizon`.
+pub fn book(edit plan: Plan, leave: Span, horizon: Day? = none) -> Bool {
+  spec judged = (old plan).year_of(horizon else leave.last)
   claim if result {
-    owes_no_more(
-      plan.outlook(plan.year_of(leave.last)),
-      (old plan).outlook(plan.year_of(leave.last)),
-    )
+    plan.outlook(judged) returns _
+      and (old plan).outlook(judged) returns _
+      and owes_no_more(plan.outlook(judged), (old plan).outlook(judged))
   } else {
     identical(plan, old plan)
   }
@@ -27,23 +27,8 @@ pub fn book(edit plan: Plan, leave: Span) -> Bool {
   // It takes off just the bridge's working time.
   claim if result { plan.is_filled(old plan, leave) }
 
-  book_as_of(edit plan, leave, plan.year_of(leave.last))
-}
-
-// Judges by the outlook for `year`, which has to reach the end of `leave`.
-fn book_as_of(edit plan: Plan, leave: Span, year: Int) -> Bool {
-  claim if result {
-    plan.outlook(year) returns _
-      and (old plan).outlook(year) returns _
-      and owes_no_more(plan.outlook(year), (old plan).outlook(year))
-      and plan.allowance.start <= leave.first
-      and leave.last <= last_plan_day
-      and plan.is_filled(old plan, leave)
-  } else {
-    identical(plan, old plan)
-  }
-
   if leave.first < plan.allowance.start or leave.last > last_plan_day { return false }
+  year = plan.year_of(horizon else leave.last)
   var booked = plan
   booked.fill(leave)
   if booked.outlook(year).adds_debt_to(plan.outlook(year)) { return false }
@@ -77,8 +62,8 @@ pub fn book_all(edit plan: Plan, listed: [Bridge]) -> Taken {
   claim result.cost == plan.vacation() - (old plan).vacation()
 
   var taken = Taken {}
-  last = listed.map(bridge => bridge.leave.last).max() else return taken
-  year = plan.year_of(last)
+  horizon = listed.map(bridge => bridge.leave.last).max() else return taken
+  spec year = plan.year_of(horizon)
   for bridge in listed {
     invariant if taken.leaves.is_empty() {
       identical(plan, old plan)
@@ -94,7 +79,7 @@ pub fn book_all(edit plan: Plan, listed: [Bridge]) -> Taken {
     // Another tab may have painted some of it since it was priced, or all of it.
     cost = plan.work_in(bridge.leave)
     spec before = plan
-    if cost > 0 and book_as_of(edit plan, bridge.leave, year) {
+    if cost > 0 and book(edit plan, bridge.leave, horizon: horizon) {
       proof filling_adds_vacation(before, plan, bridge.leave, last_plan_day)
       taken.leaves.push(bridge.leave)
       taken.cost += cost
@@ -116,8 +101,8 @@ spec fn has_taken_off(after: Plan, before: Plan, leaves: [Span]) -> Bool {
 }
 
 // Books the best bridge that only uses days which would expire by the end of the search, and goes
-// on until there's none. Returns those that it booked.
-pub fn rescue(edit plan: Plan, search: Search) -> List<Bridge> {
+// on until there's none.
+pub fn rescue(edit plan: Plan, search: Search) -> Taken {
   spec year = (old plan).year_of(search.within.last)
 
   // It leaves what she carries over as it was, and adds to no debt.
@@ -130,7 +115,7 @@ pub fn rescue(edit plan: Plan, search: Search) -> List<Bridge> {
       or plan.agenda(day) == (old plan).agenda(day).taken_off()
   }
 
-  var booked = List<Bridge>(), outlook = plan.outlook(plan.year_of(search.within.last))
+  var taken = Taken {}, outlook = plan.outlook(plan.year_of(search.within.last))
   spec at_first = outlook
   while best_free_bridge(outlook, search) is some(bridge) {
     invariant plan.outlook(year) returns _ and identical(plan.outlook(year), outlook)
@@ -160,8 +145,9 @@ pub fn rescue(edit plan: Plan, search: Search) -> List<Bridge> {
 
     proof balances_fall(outlook, preview)
     proof balances_fall(preview, outlook)
-    booked.push(bridge)
+    taken.leaves.push(bridge.leave)
+    taken.cost += bridge.cost
   }
 
-  booked
+  taken
 }

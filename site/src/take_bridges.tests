@@ -96,7 +96,7 @@ test "a rescue spends only days that would expire, and overdraws nothing" (
   plan.holidays.region = region
   plan.allowance.earning = Earning { rate: Rate.units(25 * quarters), timing }
   before = plan.outlook(2027).entries
-  cost = rescue(edit plan, up_to(4)).sum(bridge => bridge.cost)
+  cost = rescue(edit plan, up_to(4)).cost
   after = plan.outlook(2027).entries
   expect after.sum(entry => entry.expired) == before.sum(entry => entry.expired) - cost
   expect after.all(entry => entry.balance >= 0)
@@ -113,8 +113,7 @@ test "a rescue spends an extra day before its deadline, and none that would carr
     use_by: day(use_by),
   })
 
-  expect rescue(edit plan, up_to(4)).map(bridge => bridge.leave)
-    == List.filled(booked, days("2027-05-07", "2027-05-07"))
+  expect rescue(edit plan, up_to(4)).leaves == List.filled(booked, days("2027-05-07", "2027-05-07"))
 }
 
 test "a rescue changes no debt, and no balance from the year's end onward, in any plan" (
@@ -125,7 +124,7 @@ test "a rescue changes no debt, and no balance from the year's end onward, in an
   year = plan.first_year() + Int(seed % 3)
   search = Search { within: plan.allowance.years.span(year), max_cost: 8 }
   before = plan.outlook(year + 3).entries
-  cost = rescue(edit plan, search).sum(bridge => bridge.cost)
+  cost = rescue(edit plan, search).cost
   after = plan.outlook(year + 3).entries
   expect after.sum(entry => entry.spent) == before.sum(entry => entry.spent) + cost
   for i, entry in after {
@@ -134,5 +133,5 @@ test "a rescue changes no debt, and no balance from the year's end onward, in an
     }
   }
 
-  expect rescue(edit plan, search) == []
+  expect rescue(edit plan, search) == Taken {}
 }
