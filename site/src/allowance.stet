@@ -1,4 +1,4 @@
-// How leave is earned, and when each half day of it expires. A year here is a leave year.
+// How leave is earned, and when each half day of it expires. Every year here is a leave year.
 import json { Json }
 import time
 import ./calendar { Halves }
@@ -64,31 +64,32 @@ pub fn Earning.after_months(self, months: Size) -> Halves {
   months * @rate.units * @period.times_a_year / 600
 }
 
-fn Allowance.payday(self, year: Int, place: Place) -> Day {
-  claim is_dated(result) and @years.year_of(result) == year
+fn Allowance.payday(self, leave_year: Int, place: Place) -> Day {
+  claim is_dated(result) and @years.leave_year_of(result) == leave_year
   claim every day: time.DayNumber {
-    (result < day) == (12 * year + place <= @months_before(day))
-      and (result <= day) == (12 * year + place <= @months_through(day))
+    (result < day) == (12 * leave_year + place <= @months_before(day))
+      and (result <= day) == (12 * leave_year + place <= @months_through(day))
   }
 
   match @earning.timing {
-    :month_start => @years.month_at(year, place).first
-    :month_end => @years.month_at(year, place).last
-    :year_start => @years.span(year).first
+    :month_start => @years.month_at(leave_year, place).first
+    :month_end => @years.month_at(leave_year, place).last
+    :year_start => @years.span(leave_year).first
   }
 }
 
-// A half day that becomes hers on `day`, and belongs to the allowance for `year`.
-data Earned { day: Day, year: Int }
+// A half day that becomes hers on `day`, and belongs to the allowance for `leave_year`.
+data Earned { day: Day, leave_year: Int }
 
 // Every half day of her allowance, oldest first.
-fn Allowance.earned(self, last_year: Int) -> List<Earned> {
-  claim @is_credited(result, 12 * (last_year + 1))
+fn Allowance.earned(self, final_leave_year: Int) -> List<Earned> {
+  claim @is_credited(result, 12 * (final_leave_year + 1))
   claim @is_oldest_first(result)
 
-  first_year = @years.year_of(@start)
-  var earned = List.filled(@from_last_year, Earned { day: @start, year: first_year - 1 })
-  earned.grow_by(@from_this_year, Earned { day: @start, year: first_year })
+  first_leave_year = @years.leave_year_of(@start)
+  var earned =
+    List.filled(@from_last_year, Earned { day: @start, leave_year: first_leave_year - 1 })
+  earned.grow_by(@from_this_year, Earned { day: @start, leave_year: first_leave_year })
 
   prove every day: time.DayNumber {
     if day >= @start { @months_before(day) >= @months_before(@start) }
@@ -97,23 +98,23 @@ fn Allowance.earned(self, last_year: Int) -> List<Earned> {
   }
 
   var months = 0
-  for year in first_year..=last_year {
-    invariant months == max(12 * year - @months_before(@start), 0)
-    invariant @is_credited(earned, 12 * year)
+  for leave_year in first_leave_year..=final_leave_year {
+    invariant months == max(12 * leave_year - @months_before(@start), 0)
+    invariant @is_credited(earned, 12 * leave_year)
     invariant @is_oldest_first(earned)
-    invariant every half in earned { @years.year_of(half.day) <= year }
+    invariant every half in earned { @years.leave_year_of(half.day) <= leave_year }
 
     for place in 1..=12 {
-      invariant months == max(12 * year + place - 1 - @months_before(@start), 0)
-      invariant @is_credited(earned, 12 * year + place - 1)
+      invariant months == max(12 * leave_year + place - 1 - @months_before(@start), 0)
+      invariant @is_credited(earned, 12 * leave_year + place - 1)
       invariant @is_oldest_first(earned)
-      invariant every half in earned { @years.year_of(half.day) <= year }
+      invariant every half in earned { @years.leave_year_of(half.day) <= leave_year }
 
-      day = @payday(year, place)
+      day = @payday(leave_year, place)
       if day < @start { continue }
       halves = @earning.after_months(months + 1) - @earning.after_months(months)
-      prove halves == @earned_by(12 * year + place) - @earned_by(12 * year + place - 1)
-      earned.grow_by(halves, Earned { day, year })
+      prove halves == @earned_by(12 * leave_year + place) - @earned_by(12 * leave_year + place - 1)
+      earned.grow_by(halves, Earned { day, leave_year })
       months += 1
     }
   }
@@ -135,26 +136,26 @@ fn Allowance.expiry(self, earned: [Earned], index: Int) -> Day {
 
   // It doesn't outlast the year in which a limit's worth of newer ones has arrived.
   claim if @carryover_limit is some(limit) and earned.get(index + limit) is some(newer) {
-    is_dated(result) and @years.year_of(result) <= @years.year_of(newer.day)
+    is_dated(result) and @years.leave_year_of(result) <= @years.leave_year_of(newer.day)
   }
 
   var expiry = no_expiry
   if @carryover_month is some(month) {
-    expiry = @years.month_at(earned[index].year + 1, @years.place(month)).last
+    expiry = @years.month_at(earned[index].leave_year + 1, @years.place(month)).last
   }
 
   proof if @carryover_month is not none { dates_are_in_order(expiry, earned[index].day) }
   if @carryover_limit is some(limit) and earned.get(index + limit) is some(newer) {
-    expiry = min(expiry, @years.span(@years.year_of(newer.day)).last)
+    expiry = min(expiry, @years.span(@years.leave_year_of(newer.day)).last)
   }
 
   expiry
 }
 
-// All the leave that arrives from the start through `last_year`.
-pub fn Allowance.grants(self, extras: [Extra], last_year: Int) -> Grants {
+// All the leave that arrives from the start through `final_leave_year`.
+pub fn Allowance.grants(self, extras: [Extra], final_leave_year: Int) -> Grants {
   claim every day: time.DayNumber {
-    if day >= @start and @years.year_of(day) <= last_year {
+    if day >= @start and @years.leave_year_of(day) <= final_leave_year {
       (result.get(day)?.size else 0) == @due_on(extras, day)
     }
   }
@@ -169,7 +170,7 @@ pub fn Allowance.grants(self, extras: [Extra], last_year: Int) -> Grants {
   }
 
   var grants = Grants()
-  earned = @earned(last_year)
+  earned = @earned(final_leave_year)
   spec lapsed = if @starts_after_deadline() { @from_last_year } else { 0 }
   for index, half in earned {
     invariant @has_her_deadlines(grants, extras)
@@ -185,7 +186,7 @@ pub fn Allowance.grants(self, extras: [Extra], last_year: Int) -> Grants {
         kept = granted(grants, @start, night, night)
         kept <= min(index, limit)
           and (kept == 0 or every later in index - kept + limit..earned.size {
-            @years.year_of(earned[later].day) > @years.year_of(night)
+            @years.leave_year_of(earned[later].day) > @years.leave_year_of(night)
           })
       }
     }
@@ -250,7 +251,7 @@ pub spec fn extras_after(extras: [Extra], night: Day) -> Halves {
 // How many months, counting from the year 0, have been credited before `day`.
 spec fn Allowance.months_before(self, day: time.DayNumber) -> Int {
   (date, place) = (date_of(day), @years.place_of(day))
-  12 * @years.year_of(day) + match @earning.timing {
+  12 * @years.leave_year_of(day) + match @earning.timing {
     :month_start => if date.day == 1 { place - 1 } else { place }
     :month_end => place - 1
     :year_start => if place == 1 and date.day == 1 { 0 } else { 12 }
@@ -260,7 +261,7 @@ spec fn Allowance.months_before(self, day: time.DayNumber) -> Int {
 // The same, once any that are due on `day` have been.
 spec fn Allowance.months_through(self, day: time.DayNumber) -> Int {
   (date, place) = (date_of(day), @years.place_of(day))
-  12 * @years.year_of(day) + match @earning.timing {
+  12 * @years.leave_year_of(day) + match @earning.timing {
     :month_start => place
     :month_end => if date.day == time.days_in_month(date.year, date.month) {
       place
@@ -307,13 +308,13 @@ spec fn Allowance.is_oldest_first(self, earned: [Earned]) -> Bool {
   earned.size >= @from_last_year and every i, half in earned {
     is_dated(half.day)
       and (if i < @from_last_year {
-        half.day == @start and half.year == @years.year_of(@start) - 1
+        half.day == @start and half.leave_year == @years.leave_year_of(@start) - 1
       } else {
-        half.year == @years.year_of(half.day)
+        half.leave_year == @years.leave_year_of(half.day)
       })
       and every older in 0..i {
         is_dated(earned[older].day)
-          and @years.year_of(earned[older].day) <= @years.year_of(half.day)
+          and @years.leave_year_of(earned[older].day) <= @years.leave_year_of(half.day)
       }
   }
 }

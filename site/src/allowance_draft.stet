@@ -64,7 +64,7 @@ pub fn Draft.note_edit(edit self, field: Field) { @edited.add(field) }
 pub fn Draft.suggest_start(edit self, today: Day) {
   if @edited.has(:start) { return }
   years = @terms.years
-  @terms.start = date_of(plan_days.nearest(years.span(years.year_of(today)).first))
+  @terms.start = date_of(plan_days.nearest(years.span(years.leave_year_of(today)).first))
 }
 
 // Whether Count from differs from the date of the form's first figures, or from the one in `plan`,

@@ -72,7 +72,7 @@ pub view EarningFields(edit entered: Terms) {
 
 // This is true of every year, so it gives February's last day no number.
 fn describe_last_day(years: LeaveYears) -> Text {
-  last = date_of(years.span(dates.first_year).last)
+  last = date_of(years.span(dates.first_calendar_year).last)
   if last.month == 2 { "the end of February" } else { "{words.month_name(last.month)} {last.day}" }
 }
 

@@ -1,6 +1,6 @@
 import ./allowance { Allowance, Earning, Rate, Timing }
 import ./calendar { Brush, Calendar, Part }
-import ./dates { date_of, year_span }
+import ./dates { calendar_year_span, date_of }
 import ./payroll
 import ./plan { Plan }
 import ./regions { Region }
@@ -49,7 +49,7 @@ test "a bridge doesn't run into 2100, where it couldn't be painted or paid for" 
     earning: Earning { rate: 0 },
   }
 
-  search = Search { within: year_span(2099), max_cost: 20, order: :length }
+  search = Search { within: calendar_year_span(2099), max_cost: 20, order: :length }
   expect suggest(plan.outlook(2099), search).map(bridge => (bridge.leave, bridge.cost))
     == [(days("2099-12-28", "2099-12-31"), 8)]
 }
@@ -164,10 +164,10 @@ test "the suggestions are the best bridges that a payroll office would allow" (
 ) {
   set_time_limit(120s)
   plan = random_plan(seed)
-  year = plan.first_year() + Int(seed % 3)
+  leave_year = plan.first_leave_year() + Int(seed % 3)
   (outlook, search) = (
-    plan.outlook(year),
-    Search { within: plan.allowance.years.span(year), max_cost: 2 * days_spent, order },
+    plan.outlook(leave_year),
+    Search { within: plan.allowance.years.span(leave_year), max_cost: 2 * days_spent, order },
   )
   var expected = List<Bridge>()
   for bridge in every_bridge(outlook.calendar, search).sorted_by(bridge => rank(bridge, order)) {
@@ -183,6 +183,9 @@ test "the suggestions are the best bridges that a payroll office would allow" (
   for bridge in expected {
     var booked = copy plan
     expect book(edit booked, bridge.leave)
-    payroll.expect_same(booked.outlook(year).entries, outlook.with_vacation(bridge.leave).entries)
+    payroll.expect_same(
+      booked.outlook(leave_year).entries,
+      outlook.with_vacation(bridge.leave).entries,
+    )
   }
 }

@@ -1,13 +1,14 @@
-// The rules count in day numbers, which are easier to step through and compare than dates.
+// The rules count in day numbers, which are easier to step through and compare than dates. Every
+// year here is a calendar year. For leave years, see leave_years.stet.
 import time { Date }
 
 // The number of days since January 1, 1970.
 pub type Day = Int
 
-pub const first_year = 2000
-pub const last_year = 2099
+pub const first_calendar_year = 2000
+pub const final_calendar_year = 2099
 
-// A day that a plan may mention, which is one from `first_year` through `last_year`.
+// A day that a plan may mention, which is one in those years or between them.
 pub type PlanDay = Int where 10_957 <= it <= 47_481, "must be in the years 2000 to 2099"
 
 pub const last_plan_day: PlanDay = 47_481
@@ -37,7 +38,7 @@ pub spec fn is_dated(day: Day) -> Bool { -719_528 <= day <= 2_932_896 }
 
 pub spec fn is_on(day: Day, year: Int, month: Int, day_of_month: Int) -> Bool {
   is_dated(day)
-    and year_of(day) == year
+    and calendar_year_of(day) == year
     and date_of(day).month == month
     and date_of(day).day == day_of_month
 }
@@ -50,21 +51,22 @@ pub fn day_of(year: Int, month: Int, day_of_month: Int) -> Day {
 }
 
 pub fn date_of(day: Day) -> Date { Date.from_day_number(day) }
-pub fn year_of(day: Day) -> Int { date_of(day).year }
+pub fn calendar_year_of(day: Day) -> Int { date_of(day).year }
 
 pub proof fn dates_are_in_order(a: Day, b: Day) {
   require is_dated(a) and is_dated(b)
   claim (a < b)
-    == (year_of(a) < year_of(b)
-      or (year_of(a) == year_of(b)
+    == (calendar_year_of(a) < calendar_year_of(b)
+      or (calendar_year_of(a) == calendar_year_of(b)
         and (date_of(a).month < date_of(b).month
           or (date_of(a).month == date_of(b).month and date_of(a).day < date_of(b).day))))
 }
 
-pub fn year_span(year: Int) -> Span {
+pub fn calendar_year_span(year: Int) -> Span {
   claim is_on(result.first, year, 1, 1) and is_on(result.last, year, 12, 31)
   claim every day: time.DayNumber {
-    (day < result.first) == (year_of(day) < year) and (day > result.last) == (year_of(day) > year)
+    (day < result.first) == (calendar_year_of(day) < year)
+      and (day > result.last) == (calendar_year_of(day) > year)
   }
 
   Span { first: day_of(year, 1, 1), last: day_of(year, 12, 31) }
@@ -92,11 +94,15 @@ pub fn weekday_of(day: Day) -> Weekday {
   (day.floor_mod(7) + 3) % 7
 }
 
-expect PlanDay.of(day_of(first_year, 1, 1)) is not none and PlanDay.of(day_of(1999, 12, 31)) is none
-expect PlanDay.of(day_of(last_year, 12, 31)) is not none and PlanDay.of(day_of(2100, 1, 1)) is none
-expect last_plan_day == day_of(last_year, 12, 31)
-expect plan_days.first == day_of(first_year, 1, 1)
-expect month_span(2028, 2).length() == 29 and year_span(2027).length() == 365
+expect PlanDay.of(day_of(first_calendar_year, 1, 1)) is not none
+  and PlanDay.of(day_of(1999, 12, 31)) is none
+
+expect PlanDay.of(day_of(final_calendar_year, 12, 31)) is not none
+  and PlanDay.of(day_of(2100, 1, 1)) is none
+
+expect last_plan_day == day_of(final_calendar_year, 12, 31)
+expect plan_days.first == day_of(first_calendar_year, 1, 1)
+expect month_span(2028, 2).length() == 29 and calendar_year_span(2027).length() == 365
 
 test "weekdays agree with the standard library's" (day: PlanDay) {
   expect weekday_of(day) + 1 == date_of(day).weekday()

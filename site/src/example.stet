@@ -1,7 +1,7 @@
 // The made-up year that a first visit shows.
 import ./allowance { Allowance, Earning }
 import ./calendar { Brush }
-import ./dates { Span, day_of, weekday_of, year_span }
+import ./dates { Span, calendar_year_span, day_of, weekday_of }
 import ./holidays { Holidays }
 import ./plan { Plan }
 import ./regions { Region }
@@ -16,9 +16,9 @@ table likely_region(time_zone: Str) -> Region {
   else            => :united_states
 }
 
-pub fn example_plan(year: Int, time_zone: Str) -> Plan {
+pub fn example_plan(calendar_year: Int, time_zone: Str) -> Plan {
   allowance = Allowance {
-    start: year_span(year).first,
+    start: calendar_year_span(calendar_year).first,
     from_last_year: 8,
     earning: Earning { rate: 2 },
     carryover_limit: 10,
@@ -31,10 +31,10 @@ pub fn example_plan(year: Int, time_zone: Str) -> Plan {
     is_example: true,
   }
 
-  plan.paint(week_days(day_of(year, 3, 10), 3, 3), Brush { part: :afternoon })
-  plan.paint(week_days(day_of(year, 3, 10), 4, 4), Brush {})
-  plan.paint(week_days(day_of(year, 4, 21), 0, 1), Brush { kind: :family })
-  plan.paint(week_days(day_of(year, 8, 8), 0, 11), Brush {})
+  plan.paint(week_days(day_of(calendar_year, 3, 10), 3, 3), Brush { part: :afternoon })
+  plan.paint(week_days(day_of(calendar_year, 3, 10), 4, 4), Brush {})
+  plan.paint(week_days(day_of(calendar_year, 4, 21), 0, 1), Brush { kind: :family })
+  plan.paint(week_days(day_of(calendar_year, 8, 8), 0, 11), Brush {})
   plan
 }
 

@@ -3,7 +3,7 @@ import icons { Icon }
 import time { Date }
 import widgets/dialog
 import ./calendar { Part }
-import ./dates { year_of }
+import ./dates { calendar_year_of }
 import ./holidays { OwnHoliday }
 import ./planner
 import ./regions { PublicHoliday, Region }
@@ -68,7 +68,7 @@ view PublicRow(holiday: PublicHoliday) {
 }
 
 view OwnRow(holiday: OwnHoliday) {
-  live years = if holiday.is_yearly { "every year" } else { "{year_of(holiday.day)}" }
+  live years = if holiday.is_yearly { "every year" } else { "{calendar_year_of(holiday.day)}" }
 
   <li>
     <div>

@@ -2,7 +2,7 @@
 import json { Json }
 import time { Date }
 import ./calendar { Holiday, Part, Week }
-import ./dates { Day, PlanDay, Span, date_of, is_dated, year_of, year_span }
+import ./dates { Day, PlanDay, Span, calendar_year_of, calendar_year_span, date_of, is_dated }
 import ./regions { PublicHoliday, Region }
 
 pub data OwnHoliday { name: Text, day: PlanDay, part: Part = :whole, is_yearly: Bool = false }
@@ -18,27 +18,35 @@ pub spec fn OwnHoliday.falls_on(self, day: time.DayNumber) -> Bool {
   first.month == date.month and first.day == date.day and (@is_yearly or first.year == date.year)
 }
 
-fn OwnHoliday.day_in(self, year: Int) -> Day? {
-  claim every day: time.DayNumber { (result == day) == (year_of(day) == year and @falls_on(day)) }
+fn OwnHoliday.day_in(self, calendar_year: Int) -> Day? {
+  claim every day: time.DayNumber {
+    (result == day) == (calendar_year_of(day) == calendar_year and @falls_on(day))
+  }
 
   date = date_of(@day)
-  if date.year != year and not @is_yearly { return none }
-  (try Date.of(year, date.month, date.day)).day_number()
+  if date.year != calendar_year and not @is_yearly { return none }
+  (try Date.of(calendar_year, date.month, date.day)).day_number()
 }
 
-// Her country's holidays that are taken in `year`, in order, whether or not she gets them.
-pub fn Holidays.public(self, week: Week, year: Int) -> List<PublicHoliday> {
-  claim every holiday in result { is_dated(holiday.day) and year_of(holiday.day) == year }
+// Her country's holidays that are taken in `calendar_year`, in order, whether or not she gets them.
+pub fn Holidays.public(self, week: Week, calendar_year: Int) -> List<PublicHoliday> {
+  claim every holiday in result {
+    is_dated(holiday.day) and calendar_year_of(holiday.day) == calendar_year
+  }
 
   region = @region else return []
-  near = (region.holidays(year) + region.holidays(year + 1)).map(holiday => holiday.in_week(week))
-  near.filter(holiday => year_span(year).has(holiday.day)).sorted_by(holiday => holiday.day)
+  listed = region.holidays(calendar_year) + region.holidays(calendar_year + 1)
+  near = listed.map(holiday => holiday.in_week(week))
+  days = calendar_year_span(calendar_year)
+  near.filter(holiday => days.has(holiday.day)).sorted_by(holiday => holiday.day)
 }
 
 // A leave year can have two Easters, or none.
 pub fn Holidays.public_during(self, week: Week, span: Span) -> List<PublicHoliday> {
   var near = List<PublicHoliday>()
-  for year in year_of(span.first)..=year_of(span.last) { near += @public(week, year) }
+  for calendar_year in calendar_year_of(span.first)..=calendar_year_of(span.last) {
+    near += @public(week, calendar_year)
+  }
 
   near.filter(holiday => span.has(holiday.day))
 }
@@ -55,29 +63,38 @@ pub spec fn is_free(holidays: Map<Day, Holiday>, day: Day, half: Half) -> Bool {
 
 // Whether any holiday that she gets frees this half of `day`.
 pub spec fn Holidays.frees(self, week: Week, day: time.DayNumber, half: Half) -> Bool {
-  @public(week, year_of(day)).any(public => public.day == day and not @worked.has(public.name))
+  listed = @public(week, calendar_year_of(day))
+  listed.any(public => public.day == day and not @worked.has(public.name))
     or @own.any(own => own.falls_on(day) and covers(own.part, half))
 }
 
-pub fn Holidays.by_day(self, week: Week, first_year: Int, last_year: Int) -> Map<Day, Holiday> {
+pub fn Holidays.by_day(
+  self,
+  week: Week,
+  first_calendar_year: Int,
+  final_calendar_year: Int,
+) -> Map<Day, Holiday> {
   // It frees just the time that her holidays do, in each of those years.
   claim every day: time.DayNumber {
     every half: Half {
       is_free(result, day, half)
-        == (first_year <= year_of(day) <= last_year and @frees(week, day, half))
+        == (first_calendar_year <= calendar_year_of(day) <= final_calendar_year
+          and @frees(week, day, half))
     }
   }
 
   var days = Map<Day, Holiday>()
-  for year in first_year..=last_year {
+  for calendar_year in first_calendar_year..=final_calendar_year {
     invariant every day: time.DayNumber {
       every half: Half {
-        is_free(days, day, half) == (first_year <= year_of(day) < year and @frees(week, day, half))
+        is_free(days, day, half)
+          == (first_calendar_year <= calendar_year_of(day) < calendar_year
+            and @frees(week, day, half))
       }
     }
 
     spec earlier = days
-    listed = @public(week, year)
+    listed = @public(week, calendar_year)
     for at, public in listed {
       invariant every day: time.DayNumber {
         every half: Half {
@@ -98,12 +115,12 @@ pub fn Holidays.by_day(self, week: Week, first_year: Int, last_year: Int) -> Map
         every half: Half {
           is_free(days, day, half)
             == (is_free(with_public, day, half)
-              or (year_of(day) == year
+              or (calendar_year_of(day) == calendar_year
                 and @own[..at].any(given => given.falls_on(day) and covers(given.part, half))))
         }
       }
 
-      if own.day_in(year) is some(day) {
+      if own.day_in(calendar_year) is some(day) {
         add(edit days, day, Holiday { name: own.name, part: own.part })
       }
     }

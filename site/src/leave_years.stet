@@ -16,30 +16,35 @@ pub fn LeaveYears.place(self, month: time.Month) -> Place {
 
 pub fn LeaveYears.place_of(self, day: Day) -> Place { @place(date_of(day).month) }
 
-pub fn LeaveYears.year_of(self, day: Day) -> Int {
+pub fn LeaveYears.leave_year_of(self, day: Day) -> Int {
   date = date_of(day)
   if date.month < @first_month { date.year - 1 } else { date.year }
 }
 
-pub fn LeaveYears.month_at(self, year: Int, place: Place) -> Span {
+pub fn LeaveYears.month_at(self, leave_year: Int, place: Place) -> Span {
   month = @first_month + place - 1
-  if month <= 12 { dates.month_span(year, month) } else { dates.month_span(year + 1, month - 12) }
+  if month <= 12 {
+    dates.month_span(leave_year, month)
+  } else {
+    dates.month_span(leave_year + 1, month - 12)
+  }
 }
 
-pub fn LeaveYears.span(self, year: Int) -> Span {
-  claim is_on(result.first, year, @first_month, 1) and @ends_on(result.last, year)
+pub fn LeaveYears.span(self, leave_year: Int) -> Span {
+  claim is_on(result.first, leave_year, @first_month, 1) and @ends_on(result.last, leave_year)
 
   // Every date is in just one leave year, and the years come in order.
   claim every day: time.DayNumber {
-    (day < result.first) == (@year_of(day) < year) and (day > result.last) == (@year_of(day) > year)
+    (day < result.first) == (@leave_year_of(day) < leave_year)
+      and (day > result.last) == (@leave_year_of(day) > leave_year)
   }
 
-  Span { first: @month_at(year, 1).first, last: @month_at(year, 12).last }
+  Span { first: @month_at(leave_year, 1).first, last: @month_at(leave_year, 12).last }
 }
 
-// Whether `day` is the last of the leave year `year`.
-pub spec fn LeaveYears.ends_on(self, day: Day, year: Int) -> Bool {
-  @is_last_day(day) and @year_of(day) == year
+// Whether `day` is the last of `leave_year`.
+pub spec fn LeaveYears.ends_on(self, day: Day, leave_year: Int) -> Bool {
+  @is_last_day(day) and @leave_year_of(day) == leave_year
 }
 
 pub spec fn LeaveYears.is_last_day(self, day: Day) -> Bool {
@@ -50,10 +55,12 @@ pub spec fn LeaveYears.is_last_day(self, day: Day) -> Bool {
 
 pub proof fn ends_the_year(years: LeaveYears, last: Day, day: Day) {
   require is_dated(last) and is_dated(day)
-  claim if years.is_last_day(last) { (day > last) == (years.year_of(day) > years.year_of(last)) }
+  claim if years.is_last_day(last) {
+    (day > last) == (years.leave_year_of(day) > years.leave_year_of(last))
+  }
 }
 
-expect LeaveYears {}.span(2027) == dates.year_span(2027)
+expect LeaveYears {}.span(2027) == dates.calendar_year_span(2027)
 
 expect LeaveYears { first_month: 3 }.span(2027)
   == Span { first: day_of(2027, 3, 1), last: day_of(2028, 2, 29) }
@@ -62,9 +69,9 @@ test "a date's leave year has it, and is twelve whole months that lead into the 
   years: LeaveYears,
   day: dates.PlanDay,
 ) {
-  year = years.year_of(day)
-  expect years.month_at(year, years.place_of(day)).has(day)
-  months = List.filled_by(12, i => years.month_at(year, i + 1))
-  expect months.flat_map(month => month.days()) == years.span(year).days()
-  expect years.span(year).last + 1 == years.span(year + 1).first
+  leave_year = years.leave_year_of(day)
+  expect years.month_at(leave_year, years.place_of(day)).has(day)
+  months = List.filled_by(12, i => years.month_at(leave_year, i + 1))
+  expect months.flat_map(month => month.days()) == years.span(leave_year).days()
+  expect years.span(leave_year).last + 1 == years.span(leave_year + 1).first
 }

@@ -1,6 +1,6 @@
 // Writes her requests out, as a message for her manager and as a file for her calendar.
 import ./calendar { Kind }
-import ./dates { Day, date_of, year_of }
+import ./dates { Day, calendar_year_of, date_of }
 import ./requests { Request }
 import ./words
 
@@ -20,10 +20,11 @@ fn period(request: Request) -> Text {
   (first, last) = (request.first, request.last)
   late_start = if first.is_afternoon { " (afternoon)" } else { "" }
   early_end = if last.is_afternoon { "" } else { " (morning)" }
-  end = "{words.long_date(last.day)}, {year_of(last.day)}{early_end}"
+  end = "{words.long_date(last.day)}, {calendar_year_of(last.day)}{early_end}"
   if first.day == last.day { return end + late_start }
-  first_year = if year_of(first.day) == year_of(last.day) { "" } else { ", {year_of(first.day)}" }
-  "{words.long_date(first.day)}{first_year}{late_start} to {end}"
+  is_one_year = calendar_year_of(first.day) == calendar_year_of(last.day)
+  earlier_year = if is_one_year { "" } else { ", {calendar_year_of(first.day)}" }
+  "{words.long_date(first.day)}{earlier_year}{late_start} to {end}"
 }
 
 fn totals(requests: [Request]) -> Text {

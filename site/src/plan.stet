@@ -3,7 +3,9 @@ import json { Json }
 import time
 import ./allowance { Allowance, Earning, Extra, extras_after }
 import ./calendar { Agenda, Booking, Brush, Calendar, Halves, Kind, Use, Week, five_day_week }
-import ./dates { Day, PlanDay, Span, dates_are_in_order, is_dated, plan_days, weekday_of, year_of }
+import ./dates {
+  Day, PlanDay, Span, calendar_year_of, dates_are_in_order, is_dated, plan_days, weekday_of,
+}
 import ./holidays { Half, Holidays, covers, is_free }
 import ./ledger
 import ./outlook { Outlook }
@@ -19,16 +21,17 @@ pub data Plan {
 
 pub Plan is Json
 
-// The leave year that has `day`.
-pub fn Plan.year_of(self, day: Day) -> Int { @allowance.years.year_of(day) }
+pub fn Plan.leave_year_of(self, day: Day) -> Int { @allowance.years.leave_year_of(day) }
 
-pub fn Plan.first_year(self) -> Int { @year_of(@allowance.start) }
+pub fn Plan.first_leave_year(self) -> Int { @leave_year_of(@allowance.start) }
 
-// A break can run over New Year, so the calendar has a spare year of holidays at each end.
+// A break can run over New Year, so the calendar has a spare calendar year of holidays at each end.
 fn Plan.calendar(self, span: Span) -> Calendar {
   claim @is_shown_by(result, span)
   claim every day: time.DayNumber {
-    if span.has(day) { year_of(span.first) <= year_of(day) <= year_of(span.last) }
+    if span.has(day) {
+      calendar_year_of(span.first) <= calendar_year_of(day) <= calendar_year_of(span.last)
+    }
   } by {
     dates_are_in_order(day, span.first)
     dates_are_in_order(span.last, day)
@@ -38,24 +41,25 @@ fn Plan.calendar(self, span: Span) -> Calendar {
     if span.has(day) { result.agenda(day) == @agenda(day) }
   }
 
-  holidays = @holidays.by_day(@week, year_of(span.first) - 1, year_of(span.last) + 1)
+  holidays =
+    @holidays.by_day(@week, calendar_year_of(span.first) - 1, calendar_year_of(span.last) + 1)
   Calendar { week: @week, holidays, bookings: @bookings }
 }
 
-// The balances from the start until at least a year after the leave year `year`.
-pub fn Plan.outlook(self, year: Int) -> Outlook {
+// The balances from the start until at least a year after `leave_year`.
+pub fn Plan.outlook(self, leave_year: Int) -> Outlook {
   // No leave is so far ahead that it's overlooked.
   claim every day, _ in @bookings { day <= result.span.last }
   claim result.span.first == @allowance.start and identical(result.calendar.bookings, @bookings)
 
-  // It ends with the year after `year`, unless she has leave that's later still.
-  claim @allowance.years.ends_on(result.span.last, year + 1)
-    or (@year_of(result.span.last) > year + 1
+  // It ends with the leave year after `leave_year`, unless she has leave that's later still.
+  claim @allowance.years.ends_on(result.span.last, leave_year + 1)
+    or (@leave_year_of(result.span.last) > leave_year + 1
       and any day, _ in @bookings { day == result.span.last })
 
   // It has her week, her holidays and her grants, right through to its last day.
   claim @is_shown_by(result.calendar, result.span)
-  claim identical(result.grants, @allowance.grants(@extras, @year_of(result.span.last)))
+  claim identical(result.grants, @allowance.grants(@extras, @leave_year_of(result.span.last)))
   claim every day: PlanDay {
     if result.span.has(day) { result.calendar.agenda(day) == @agenda(day) }
   }
@@ -84,10 +88,10 @@ pub fn Plan.outlook(self, year: Int) -> Outlook {
     entry.spent <= Int(@works(entry.day, :morning)) + Int(@works(entry.day, :afternoon))
   }
 
-  var span = Span { first: @allowance.start, last: @allowance.years.span(year + 1).last }
+  var span = Span { first: @allowance.start, last: @allowance.years.span(leave_year + 1).last }
   for day, _ in @bookings { span.last = max(span.last, day) }
 
-  Outlook(@calendar(span), @allowance.grants(@extras, @year_of(span.last)), span)
+  Outlook(@calendar(span), @allowance.grants(@extras, @leave_year_of(span.last)), span)
 }
 
 // The working time in `span` that has no leave on it.
@@ -131,15 +135,17 @@ pub fn Plan.sweep(edit self, span: Span, brush: Brush) {
 
 // The rest is for the claims.
 
-// Whether `calendar` has her week and her leave, and just her holidays for each year that `span`
-// touches or is next to.
+// Whether `calendar` has her week and her leave, and just her holidays for each calendar year that
+// `span` touches or is next to.
 pub spec fn Plan.is_shown_by(self, calendar: Calendar, span: Span) -> Bool {
   calendar.week == @week
     and identical(calendar.bookings, @bookings)
     and is_dated(span.first)
     and is_dated(span.last)
     and every day: time.DayNumber {
-      if year_of(span.first) - 1 <= year_of(day) <= year_of(span.last) + 1 {
+      if calendar_year_of(span.first) - 1
+          <= calendar_year_of(day)
+          <= calendar_year_of(span.last) + 1 {
         every half: Half {
           is_free(calendar.holidays, day, half) == @holidays.frees(@week, day, half)
         }

@@ -1,5 +1,5 @@
 import ./calendar { Part }
-import ./dates { date_of, year_span }
+import ./dates { calendar_year_span, date_of }
 import ./ledger { Statement }
 import ./payroll
 import ./samples { berlin, day, days, random_plan }
@@ -9,14 +9,14 @@ test "a holiday is free, however many years after the start it comes" {
   var plan = Plan { ..berlin(), holidays: Holidays {} }
   plan.paint(easter_week, Brush {})
   plan.holidays.region = :germany
-  outlook = plan.outlook(each(2027, year_of(easter_week.first)))
+  outlook = plan.outlook(each(2027, calendar_year_of(easter_week.first)))
   expect ledger.within(outlook.entries, easter_week).map(entry => entry.spent) == [0, 2, 2, 2, 2]
 }
 
 test "she goes on earning toward leave that's painted years ahead" {
   var plan = berlin()
   plan.paint(days("2033-07-04", "2033-07-15"), Brush {})
-  expect ledger.statement(plan.outlook(2027).entries, year_span(2033))
+  expect ledger.statement(plan.outlook(2027).entries, calendar_year_span(2033))
     == Statement { opening: 10, earned: 28, spent: 20, expired: 10, closing: 8 }
 }
 
@@ -64,23 +64,26 @@ fn plain_cost(plan: Plan, on: Day) -> Int {
 test "a whole plan agrees with a payroll office, whichever year is on show" (seed: u64) {
   set_time_limit(120s)
   plan = random_plan(seed)
-  last = plan.allowance.years.span(plan.first_year() + 9).last
+  last = plan.allowance.years.span(plan.first_leave_year() + 9).last
   expected = payroll.books(plan.allowance, plan.extras, last, on => plain_cost(plan, on))
-  for year in [plan.first_year(), plan.first_year() + 4] {
+  for leave_year in [plan.first_leave_year(), plan.first_leave_year() + 4] {
     end = max(
-      plan.allowance.years.span(year + 1).last,
+      plan.allowance.years.span(leave_year + 1).last,
       plan.bookings.keys().max() else day("2000-01-01"),
     )
-    payroll.expect_same(plan.outlook(year).entries, expected.filter(entry => entry.day <= end))
+    payroll.expect_same(
+      plan.outlook(leave_year).entries,
+      expected.filter(entry => entry.day <= end),
+    )
   }
 }
 
 test "each month's statement adds up, and opens where the last one closed" (seed: u64) {
   plan = random_plan(seed)
-  entries = plan.outlook(plan.first_year()).entries
+  entries = plan.outlook(plan.first_leave_year()).entries
   var balance = 0
   for index in plan.allowance.years.place_of(plan.allowance.start) - 1..24 {
-    month = plan.allowance.years.month_at(plan.first_year() + index / 12, index % 12 + 1)
+    month = plan.allowance.years.month_at(plan.first_leave_year() + index / 12, index % 12 + 1)
     totals = ledger.statement(entries, month) else panic("a month is missing")
     expect totals.opening == balance
     balance += totals.earned - totals.spent - totals.expired
@@ -90,11 +93,11 @@ test "each month's statement adds up, and opens where the last one closed" (seed
 
 test "each leave year opens with just what the one before carried over" (seed: u64) {
   plan = random_plan(seed)
-  entries = plan.outlook(plan.first_year() + 3).entries
+  entries = plan.outlook(plan.first_leave_year() + 3).entries
   var carried = 0
-  for year in plan.first_year()..=plan.first_year() + 4 {
-    totals =
-      ledger.statement(entries, plan.allowance.years.span(year)) else panic("a year is missing")
+  for leave_year in plan.first_leave_year()..=plan.first_leave_year() + 4 {
+    totals = ledger.statement(entries, plan.allowance.years.span(leave_year))
+      else panic("a year is missing")
     expect totals.opening == carried
     carried = totals.closing
   }
@@ -104,7 +107,7 @@ test "the limit takes just what's over it, and only on the eve of a leave year" 
   var plan = Plan { ..random_plan(seed), extras: [] }
   limit = plan.allowance.carryover_limit else 0
   (plan.allowance.carryover_limit, plan.allowance.carryover_month) = (limit, none)
-  for entry in plan.outlook(plan.first_year()).entries {
+  for entry in plan.outlook(plan.first_leave_year()).entries {
     next = date_of(entry.day + 1)
     is_eve = next.day == 1 and next.month == plan.allowance.years.first_month
     expect entry.expired == if is_eve { max(entry.balance + entry.expired - limit, 0) } else { 0 }
@@ -113,7 +116,7 @@ test "the limit takes just what's over it, and only on the eve of a leave year" 
 
 test "the overdrafts cover just the days in debt, and are never split" (seed: u64) {
   plan = random_plan(seed)
-  entries = plan.outlook(plan.first_year()).entries
+  entries = plan.outlook(plan.first_leave_year()).entries
   runs = ledger.overdrafts(entries).map(overdraft => overdraft.span)
   expect runs.flat_map(run => run.days())
     == entries.filter(entry => entry.balance < 0).map(entry => entry.day)

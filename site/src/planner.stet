@@ -1,8 +1,8 @@
-// The saved plan, and the year that's on show.
+// The saved plan, and the leave year that's on show.
 import locale
 import storage
 import extra/undo
-import ./dates { Day, Span, plan_days, year_of }
+import ./dates { Day, Span, calendar_year_of, plan_days }
 import ./example { example_plan }
 import ./plan { Plan }
 import ./words
@@ -24,7 +24,7 @@ task follow_the_date {
   }
 }
 
-var example = example_plan(year_of(nearest_to_today()), locale.zone_name() else "")
+var example = example_plan(calendar_year_of(nearest_to_today()), locale.zone_name() else "")
 live saved = storage.slot("year-of-days-off", @example, on.outside_change: @history.clear())
 pub live plan = @saved.value
 pub live is_unreadable = @saved.is_unreadable
@@ -53,26 +53,26 @@ fn save<E>(change: fn(edit Plan) fails E) fails E {
   if changed != @plan { @saved.set(changed) }
 }
 
-live years = @plan.allowance.years
-var chosen_year = @years.year_of(nearest_to_today())
-pub live year = max(@chosen_year, @plan.first_year())
-pub live days = @years.span(@year)
-pub live months = List.filled_by(12, i => @years.month_at(@year, i + 1))
-pub live title = words.years(@days)
+live leave_years = @plan.allowance.years
+var chosen_leave_year = @leave_years.leave_year_of(nearest_to_today())
+pub live leave_year = max(@chosen_leave_year, @plan.first_leave_year())
+pub live days = @leave_years.span(@leave_year)
+pub live months = List.filled_by(12, i => @leave_years.month_at(@leave_year, i + 1))
+pub live title = words.leave_year_title(@days)
 
-// The days of this year on which the balance is counted, which are the ones that she can paint.
+// The days on show on which the balance is counted, which are the ones that she can paint.
 pub live counted = Span {
   first: max(@days.first, @plan.allowance.start),
   last: min(@days.last, plan_days.last),
 }
 
-pub live outlook = @plan.outlook(@year)
+pub live outlook = @plan.outlook(@leave_year)
 
-pub fn show_year(year: Int) { @chosen_year = year }
+pub fn show_leave_year(chosen: Int) { @chosen_leave_year = chosen }
 
 // The form, Undo, a backup and another tab can all change the starting month.
 task return_to_today {
-  restart on @years
+  restart on @leave_years
 
-  show_year(@years.year_of(nearest_to_today()))
+  show_leave_year(@leave_years.leave_year_of(nearest_to_today()))
 }

@@ -1,4 +1,4 @@
-// The public holidays of a few countries, worked out for any year from today's rules.
+// The public holidays of a few countries, worked out for any calendar year from today's rules.
 import json { Json }
 import ./calendar { Week }
 import ./dates { Day, day_of, weekday_of }

@@ -31,11 +31,11 @@ fn plain_requests(calendar: Calendar, span: Span) -> List<Request> {
 test "a year's requests ask for each half day of its leave, and for no free time" (seed: u64) {
   set_time_limit(120s)
   plan = random_plan(seed)
-  outlook = plan.outlook(plan.first_year() + 9)
+  outlook = plan.outlook(plan.first_leave_year() + 9)
   expected =
     plain_requests(outlook.calendar, Span { ..outlook.span, first: outlook.span.first - 30 })
-  for year in plan.first_year()..plan.first_year() + 9 {
-    span = plan.allowance.years.span(year)
+  for leave_year in plan.first_leave_year()..plan.first_leave_year() + 9 {
+    span = plan.allowance.years.span(leave_year)
     expect during(outlook.calendar, span) == expected.filter(
       request => request.first.day <= span.last and request.last.day >= span.first
     )

@@ -4,7 +4,7 @@ import time { Date }
 import ./allowance { Allowance, Amount, Earning, Extra, Period, Rate, Timing }
 import ./bridges { Search }
 import ./calendar { Booking, Brush, Kind, Part }
-import ./dates { Day, Span, day_of, year_span }
+import ./dates { Day, Span, calendar_year_span, day_of }
 import ./holidays { Holidays, OwnHoliday }
 import ./leave_years { LeaveYears }
 import ./plan { Plan }
@@ -24,7 +24,7 @@ pub fn march(day_of_month: Int) -> Day { day_of(2027, 3, day_of_month) }
 
 // A search of 2027.
 pub fn up_to(days_spent: Int) -> Search {
-  Search { within: year_span(2027), max_cost: 2 * days_spent }
+  Search { within: calendar_year_span(2027), max_cost: 2 * days_spent }
 }
 
 // Two days on the first of each month, with no holidays, nothing to start with and no expiry.

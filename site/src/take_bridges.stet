@@ -10,11 +10,11 @@ import ./plan { Plan, filling_adds_vacation }
 // longer afford it. That's judged by the outlook for the leave year in which `leave` ends, or for
 // that of a later `horizon`.
 pub fn book(edit plan: Plan, leave: Span, horizon: Day? = none) -> Bool {
-  spec judged = (old plan).year_of(horizon else leave.last)
+  spec judged_year = (old plan).leave_year_of(horizon else leave.last)
   claim if result {
-    plan.outlook(judged) returns _
-      and (old plan).outlook(judged) returns _
-      and owes_no_more(plan.outlook(judged), (old plan).outlook(judged))
+    plan.outlook(judged_year) returns _
+      and (old plan).outlook(judged_year) returns _
+      and owes_no_more(plan.outlook(judged_year), (old plan).outlook(judged_year))
   } else {
     identical(plan, old plan)
   }
@@ -28,10 +28,10 @@ pub fn book(edit plan: Plan, leave: Span, horizon: Day? = none) -> Bool {
   claim if result { plan.is_filled(old plan, leave) }
 
   if leave.first < plan.allowance.start or leave.last > last_plan_day { return false }
-  year = plan.year_of(horizon else leave.last)
+  leave_year = plan.leave_year_of(horizon else leave.last)
   var booked = plan
   booked.fill(leave)
-  if booked.outlook(year).adds_debt_to(plan.outlook(year)) { return false }
+  if booked.outlook(leave_year).adds_debt_to(plan.outlook(leave_year)) { return false }
   plan = booked
   true
 }
@@ -47,7 +47,10 @@ pub fn book_all(edit plan: Plan, listed: [Bridge]) -> Taken {
   claim if result.leaves.is_empty() {
     identical(plan, old plan)
   } else {
-    owes_no_more(plan.outlook((old plan).year_of(end)), (old plan).outlook((old plan).year_of(end)))
+    owes_no_more(
+      plan.outlook((old plan).leave_year_of(end)),
+      (old plan).outlook((old plan).leave_year_of(end)),
+    )
   }
 
   claim every leave in result.leaves {
@@ -63,14 +66,14 @@ pub fn book_all(edit plan: Plan, listed: [Bridge]) -> Taken {
 
   var taken = Taken {}
   horizon = listed.map(bridge => bridge.leave.last).max() else return taken
-  spec year = plan.year_of(horizon)
+  spec leave_year = plan.leave_year_of(horizon)
   for bridge in listed {
     invariant if taken.leaves.is_empty() {
       identical(plan, old plan)
     } else {
-      plan.outlook(year) returns _
-        and (old plan).outlook(year) returns _
-        and owes_no_more(plan.outlook(year), (old plan).outlook(year))
+      plan.outlook(leave_year) returns _
+        and (old plan).outlook(leave_year) returns _
+        and owes_no_more(plan.outlook(leave_year), (old plan).outlook(leave_year))
     }
 
     invariant has_taken_off(plan, old plan, taken.leaves)
@@ -103,10 +106,10 @@ spec fn has_taken_off(after: Plan, before: Plan, leaves: [Span]) -> Bool {
 // Books the best bridge that only uses days which would expire by the end of the search, and goes
 // on until there's none.
 pub fn rescue(edit plan: Plan, search: Search) -> Taken {
-  spec year = (old plan).year_of(search.within.last)
+  spec leave_year = (old plan).leave_year_of(search.within.last)
 
   // It leaves what she carries over as it was, and adds to no debt.
-  claim is_no_worse(plan.outlook(year), (old plan).outlook(year), search.within.last)
+  claim is_no_worse(plan.outlook(leave_year), (old plan).outlook(leave_year), search.within.last)
 
   // It only adds vacation, and only on working time within the search.
   claim plan.differs_only_in(search.within, old plan)
@@ -115,10 +118,10 @@ pub fn rescue(edit plan: Plan, search: Search) -> Taken {
       or plan.agenda(day) == (old plan).agenda(day).taken_off()
   }
 
-  var taken = Taken {}, outlook = plan.outlook(plan.year_of(search.within.last))
+  var taken = Taken {}, outlook = plan.outlook(plan.leave_year_of(search.within.last))
   spec at_first = outlook
   while best_free_bridge(outlook, search) is some(bridge) {
-    invariant plan.outlook(year) returns _ and identical(plan.outlook(year), outlook)
+    invariant plan.outlook(leave_year) returns _ and identical(plan.outlook(leave_year), outlook)
     invariant is_no_worse(outlook, at_first, search.within.last)
     invariant plan.differs_only_in(search.within, old plan)
     invariant every day: PlanDay {
@@ -128,7 +131,7 @@ pub fn rescue(edit plan: Plan, search: Search) -> Taken {
 
     spec preview = outlook.with_vacation(bridge.leave)
     if not book(edit plan, bridge.leave) { panic("a bridge that was just checked was refused") }
-    outlook = plan.outlook(plan.year_of(search.within.last))
+    outlook = plan.outlook(plan.leave_year_of(search.within.last))
 
     // The booked plan has the same days, grants and costs as the preview that was checked.
     prove outlook.span == preview.span by {

@@ -17,7 +17,7 @@ test "leave is booked just if a payroll office would allow it" (
     last: plan.allowance.start + offset + length,
   }
 
-  is_allowed = payroll.allows(plan, plan.outlook(plan.year_of(leave.last)), leave)
+  is_allowed = payroll.allows(plan, plan.outlook(plan.leave_year_of(leave.last)), leave)
   expect book(edit plan, leave) == is_allowed
 }
 
@@ -44,10 +44,10 @@ test "a list is booked from the top, past any bridge that she can no longer affo
 }
 
 // Paints a half day at a time, straight into the plan, whatever a payroll office would allow.
-fn take_by_hand(edit plan: Plan, listed: [Bridge], year: Int) -> List<Span> {
+fn take_by_hand(edit plan: Plan, listed: [Bridge], leave_year: Int) -> List<Span> {
   var taken = List<Span>()
   for bridge in listed {
-    outlook = plan.outlook(year)
+    outlook = plan.outlook(leave_year)
     working = bridge.leave.days().filter(on => not outlook.calendar.agenda(on).is_off())
     if working.is_empty() or not payroll.allows(plan, outlook, bridge.leave) { continue }
     taken.push(bridge.leave)
@@ -69,17 +69,17 @@ test "booking a list takes what a payroll office would allow, and says what that
 ) {
   set_time_limit(120s)
   var plan = random_plan(seed)
-  year = plan.first_year() + Int(seed % 3)
-  search = Search { within: plan.allowance.years.span(year), max_cost: 2 * days_spent, order }
-  listed = suggest(plan.outlook(year), search)
+  leave_year = plan.first_leave_year() + Int(seed % 3)
+  search = Search { within: plan.allowance.years.span(leave_year), max_cost: 2 * days_spent, order }
+  listed = suggest(plan.outlook(leave_year), search)
   if meanwhile is some(brush) and listed.first() is some(best) { plan.paint(best.leave, brush) }
 
   var by_hand = copy plan
-  before = plan.outlook(year + 3).entries
+  before = plan.outlook(leave_year + 3).entries
   taken = book_all(edit plan, listed)
-  expect taken.leaves == take_by_hand(edit by_hand, listed, year) and plan == by_hand
+  expect taken.leaves == take_by_hand(edit by_hand, listed, leave_year) and plan == by_hand
 
-  after = plan.outlook(year + 3).entries
+  after = plan.outlook(leave_year + 3).entries
   expect taken.cost == after.sum(entry => entry.spent) - before.sum(entry => entry.spent)
   for i, entry in after { expect entry.balance >= min(before[i].balance, 0) }
 }
@@ -121,11 +121,11 @@ test "a rescue changes no debt, and no balance from the year's end onward, in an
 ) {
   set_time_limit(120s)
   var plan = random_plan(seed)
-  year = plan.first_year() + Int(seed % 3)
-  search = Search { within: plan.allowance.years.span(year), max_cost: 8 }
-  before = plan.outlook(year + 3).entries
+  leave_year = plan.first_leave_year() + Int(seed % 3)
+  search = Search { within: plan.allowance.years.span(leave_year), max_cost: 8 }
+  before = plan.outlook(leave_year + 3).entries
   cost = rescue(edit plan, search).cost
-  after = plan.outlook(year + 3).entries
+  after = plan.outlook(leave_year + 3).entries
   expect after.sum(entry => entry.spent) == before.sum(entry => entry.spent) + cost
   for i, entry in after {
     if entry.day >= search.within.last or entry.balance < 0 {

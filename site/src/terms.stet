@@ -34,8 +34,9 @@ pub fn in_halves(days: Days) -> Amount {
 
 pub fn plan_day(date: Date?) -> PlanDay {
   given = date else fail Mistake { message: "Enter the date." }
-  PlanDay.of(given.day_number())
-    else fail Mistake { message: "Enter a date from {dates.first_year} to {dates.last_year}." }
+  PlanDay.of(given.day_number()) else fail Mistake {
+    message: "Enter a date from {dates.first_calendar_year} to {dates.final_calendar_year}.",
+  }
 }
 
 pub fn name_or(typed: Str, fallback: Str) -> Text {

@@ -43,13 +43,14 @@ pub view TopBar() {
   }
 }
 
+// A leave year has the number of the calendar year in which it starts, so the last is 2099.
 view YearPicker() {
   <div class="year-picker">
     <button
       class="ghost icon"
       aria-label="Previous year"
-      disabled={planner.year <= planner.plan.first_year()}
-      on.click={planner.show_year(planner.year - 1)}
+      disabled={planner.leave_year <= planner.plan.first_leave_year()}
+      on.click={planner.show_leave_year(planner.leave_year - 1)}
     >
       <Icon name={icons.chevron_left}/>
     </button>
@@ -57,8 +58,8 @@ view YearPicker() {
     <button
       class="ghost icon"
       aria-label="Next year"
-      disabled={planner.year >= dates.last_year}
-      on.click={planner.show_year(planner.year + 1)}
+      disabled={planner.leave_year >= dates.final_calendar_year}
+      on.click={planner.show_leave_year(planner.leave_year + 1)}
     >
       <Icon name={icons.chevron_right}/>
     </button>

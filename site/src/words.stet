@@ -1,7 +1,7 @@
 // Amounts and dates as the page writes them.
 import time
 import ./calendar { Agenda, Calendar, Halves, Use }
-import ./dates { Day, Span, date_of, weekday_of, year_of }
+import ./dates { Day, Span, calendar_year_of, date_of, weekday_of }
 
 pub const weekday_names = [
   "Monday", "Tuesday", "Wednesday", "Thursday", "Friday", "Saturday", "Sunday",
@@ -32,9 +32,9 @@ pub fn range(span: Span) -> Text {
   "{short_date(span.first)} – {short_date(span.last)}"
 }
 
-// A leave year's title, such as "2027", "2027–28" or "2099–2100".
-pub fn years(span: Span) -> Text {
-  (first, last) = (year_of(span.first), year_of(span.last))
+// Such as "2027", "2027–28" or "2099–2100".
+pub fn leave_year_title(span: Span) -> Text {
+  (first, last) = (calendar_year_of(span.first), calendar_year_of(span.last))
   if first == last { return "{first}" }
   if last % 100 == 0 { "{first}–{last}" } else { "{first}–{(last % 100).zero_pad(2)}" }
 }

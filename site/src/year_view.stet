@@ -2,7 +2,7 @@
 import ./bridge_list { BridgeButton }
 import ./bridges { Bridge }
 import ./calendar { Use }
-import ./dates { Day, Span, date_of, weekday_of, year_of }
+import ./dates { Day, Span, calendar_year_of, date_of, weekday_of }
 import ./painter
 import ./planner
 import ./suggestions
@@ -29,14 +29,14 @@ pub view YearView() {
 }
 
 // A leave year that spans two calendar years says where each begins.
-fn shows_year(month: Span) -> Bool {
-  year_of(planner.days.first) != year_of(planner.days.last)
+fn shows_calendar_year(month: Span) -> Bool {
+  calendar_year_of(planner.days.first) != calendar_year_of(planner.days.last)
     and (month.first == planner.days.first or date_of(month.first).month == 1)
 }
 
 view Month(span: Span) {
   month = date_of(span.first).month
-  year = if shows_year(span) { " {year_of(span.first)}" } else { "" }
+  year = if shows_calendar_year(span) { " {calendar_year_of(span.first)}" } else { "" }
 
   <div class="month" role="group" aria-label="{words.month_name(month)}{year}">
     <h3>{words.short_month(month)}<small>{year}</small></h3>
