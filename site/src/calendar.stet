@@ -2,6 +2,8 @@
 import json { Json }
 import ./dates { Day, PlanDay, Span, weekday_of }
 
+pub type Half = morning | afternoon
+
 // Every amount of leave is a whole number of half days, so no balance is ever rounded.
 pub type Halves = Int
 
@@ -22,12 +24,24 @@ pub table Part | label: Str  | has_morning: Bool | has_afternoon: Bool {
 
 pub fn Part.halves(self) -> Halves { Int(@has_morning) + Int(@has_afternoon) }
 
+// This doesn't read the table, so that the claims check it too.
+pub spec fn covers(part: Part, half: Half) -> Bool {
+  match half {
+    :morning => part is :whole | :morning
+    :afternoon => part is :whole | :afternoon
+  }
+}
+
 // The part of each weekday that she works, starting with Monday.
 pub type Week = [Part; 7]
 
 pub const five_day_week: Week = [:whole, :whole, :whole, :whole, :whole, :neither, :neither]
 
 pub data Holiday { name: Text, part: Part = :whole }
+
+pub spec fn is_free(holidays: Map<Day, Holiday>, day: Day, half: Half) -> Bool {
+  holidays.get(day) is some(holiday) and covers(holiday.part, half)
+}
 
 // The leave that's painted on one day.
 pub data Booking { morning: Kind? = none, afternoon: Kind? = none }
@@ -40,6 +54,10 @@ pub Booking is Json
 pub type Use = rest | holiday | work | leave(Kind)
 
 pub data Agenda { morning: Use, afternoon: Use }
+
+pub fn Agenda.use_in(self, half: Half) -> Use {
+  if half == :morning { @morning } else { @afternoon }
+}
 
 pub fn Agenda.count(self, use: Use) -> Halves {
   (if @morning == use { 1 } else { 0 }) + (if @afternoon == use { 1 } else { 0 })
@@ -83,31 +101,16 @@ fn Calendar.booking(self, day: Day) -> Booking {
 
 // What a day takes from the balance.
 pub fn Calendar.cost(self, day: Day) -> Halves {
-  claim 0 <= result <= 2
-
   // Holidays and nonworking days never use up leave, whatever is painted on them.
-  claim if @week[weekday_of(day)] == :neither { result == 0 }
-  claim if @holidays.get(day)?.part == :whole { result == 0 }
-
-  // Nor does the free half of a short day.
-  claim if @week[weekday_of(day)] != :whole { result <= 1 }
-  claim if @holidays.get(day)?.part is some(:morning | :afternoon) { result <= 1 }
-
-  // An ordinary working day costs just the vacation that's painted on it.
-  claim if @week[weekday_of(day)] == :whole and not @holidays.has(day) {
-    result == [@booking(day).morning, @booking(day).afternoon].count(kind => kind == :vacation)
-  }
-
-  // On any day, a half is charged just if it's in her week, isn't a holiday and is vacation.
-  spec hours = @week[weekday_of(day)]
-  spec closed = @holidays.get(day)?.part else :neither
-  spec works_morning = hours is :whole | :morning and closed is :afternoon | :neither
-  spec works_afternoon = hours is :whole | :afternoon and closed is :morning | :neither
-  claim result
-    == Int(works_morning and @booking(day).morning == :vacation)
-      + Int(works_afternoon and @booking(day).afternoon == :vacation)
+  claim result == Int(@is_charged(day, :morning)) + Int(@is_charged(day, :afternoon))
 
   @agenda(day).count(:leave(:vacation))
+}
+
+// A half is charged just if it's in her week, isn't a holiday and is vacation.
+spec fn Calendar.is_charged(self, day: Day, half: Half) -> Bool {
+  booked = if half == :morning { @booking(day).morning } else { @booking(day).afternoon }
+  covers(@week[weekday_of(day)], half) and not is_free(@holidays, day, half) and booked == :vacation
 }
 
 // A brush with no kind is an eraser.

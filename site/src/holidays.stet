@@ -1,7 +1,7 @@
 // The holidays that she gets: her country's, less those that she has to work, and her own.
 import json { Json }
 import time { Date }
-import ./calendar { Holiday, Part, Week }
+import ./calendar { Half, Holiday, Part, Week, covers, is_free }
 import ./dates { Day, PlanDay, Span, calendar_year_of, calendar_year_span, date_of, is_dated }
 import ./regions { PublicHoliday, Region }
 
@@ -49,16 +49,6 @@ pub fn Holidays.public_during(self, week: Week, span: Span) -> List<PublicHolida
   }
 
   near.filter(holiday => span.has(holiday.day))
-}
-
-pub type Half = morning | afternoon
-
-pub spec fn covers(part: Part, half: Half) -> Bool {
-  if half == :morning { part.has_morning } else { part.has_afternoon }
-}
-
-pub spec fn is_free(holidays: Map<Day, Holiday>, day: Day, half: Half) -> Bool {
-  holidays.get(day) is some(holiday) and covers(holiday.part, half)
 }
 
 // Whether any holiday that she gets frees this half of `day`.

@@ -12,14 +12,14 @@ pub fn message(requests: [Request]) -> Text {
 fn line(request: Request) -> Text {
   asked = "{request.kind.label}, {words.amount(request.amount)}: {period(request)}."
   back = request.back else return asked
-  noon = if back.is_afternoon { " in the afternoon" } else { "" }
+  noon = if back.half == :afternoon { " in the afternoon" } else { "" }
   "{asked} Back on {words.long_date(back.day)}{noon}."
 }
 
 fn period(request: Request) -> Text {
   (first, last) = (request.first, request.last)
-  late_start = if first.is_afternoon { " (afternoon)" } else { "" }
-  early_end = if last.is_afternoon { "" } else { " (morning)" }
+  late_start = if first.half == :afternoon { " (afternoon)" } else { "" }
+  early_end = if last.half == :morning { " (morning)" } else { "" }
   end = "{words.long_date(last.day)}, {calendar_year_of(last.day)}{early_end}"
   if first.day == last.day { return end + late_start }
   is_one_year = calendar_year_of(first.day) == calendar_year_of(last.day)
@@ -45,11 +45,11 @@ pub fn calendar_file(requests: [Request], today: Day) -> Text {
 
 fn event(request: Request, today: Day) -> Text {
   (first, last) = (request.first, request.last)
-  late_start = if first.is_afternoon { " from noon" } else { "" }
-  early_end = if last.is_afternoon { "" } else { " until noon" }
+  late_start = if first.half == :afternoon { " from noon" } else { "" }
+  early_end = if last.half == :morning { " until noon" } else { "" }
   lines: List<Text> = [
     "BEGIN:VEVENT",
-    "UID:{digits(first.day)}{if first.is_afternoon { "pm" } else { "am" }}@year-of-days-off",
+    "UID:{digits(first.day)}{if first.half == :afternoon { "pm" } else { "am" }}@year-of-days-off",
     "DTSTAMP:{digits(today)}T000000Z",
     "DTSTART;VALUE=DATE:{digits(first.day)}",
     "DTEND;VALUE=DATE:{digits(last.day + 1)}",

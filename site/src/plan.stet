@@ -2,11 +2,13 @@
 import json { Json }
 import time
 import ./allowance { Allowance, Earning, Extra, extras_after }
-import ./calendar { Agenda, Booking, Brush, Calendar, Halves, Kind, Use, Week, five_day_week }
+import ./calendar {
+  Agenda, Booking, Brush, Calendar, Half, Halves, Kind, Use, Week, covers, five_day_week, is_free,
+}
 import ./dates {
   Day, PlanDay, Span, calendar_year_of, dates_are_in_order, is_dated, plan_days, weekday_of,
 }
-import ./holidays { Half, Holidays, covers, is_free }
+import ./holidays { Holidays }
 import ./ledger
 import ./outlook { Outlook }
 

@@ -1,9 +1,9 @@
 // Groups the painted leave into the requests that she'd make for it.
-import ./calendar { Calendar, Halves, Kind, Use }
+import ./calendar { Calendar, Half, Halves, Kind, Use }
 import ./dates { Day, Span }
 
-// A morning or an afternoon.
-pub data Slot { day: Day, is_afternoon: Bool }
+// One day's morning or afternoon.
+pub data Slot { day: Day, half: Half }
 
 // A run of one kind of leave, which only weekends and holidays interrupt. `back` is when she's next
 // at work.
@@ -12,13 +12,13 @@ pub data Request { kind: Kind, first: Slot, last: Slot, amount: Halves, back: Sl
 pub fn Request.span(self) -> Span { Span { first: @first.day, last: @last.day } }
 
 fn Slot.next(self) -> Slot {
-  Slot { day: if @is_afternoon { @day + 1 } else { @day }, is_afternoon: not @is_afternoon }
+  match @half {
+    :morning => Slot { day: @day, half: :afternoon }
+    :afternoon => Slot { day: @day + 1, half: :morning }
+  }
 }
 
-fn use_of(calendar: Calendar, slot: Slot) -> Use {
-  agenda = calendar.agenda(slot.day)
-  if slot.is_afternoon { agenda.afternoon } else { agenda.morning }
-}
+fn use_of(calendar: Calendar, slot: Slot) -> Use { calendar.agenda(slot.day).use_in(slot.half) }
 
 // This gives up after ten years, since holidays could leave her no work to come back to.
 fn first_after(calendar: Calendar, slot: Slot, is_wanted: fn(Use) -> Bool) -> Slot? {
@@ -34,8 +34,8 @@ fn first_after(calendar: Calendar, slot: Slot, is_wanted: fn(Use) -> Bool) -> Sl
 fn all_requests(calendar: Calendar) -> List<Request> {
   var found = List<Request>()
   for day in calendar.bookings.keys().sorted() {
-    for is_afternoon in [false, true] {
-      slot = Slot { day, is_afternoon }
+    for half in Half.all {
+      slot = Slot { day, half }
       :leave(kind) = use_of(calendar, slot) else continue
       if edit found.last() is some(open)
           and open.kind == kind

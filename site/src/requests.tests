@@ -5,8 +5,8 @@ fn plain_requests(calendar: Calendar, span: Span) -> List<Request> {
   var found = List<Request>(), previous = Use.work
   for day in span.days() {
     agenda = calendar.agenda(day)
-    for (is_afternoon, use) in [(false, agenda.morning), (true, agenda.afternoon)] {
-      slot = Slot { day, is_afternoon }
+    for (half, use) in [(Half.morning, agenda.morning), (Half.afternoon, agenda.afternoon)] {
+      slot = Slot { day, half }
       match use {
         :rest | :holiday => continue
         :work => for edit request in found { request.back = request.back else slot }
