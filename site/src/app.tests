@@ -5,11 +5,43 @@ import ./calendar { Brush }
 import ./holidays { OwnHoliday }
 import ./samples { berlin, day, days, london, starting_in, yearly }
 import ./screens {
-  card, cell, marked, month_ends, open_with, open_with_text, save_elsewhere, saved_plan, vacation,
-  year_on_show,
+  card, cell, figures, marked, month_ends, offers, open_with, open_with_text, save_elsewhere,
+  saved_plan, vacation, year_on_show,
 }
 
 with test_tabs
+
+test "the README's example runs as shown" {
+  set_time_limit(120s)
+  tab = open_tab("/")
+  tab.click("Make it mine")
+  tab.type("Public holidays of", "Germany (nationwide)")
+  tab.type("Days earned", "30")
+  tab.type("In", "a year")
+  tab.type("Credited", "All at once, on January 1")
+  expect tab.value("Carryover limit, in days") == "5" and tab.value("Use them by") == "3"
+  tab.click("Save")
+  expect figures(tab) == "30 0 25 5"
+  tab.drag(cell("2027-08-02"), cell("2027-08-13"))
+  expect figures(tab) == "30 10 15 5"
+  expect offers(tab)[0] == "4 days off for 1" and tab.has_text(card(1), "May 6 – 9")
+  tab.click(card(1))
+  expect figures(tab) == "30 11 14 5"
+  tab.click("Requests")
+  tab.click("Copy")
+  expect tab.copied() == """
+    Hello,
+
+    I'd like to request this time off:
+
+    - Vacation, 1 day: Friday, May 7, 2027. Back on Monday, May 10.
+    - Vacation, 10 days: Monday, August 2 to Friday, August 13, 2027. Back on Monday, August 16.
+
+    In all, that's 11 days of vacation.
+
+    Thank you!
+    """
+}
 
 test "random use never breaks the page" {
   set_time_limit(120s)
