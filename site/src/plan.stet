@@ -215,5 +215,10 @@ pub proof fn filling_adds_vacation(before: Plan, after: Plan, span: Span, last: 
     == before.time_for(:leave(:vacation), plan_days.first, last)
       + before.time_for(:work, span.first, min(span.last, last))
 
-  if last >= plan_days.first { filling_adds_vacation(before, after, span, last - 1) }
+  if last >= plan_days.first {
+    filling_adds_vacation(before, after, span, last - 1)
+    prove after.agenda(last).count(:leave(:vacation))
+      == before.agenda(last).count(:leave(:vacation))
+        + if span.has(last) { before.agenda(last).count(:work) } else { 0 }
+  }
 }
